@@ -1,0 +1,114 @@
+// Whether sound gets past an edge.
+import ./geometry { Edge, ExactPoint, Point }
+
+// A straight stretch between a person and the place where sound bounces.
+pub data Leg { start: Point, end: ExactPoint }
+
+// Two places, `step / steps` of the way along a leg and `at / steps` of the way along an edge.
+pub data Places { step: Int, at: Int, steps: Int }
+  where 0 <= step <= steps and 0 <= at <= steps and steps > 0
+
+spec fn coincide(leg: Leg, edge: Edge, places: Places) -> Bool {
+  agree(leg.start.x, leg.end.x, leg.end.scale, edge.from.x, edge.to.x, places)
+    and agree(leg.start.y, leg.end.y, leg.end.scale, edge.from.y, edge.to.y, places)
+}
+
+// Whether the two places have the same coordinate, where the leg goes from `start` to `end / scale`
+// and the edge from `from` to `to`. Both sides have been multiplied by `steps * scale`.
+spec fn agree(start: Int, end: Int, scale: Int, from: Int, to: Int, places: Places) -> Bool {
+  (places.steps - places.step) * start * scale + places.step * end
+    == ((places.steps - places.at) * from + places.at * to) * scale
+}
+
+// No point of the leg is a point of the edge, however finely the two are divided.
+pub spec fn never_meet(leg: Leg, edge: Edge) -> Bool {
+  opaque
+  every places: Places { not coincide(leg, edge, places) }
+}
+
+// A leg that grazes the end of an edge doesn't clear it.
+pub fn Leg.clears(self, edge: Edge) -> Bool {
+  claim if result { never_meet(self, edge) }
+
+  is_clear = are_apart(@start.x, @end.x, @end.scale, edge.from.x, edge.to.x)
+    or are_apart(@start.y, @end.y, @end.scale, edge.from.y, edge.to.y)
+    or have_same_sign(edge.height_of(@start), edge.exact_height_of(@end))
+    or have_same_sign(@side_of(edge.from), @side_of(edge.to))
+  prove every places: Places { not (is_clear and coincide(self, edge, places)) } by {
+    spans_differ(@start.x, @end.x, @end.scale, edge.from.x, edge.to.x, places)
+    spans_differ(@start.y, @end.y, @end.scale, edge.from.y, edge.to.y, places)
+    leg_stays_on_one_side(self, edge, places)
+    edge_stays_on_one_side(self, edge, places)
+  }
+
+  is_clear
+}
+
+// Whether the span from `start` to `end / scale` has nothing in common with that from `a` to `b`.
+fn are_apart(start: Int, end: Int, scale: Int, a: Int, b: Int) -> Bool {
+  (low, high) = (min(a, b), max(a, b))
+  (start < low and end < low * scale) or (start > high and end > high * scale)
+}
+
+fn have_same_sign(a: Int, b: Int) -> Bool { (a > 0 and b > 0) or (a < 0 and b < 0) }
+
+// This is positive for a point to the left of the leg's line, and negative for one to its right.
+fn Leg.side_of(self, point: Point) -> Int {
+  (@end.x - @start.x * @end.scale) * (point.y - @start.y)
+    - (@end.y - @start.y * @end.scale) * (point.x - @start.x)
+}
+
+// A blend of two positive numbers is positive.
+proof fn blend_is_positive(a: Int, b: Int, part: Int, whole: Int) {
+  require 0 <= part <= whole, whole > 0
+  claim if a > 0 and b > 0 { (whole - part) * a + part * b > 0 }
+  claim if a < 0 and b < 0 { (whole - part) * a + part * b < 0 }
+  claim if a >= 0 and b >= 0 { (whole - part) * a + part * b >= 0 }
+}
+
+proof fn spans_differ(start: Int, end: Int, scale: Int, from: Int, to: Int, places: Places) {
+  require scale > 0
+  claim if are_apart(start, end, scale, from, to) { not agree(start, end, scale, from, to, places) }
+
+  (low, high) = (min(from, to), max(from, to))
+  blend_is_positive((start - low) * scale, end - low * scale, places.step, places.steps)
+  blend_is_positive((start - high) * scale, end - high * scale, places.step, places.steps)
+  blend_is_positive((from - low) * scale, (to - low) * scale, places.at, places.steps)
+  blend_is_positive((high - from) * scale, (high - to) * scale, places.at, places.steps)
+}
+
+proof fn leg_stays_on_one_side(leg: Leg, edge: Edge, places: Places) {
+  claim if have_same_sign(edge.height_of(leg.start), edge.exact_height_of(leg.end)) {
+    not coincide(leg, edge, places)
+  }
+
+  blend_is_positive(
+    edge.height_of(leg.start) * leg.end.scale,
+    edge.exact_height_of(leg.end),
+    places.step,
+    places.steps,
+  )
+}
+
+proof fn edge_stays_on_one_side(leg: Leg, edge: Edge, places: Places) {
+  claim if have_same_sign(leg.side_of(edge.from), leg.side_of(edge.to)) {
+    not coincide(leg, edge, places)
+  }
+
+  (start, end, at, steps) = (leg.start, leg.end, places.at, places.steps)
+  (dx, dy) = (end.x - start.x * end.scale, end.y - start.y * end.scale)
+  x = (steps - at) * edge.from.x + at * edge.to.x - steps * start.x
+  y = (steps - at) * edge.from.y + at * edge.to.y - steps * start.y
+  blend_is_positive(leg.side_of(edge.from), leg.side_of(edge.to), at, steps)
+  prove (steps - at) * leg.side_of(edge.from) + at * leg.side_of(edge.to) == dx * y - dy * x
+  if coincide(leg, edge, places) { parallel(x, y, end.scale, dx, dy, places.step) }
+}
+
+// If a multiple of (x, y) is a multiple of (dx, dy), the two are parallel.
+proof fn parallel(x: Int, y: Int, scale: Int, dx: Int, dy: Int, step: Int) {
+  require scale > 0, x * scale == dx * step, y * scale == dy * step
+  claim dx * y == dy * x
+
+  multiply_both_sides(x * scale, dx * step, dy)
+  multiply_both_sides(y * scale, dy * step, dx)
+}

@@ -1,0 +1,41 @@
+// Points and lines in the hall's section, in decimetres, with y pointing up. All of it is worked
+// in whole numbers, so no rounding can let a path slip through a corner.
+
+pub type Coordinate = Int where 0 <= it <= 500
+
+pub data Point { x: Coordinate, y: Coordinate }
+
+// The point (x / scale, y / scale). Sound seldom bounces at a whole decimetre.
+pub data ExactPoint { x: Int, y: Int, scale: Int } where scale > 0
+
+pub fn Point.exact(self) -> ExactPoint { ExactPoint { x: @x, y: @y, scale: 1 } }
+
+pub fn squared_distance(a: Point, b: Point) -> Int {
+  (b.x - a.x) * (b.x - a.x) + (b.y - a.y) * (b.y - a.y)
+}
+
+// The face of something solid. Going from `from` to `to`, the air is on the left.
+pub data Edge { from: Point, to: Point } where from != to
+
+pub fn Edge.dx(self) -> Int { @to.x - @from.x }
+pub fn Edge.dy(self) -> Int { @to.y - @from.y }
+pub fn Edge.squared_length(self) -> Int { squared_distance(@from, @to) }
+
+// How far a point is in front of the edge's line, times the edge's length. It's negative behind it.
+pub fn Edge.height_of(self, point: Point) -> Int {
+  @dx() * (point.y - @from.y) - @dy() * (point.x - @from.x)
+}
+
+// How far along the edge's line a point is, times the edge's length.
+pub fn Edge.reach_of(self, point: Point) -> Int {
+  @dx() * (point.x - @from.x) + @dy() * (point.y - @from.y)
+}
+
+// The same two measures for an exact point. They're multiplied by its scale as well.
+pub fn Edge.exact_height_of(self, point: ExactPoint) -> Int {
+  @dx() * (point.y - @from.y * point.scale) - @dy() * (point.x - @from.x * point.scale)
+}
+
+pub fn Edge.exact_reach_of(self, point: ExactPoint) -> Int {
+  @dx() * (point.x - @from.x * point.scale) + @dy() * (point.y - @from.y * point.scale)
+}
