@@ -39,3 +39,12 @@ pub fn Edge.exact_height_of(self, point: ExactPoint) -> Int {
 pub fn Edge.exact_reach_of(self, point: ExactPoint) -> Int {
   @dx() * (point.x - @from.x * point.scale) + @dy() * (point.y - @from.y * point.scale)
 }
+
+// The point that's `part / whole` of the way along the edge's line.
+pub fn Edge.point_along(self, part: Int, whole: Int) -> ExactPoint {
+  require whole > 0
+  claim result.scale == whole and @exact_height_of(result) == 0
+  claim @exact_reach_of(result) == part * @squared_length()
+
+  ExactPoint { x: @from.x * whole + @dx() * part, y: @from.y * whole + @dy() * part, scale: whole }
+}
