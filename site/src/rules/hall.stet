@@ -3,12 +3,12 @@
 import ./geometry { Coordinate, Edge, Point }
 
 pub const width = 360
-pub const height = 245
+pub const height = 238
 
 // What a surface belongs to, for saying what's in the way.
 pub table Structure | label: Str {
   shell             | "the wall"
-  ceiling           | "the ceiling"
+  vault             | "the rim of the dome"
   minbar            | "the minbar"
   platform          | "the muezzin's platform"
   lower_gallery     | "the lower gallery"
@@ -27,24 +27,27 @@ fn corner(x: Coordinate, y: Coordinate, name: Str, structure: Structure) -> Corn
 // The outline of the air goes anticlockwise, which keeps the air on the left of each surface.
 const room: List<Corner> = minbar()
   + [corner(38, 0, "Floor", :shell), corner(width, 0, "Rear wall, low", :shell)]
-  + gallery("Lower gallery", 285, 42, :lower_gallery)
-  + [corner(width, 46, "Rear wall, middle", :shell)]
-  + gallery("Upper gallery", 315, 88, :upper_gallery)
+  + gallery("Lower gallery", 285, 36, :lower_gallery)
+  + [corner(width, 40, "Rear wall, middle", :shell)]
+  + gallery("Upper gallery", 310, 74, :upper_gallery)
   + [
-    corner(width, 92, "Rear wall, high", :shell),
-    corner(width, 130, "Rear ceiling", :ceiling),
-    corner(275, 130, "Drum, rear", :ceiling),
-    corner(275, 145, "Dome facet 8", :ceiling),
-    corner(266, 181, "Dome facet 7", :ceiling),
-    corner(243, 211, "Dome facet 6", :ceiling),
-    corner(213, 233, "Dome facet 5", :ceiling),
-    corner(180, height, "Dome facet 4", :ceiling),
-    corner(147, 233, "Dome facet 3", :ceiling),
-    corner(117, 211, "Dome facet 2", :ceiling),
-    corner(94, 181, "Dome facet 1", :ceiling),
-    corner(85, 145, "Drum, front", :ceiling),
-    corner(85, 130, "Front ceiling", :ceiling),
-    corner(0, 130, "Qibla wall", :shell),
+    corner(width, 78, "Rear wall, high", :shell),
+    corner(width, 102, "Rear half-dome, low", :vault),
+    corner(345, 133, "Rear half-dome, middle", :vault),
+    corner(314, 151, "Rear half-dome, crown", :vault),
+    corner(270, 155, "Drum, rear", :vault),
+    corner(270, 165, "Dome facet 7", :vault),
+    corner(259, 198, "Dome facet 6", :vault),
+    corner(234, 224, "Dome facet 5", :vault),
+    corner(199, height, "Dome facet 4", :vault),
+    corner(161, height, "Dome facet 3", :vault),
+    corner(126, 224, "Dome facet 2", :vault),
+    corner(101, 198, "Dome facet 1", :vault),
+    corner(90, 165, "Drum, front", :vault),
+    corner(90, 155, "Front half-dome, crown", :vault),
+    corner(46, 151, "Front half-dome, middle", :vault),
+    corner(15, 133, "Front half-dome, low", :vault),
+    corner(0, 102, "Qibla wall", :shell),
   ]
 
 // The platform stands free in the air, so its outline goes clockwise.

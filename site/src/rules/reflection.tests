@@ -15,12 +15,10 @@ test "the bounce is nearer to whoever is closer to the surface" {
 }
 
 test "a blockage says what's in the way, and on which half of the journey" {
-  expect outcome("Rear wall, middle", 100, 100, 330, 11) is :beyond_end(_)
-  expect outcome("Rear ceiling", 200, 16, 340, 11) is :beyond_end(_)
-  expect outcome("Rear ceiling", 260, 16, 320, 11) is :blocked(back)
+  expect outcome("Qibla wall", 10, 46, 340, 11) is :blocked(back)
     and back.half == :back
-    and back.obstacle.structure == :lower_gallery
-  expect outcome("Rear ceiling", 320, 11, 260, 16) is :blocked(out) and out.half == :outward
+    and back.obstacle.structure == :platform
+  expect outcome("Qibla wall", 340, 11, 10, 46) is :blocked(out) and out.half == :outward
 }
 
 test "a surface reflects nothing to someone behind it, or level with it" {
@@ -29,7 +27,7 @@ test "a surface reflects nothing to someone behind it, or level with it" {
 }
 
 test "a bounce that's exactly in a corner isn't a path" {
-  expect outcome("Front ceiling", 65, 16, 105, 16) is :beyond_end(point) and is_at(point, 85, 130)
+  expect outcome("Floor", 28, 40, 48, 40) is :beyond_end(point) and is_at(point, 38, 0)
 }
 
 // The rest is a second way to find paths, by mirroring the speaker and working in floats.

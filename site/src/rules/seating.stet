@@ -9,8 +9,8 @@ pub table Level | phrase: Str            | height: Int | first: Int | last: Int 
   minbar        | "on the minbar"        | 30          | 10         | 10
   floor         | "on the floor"         | 0           | 45         | 350
   platform      | "on the platform"      | 30          | 145        | 185
-  lower_gallery | "in the lower gallery" | 46          | 295        | 350
-  upper_gallery | "in the upper gallery" | 92          | 325        | 350
+  lower_gallery | "in the lower gallery" | 40          | 295        | 350
+  upper_gallery | "in the upper gallery" | 78          | 320        | 350
 }
 
 pub data Place { level: Level, x: Int } where level.first <= x <= level.last

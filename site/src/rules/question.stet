@@ -1,0 +1,110 @@
+// One surface that the trainee is asked about, and how her answer is marked. A spot on a surface is
+// a whole number of decimetres from its start.
+import ./geometry { Edge, ExactPoint, Point }
+import ./hall { Surface }
+import ./reflection { Outcome }
+import ./seating { Seating }
+
+// A mark that's within a metre of the bounce is right.
+pub const tolerance = 10
+
+pub type Answer = spot(Int) | no_path
+
+pub type Verdict =
+  | on_target
+  | rightly_ruled_out
+  | off_target(decimetres: Int)
+  | overlooked  // She said that there was no path, but there is.
+  | imagined    // She marked a spot, but there's no path.
+
+pub fn Verdict.is_right(self) -> Bool { self is :on_target | :rightly_ruled_out }
+
+pub type Question {
+  pub readonly surface: Surface,
+  pub readonly seating: Seating,
+  pub readonly outcome: Outcome,
+}
+
+pub fn Question.new(surface: Surface, seating: Seating) -> Question {
+  Question {
+    surface,
+    seating,
+    outcome: reflection.reflect(surface, seating.mouth(), seating.ear()),
+  }
+}
+
+pub fn Question.is_heard(self) -> Bool { @outcome is :heard(_) }
+pub fn Question.is_blocked(self) -> Bool { @outcome is :blocked(_) }
+
+pub fn Question.true_spot(self) -> Int? {
+  if @outcome is :heard(path) { spot_of(@surface.edge, path.bounce) } else { none }
+}
+
+pub fn Question.judge(self, answer: Answer) -> Verdict {
+  claim result.is_right() == match answer {
+    :spot(spot) => @true_spot() is some(truth) and -10 <= spot - truth <= 10
+    :no_path => not @is_heard()
+  }
+
+  match (answer, @true_spot()) {
+    (:spot(spot), some(truth)) => {
+      miss = (spot - truth).abs()
+      if miss <= tolerance { :on_target } else { :off_target(miss) }
+    }
+    (:spot(_), none) => :imagined
+    (:no_path, some(_)) => :overlooked
+    (:no_path, none) => :rightly_ruled_out
+  }
+}
+
+// The spot at the far end of an edge.
+pub fn last_spot(edge: Edge) -> Int { edge.squared_length().isqrt() }
+
+// The spot that's level with a point, which may be past either end of the edge.
+pub fn spot_of(edge: Edge, point: ExactPoint) -> Int {
+  length = F64(edge.squared_length()).sqrt()
+  (F64(edge.exact_reach_of(point)) / F64(point.scale) / length).round().to_int_clamped()
+}
+
+// Whether the answer can be judged by eye. It can't if the surface is tiny, if sound only skims it,
+// or if a nod of someone's head would change the answer.
+pub fn Question.is_fair(self) -> Bool {
+  edge = @surface.edge
+  if last_spot(edge) < shortest_surface { return false }
+  match @outcome {
+    :heard(path) =>
+      spare_length(edge, path.bounce) >= margin and not @is_skimming() and @is_steady()
+    :blocked(blockage) => spare_length(edge, blockage.bounce) >= margin and @is_steady()
+    // If it missed by much more than this, nobody would be tempted.
+    :beyond_end(point) => -90 <= spare_length(edge, point) <= -30
+    :faces_away => false
+  }
+}
+
+const shortest_surface = 30
+const margin = 3
+
+// How far a point is from the edge's nearer end. It's negative if the point is past that end.
+fn spare_length(edge: Edge, point: ExactPoint) -> Int {
+  spot = spot_of(edge, point)
+  min(spot, last_spot(edge) - spot)
+}
+
+// Whether the sound meets the surface at a slope of less than one in eight.
+fn Question.is_skimming(self) -> Bool {
+  (edge, mouth, ear) = (@surface.edge, @seating.mouth(), @seating.ear())
+  (edge.reach_of(ear) - edge.reach_of(mouth)).abs()
+    > 8 * (edge.height_of(mouth) + edge.height_of(ear))
+}
+
+fn Question.is_steady(self) -> Bool {
+  [(margin, 0), (-margin, 0), (0, margin), (0, -margin)].all(((dx, dy)) => {
+    (mouth, ear) = (@seating.mouth(), @seating.ear())
+    nudged = reflection.reflect(
+      @surface,
+      Point { x: mouth.x + dx, y: mouth.y + dy },
+      Point { x: ear.x + dx, y: ear.y + dy },
+    )
+    (nudged is :heard(_)) == @is_heard()
+  })
+}
