@@ -1,7 +1,7 @@
 // Judging the order in which someone thinks that reflections arrive.
 
 // Arrivals that are this close, or closer, are too close to tell apart.
-pub const tie_ms = 3
+pub const tie_ms = 5
 
 pub fn are_tied(a: Int, b: Int) -> Bool { (a - b).abs() <= tie_ms }
 
@@ -9,7 +9,7 @@ pub fn are_tied(a: Int, b: Int) -> Bool { (a - b).abs() <= tie_ms }
 // judged, and not just neighbours, or a chain of ties could carry a late arrival to the front.
 pub fn is_accepted(delays: [Int]) -> Bool {
   claim result == every later in 0..delays.size {
-    every earlier in 0..later { delays[earlier] - delays[later] <= 3 }
+    every earlier in 0..later { delays[earlier] - delays[later] <= 5 }
   }
 
   first_mistake(delays) is none
@@ -18,9 +18,9 @@ pub fn is_accepted(delays: [Int]) -> Bool {
 // The positions of two arrivals that are clearly the wrong way round.
 pub fn first_mistake(delays: [Int]) -> (Size, Size)? {
   claim match result {
-    some((earlier, later)) => earlier < later < delays.size and delays[earlier] - delays[later] > 3
+    some((earlier, later)) => earlier < later < delays.size and delays[earlier] - delays[later] > 5
     none => every later in 0..delays.size {
-      every earlier in 0..later { delays[earlier] - delays[later] <= 3 }
+      every earlier in 0..later { delays[earlier] - delays[later] <= 5 }
     }
   }
 

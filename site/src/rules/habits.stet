@@ -1,0 +1,128 @@
+// Three shortcuts that trainees take, how to tell one from an attempt, and what makes each fail.
+import ./geometry { ExactPoint }
+import ./question { Question, last_spot, spot_of, tolerance }
+import ./ranking
+import ./reflection { Half }
+import ./round { Arrival, Attempt, Letter, Round }
+import ./timing { Journey }
+
+pub type Habit = midpoint | obstacles | half_journey
+
+pub type Sign = shown | avoided
+
+// Whether a round is one in which the habit gives a wrong answer.
+pub fn is_trap(round: Round, habit: Habit) -> Bool {
+  match habit {
+    :midpoint => round.questions.any(it => defeats_midpoint(it))
+    :obstacles => round.questions.any(it => it.is_blocked())
+    :half_journey => defeats_both_halves(round.arrivals())
+  }
+}
+
+// What a finished attempt says about a habit. It says nothing if the habit would have done as well,
+// or if she went wrong in some other way.
+pub fn sign_of(attempt: Attempt, habit: Habit) -> Sign? {
+  match habit {
+    :midpoint => midpoint_sign(attempt)
+    :obstacles => obstacles_sign(attempt)
+    :half_journey => half_journey_sign(attempt)
+  }
+}
+
+// "The midpoint" may be halfway between the two people, or the middle of the surface.
+pub fn midpoints(question: Question) -> [Int; 2] {
+  (edge, mouth, ear) = (question.surface.edge, question.seating.mouth(), question.seating.ear())
+  halfway = spot_of(edge, ExactPoint { x: mouth.x + ear.x, y: mouth.y + ear.y, scale: 2 })
+  [halfway.clamp(0, last_spot(edge)), last_spot(edge) / 2]
+}
+
+// Both midpoints are wrong here, with a little to spare for an unsteady hand.
+pub fn defeats_midpoint(question: Question) -> Bool {
+  truth = question.true_spot() else return false
+  midpoints(question).all(spot => (spot - truth).abs() > tolerance + 2)
+}
+
+// The middle of a long surface is harder to find by eye, so it's given more room.
+fn is_at_a_midpoint(question: Question, spot: Int) -> Bool {
+  reach = max(tolerance, last_spot(question.surface.edge) / 20)
+  midpoints(question).any(middle => (spot - middle).abs() <= reach)
+}
+
+// The habit shows when most of her marks are at a midpoint, and that has cost her one.
+fn midpoint_sign(attempt: Attempt) -> Sign? {
+  var marks = 0, central = 0, is_costly = false, has_escaped = false
+  for letter in Letter.all {
+    question = attempt.round.question(letter)
+    some(:spot(spot)) = attempt.answer(letter) else continue
+    if not question.is_heard() { continue }
+    is_right = question.judge(:spot(spot)).is_right()
+    marks += 1
+    if is_at_a_midpoint(question, spot) {
+      central += 1
+      is_costly = is_costly or not is_right
+    }
+
+    has_escaped = has_escaped or (is_right and defeats_midpoint(question))
+  }
+
+  if is_costly and 2 * central > marks { return :shown }
+  if has_escaped and not is_costly { :avoided } else { none }
+}
+
+fn obstacles_sign(attempt: Attempt) -> Sign? {
+  blocked = Letter.all.filter(letter => attempt.round.question(letter).is_blocked())
+  if blocked.is_empty() { return none }
+  if blocked.any(letter => attempt.answer(letter) is some(:spot(_))) { :shown } else { :avoided }
+}
+
+fn half_journey_sign(attempt: Attempt) -> Sign? {
+  if attempt.is_ranked_right() {
+    return if defeats_both_halves(attempt.order) { :avoided } else { none }
+  }
+
+  if counted_half(attempt.order) is none { none } else { :shown }
+}
+
+// The half of the journey that would put the arrivals in this order, if either would.
+pub fn counted_half(order: [Arrival]) -> Half? {
+  Half.all.first_where(half => ranking.is_accepted(order.map(it => half_ms(it.journey, half))))
+}
+
+fn half_ms(journey: Journey, half: Half) -> Int {
+  (if half == :outward { journey.outward } else { journey.back }) / timing.micrometres_per_ms
+}
+
+fn defeats_both_halves(arrivals: [Arrival]) -> Bool {
+  misleads(arrivals, :outward) and misleads(arrivals, :back)
+}
+
+// Whether one arrival is clearly ahead of another over this half, and yet clearly arrives later.
+fn misleads(arrivals: [Arrival], half: Half) -> Bool {
+  arrivals.any(a => arrivals.any(b => {
+    half_ms(a.journey, half) + ranking.tie_ms < half_ms(b.journey, half)
+      and a.journey.delay_ms > b.journey.delay_ms + ranking.tie_ms
+  }))
+}
+
+// Someone who's right about everything is never said to have a bad habit.
+pub proof fn never_blames_a_right_answer(attempt: Attempt, habit: Habit) {
+  require attempt.is_ranked_right()
+  require every letter: Letter {
+    attempt.verdict(letter) is some(verdict) and verdict.is_right()
+  }
+
+  claim sign_of(attempt, habit) != some(:shown)
+}
+
+// Where a round is set against counting half the journey, an order that comes from doing so is
+// wrong.
+pub proof fn half_the_journey_fails(order: [Arrival]) {
+  require defeats_both_halves(order), counted_half(order) is not none
+  claim not ranking.is_accepted(round.delays(order))
+}
+
+// Where a surface is set against the midpoint, a mark at either midpoint is wrong.
+pub proof fn the_midpoint_fails(question: Question) {
+  require defeats_midpoint(question)
+  claim every spot in midpoints(question) { not question.judge(:spot(spot)).is_right() }
+}

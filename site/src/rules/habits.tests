@@ -1,0 +1,66 @@
+import ./hall
+import ./question { Answer }
+import ./seating { Place, Seating }
+
+// Out and back in metres, and then the delay: A is 1.0 + 21.7, 6 ms. B is 12.8 + 19.6, 34 ms.
+// C is 35.0 + 14.5, 84 ms. D is 17.1 + 4.1, 1 ms.
+fn sample() -> Round {
+  seating = Seating {
+    speaker: Place { level: :minbar, x: 10 },
+    listener: Place { level: :floor, x: 215 },
+  }
+
+  names = ["Qibla wall", "Front half-dome, crown", "Rear wall, low", "Floor"]
+  Round(seating, names.map(name => hall.surface_named(name)))
+}
+
+fn marked(round: Round, choose: fn(Question) -> Answer) -> Attempt {
+  var attempt = Attempt(round)
+  for letter in Letter.all { attempt.give(letter, choose(round.question(letter))) }
+
+  attempt
+}
+
+fn rightly(question: Question) -> Answer {
+  if question.true_spot() is some(spot) { :spot(spot) } else { :no_path }
+}
+
+fn ranked(letters: [Letter]) -> Attempt {
+  Attempt { round: sample(), order: letters.filter_map(letter => sample().arrival(letter)) }
+}
+
+test "the midpoint is halfway between the people, or the middle of the surface" {
+  // The floor runs from 38 to 360, and the people are at 10 and 215.
+  expect midpoints(sample().question(:d)) == [75, 161]
+  for which in 0..2 {
+    attempt = marked(sample(), question => :spot(midpoints(question)[which]))
+    expect sign_of(attempt, :midpoint) == some(:shown)
+  }
+
+  expect sign_of(marked(sample(), rightly), :midpoint) == some(:avoided)
+}
+
+test "marks that are wrong in some other way say nothing about the midpoint" {
+  expect sign_of(marked(sample(), _ => :spot(0)), :midpoint) is none
+  expect sign_of(marked(sample(), _ => :no_path), :midpoint) is none
+}
+
+test "marking a blocked surface shows that obstacles were ignored" {
+  expect sign_of(marked(round.opening(), _ => :spot(5)), :obstacles) == some(:shown)
+  expect sign_of(marked(round.opening(), rightly), :obstacles) == some(:avoided)
+  expect sign_of(marked(sample(), _ => :spot(5)), :obstacles) is none
+}
+
+test "ranking by either half of the journey shows, and another wrong order doesn't" {
+  expect counted_half(ranked([:a, :b, :d, :c]).order) == some(:outward)
+  expect counted_half(ranked([:d, :c, :b, :a]).order) == some(:back)
+  expect sign_of(ranked([:a, :b, :d, :c]), :half_journey) == some(:shown)
+  expect sign_of(ranked([:d, :c, :b, :a]), :half_journey) == some(:shown)
+  expect sign_of(ranked([:c, :b, :a, :d]), :half_journey) is none
+  expect sign_of(ranked([:d, :a, :b, :c]), :half_journey) == some(:avoided)
+}
+
+test "a round is only a trap for the habits that it defeats" {
+  expect Habit.all.map(habit => is_trap(sample(), habit)) == [true, false, true]
+  expect Habit.all.map(habit => is_trap(round.opening(), habit)) == [false, true, false]
+}

@@ -1,0 +1,71 @@
+// A round asks about four surfaces, with the speaker and the listener in one pair of places.
+import ./hall
+import ./question { Answer, Question, Verdict }
+import ./ranking
+import ./reflection { Path }
+import ./seating { Place, Seating }
+import ./timing { Journey }
+
+pub table Letter | label: Str {
+  a              | "A"
+  b              | "B"
+  c              | "C"
+  d              | "D"
+}
+
+pub data Round { seating: Seating, questions: List<Question> } where questions.size == 4
+
+pub fn Round.new(seating: Seating, surfaces: [hall.Surface]) -> Round {
+  Round { seating, questions: surfaces.map(surface => Question(surface, seating)) }
+}
+
+// Everyone starts here. It has an echo from the dome, an obstacle, and well-spaced arrivals.
+pub fn opening() -> Round {
+  seating = Seating {
+    speaker: Place { level: :minbar, x: 10 },
+    listener: Place { level: :floor, x: 230 },
+  }
+
+  names = ["Front half-dome, crown", "Dome facet 5", "Rear half-dome, low", "Floor"]
+  Round(seating, names.map(name => hall.surface_named(name)))
+}
+
+pub fn Round.question(self, letter: Letter) -> read Question { @questions[Int(letter)] }
+
+pub data Arrival { key letter: Letter, path: Path, journey: Journey }
+
+pub fn Round.arrival(self, letter: Letter) -> Arrival? {
+  path = try @question(letter).outcome.path()
+  Arrival { letter, path, journey: Journey(path) }
+}
+
+// The reflections that reach the listener, by letter.
+pub fn Round.arrivals(self) -> List<Arrival> { Letter.all.filter_map(letter => @arrival(letter)) }
+
+pub fn Round.earliest_first(self) -> List<Arrival> {
+  @arrivals().sorted_by(arrival => arrival.journey.full())
+}
+
+pub fn delays(arrivals: [Arrival]) -> List<Int> { arrivals.map(it => it.journey.delay_ms) }
+
+// What the trainee has made of a round so far. `order` has the arrival that she thinks is first at
+// its front.
+pub data Attempt { round: Round, answers: [Answer?; 4] = [none; 4], order: List<Arrival> }
+
+pub fn Attempt.new(round: Round) -> Attempt { Attempt { round, order: round.arrivals() } }
+
+pub fn Attempt.answer(self, letter: Letter) -> Answer? { @answers[Int(letter)] }
+
+pub fn Attempt.give(edit self, letter: Letter, answer: Answer?) { @answers[Int(letter)] = answer }
+
+pub fn Attempt.unanswered(self) -> List<Letter> { Letter.all.filter(it => @answer(it) is none) }
+
+pub fn Attempt.verdict(self, letter: Letter) -> Verdict? {
+  @round.question(letter).judge(try @answer(letter))
+}
+
+pub fn Attempt.right_marks(self) -> Int {
+  Letter.all.count(letter => @verdict(letter) is some(verdict) and verdict.is_right())
+}
+
+pub fn Attempt.is_ranked_right(self) -> Bool { ranking.is_accepted(delays(@order)) }
