@@ -93,6 +93,11 @@ pub fn paths_between(speaker: Point, listener: Point) -> List<Path> {
   hall.surfaces.filter_map(surface => reflect(surface, speaker, listener).path())
 }
 
+// Whether the direct sound gets through.
+pub fn is_in_sight(speaker: Point, listener: Point) -> Bool {
+  hall.surfaces.all(surface => Leg { start: speaker, end: listener.exact() }.clears(surface.edge))
+}
+
 pub fn Outcome.path(self) -> Path? {
   if self is :heard(path) { path } else { none }
 }
