@@ -1,4 +1,5 @@
 // Three shortcuts that trainees take, how to tell one from an attempt, and what makes each fail.
+import json { Json }
 import ./geometry { ExactPoint }
 import ./question { Question, last_spot, spot_of, tolerance }
 import ./ranking
@@ -7,6 +8,7 @@ import ./round { Arrival, Attempt, Letter, Round }
 import ./timing { Journey }
 
 pub type Habit = midpoint | obstacles | half_journey
+pub Habit is Json
 
 pub type Sign = shown | avoided
 

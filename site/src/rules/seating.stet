@@ -1,4 +1,5 @@
 // Where people can be. The speaker stands, and the listener kneels.
+import json { Json }
 import ./geometry { Point }
 
 const mouth_height = 16
@@ -13,7 +14,10 @@ pub table Level | phrase: Str            | height: Int | first: Int | last: Int 
   upper_gallery | "in the upper gallery" | 78          | 320        | 350
 }
 
+pub Level is Json
+
 pub data Place { level: Level, x: Int } where level.first <= x <= level.last
+pub Place is Json
 
 pub const places: List<Place> = Level.all.flat_map(level => {
   List.filled_by((level.last - level.first) / 5 + 1, i => Place { level, x: level.first + 5 * i })
@@ -24,6 +28,7 @@ pub fn Place.text(self) -> Text {
 }
 
 pub data Seating { speaker: Place, listener: Place }
+pub Seating is Json
 
 pub fn Seating.mouth(self) -> Point {
   Point { x: @speaker.x, y: @speaker.level.height + mouth_height }

@@ -1,0 +1,59 @@
+// All that's remembered between visits: the coach's beliefs, this set's scores, and enough to
+// rebuild the round that comes next.
+import json { Json }
+import ./coach { Aim, Coach }
+import ./habits { Habit }
+import ./planner
+import ./round { Attempt, Round, opening }
+import ./seating { Seating }
+
+pub const rounds_per_set = 8
+
+pub type MarkCount = Int where 0 <= it <= 4
+
+pub data Score { right_marks: MarkCount, is_ranked_right: Bool, habits_shown: List<Habit> }
+Score is Json
+
+pub data Progress {
+  coach: Coach = Coach {},
+  scores: List<Score> = [],
+  rounds_played: Size = 0,
+  last_seating: Seating? = none,
+  seed: Int = 0,
+} where scores.size <= rounds_per_set
+
+pub Progress is Json
+
+pub fn Progress.aim(self) -> Aim { @coach.aim(@rounds_played) }
+
+pub fn Progress.next_round(self) -> Round {
+  claim if @last_seating is not none and @aim() is :challenge(habit) {
+    habits.is_trap(result, habit)
+  }
+
+  previous = @last_seating else return opening()
+  planner.plan(@aim().habit(), previous, @seed) else panic("every aim has a round to move to")
+}
+
+pub fn Progress.is_set_over(self) -> Bool { @scores.size == rounds_per_set }
+
+// `seed` decides which round comes next, of those that would suit.
+pub fn Progress.record(edit self, attempt: Attempt, seed: Int) {
+  var habits_shown = List<Habit>()
+  for habit in Habit.all {
+    sign = habits.sign_of(attempt, habit) else continue
+    @coach.observe(habit, sign)
+    if sign == :shown { habits_shown.push(habit) }
+  }
+
+  if @is_set_over() { @scores.clear() }
+  @scores.push(Score {
+    right_marks: attempt.right_marks(),
+    is_ranked_right: attempt.is_ranked_right(),
+    habits_shown,
+  })
+
+  @rounds_played += 1
+  @last_seating = attempt.round.seating
+  @seed = seed
+}

@@ -1,0 +1,82 @@
+// Imaginary trainees, each with one habit or none, play through the drill.
+import ./question { Answer, Question, spot_of }
+import ./round { Arrival, Letter }
+
+type Trainee = careful | halfway | surface_middle | sees_through | outward_only | back_only
+
+fn mark(trainee: Trainee, question: Question) -> Answer {
+  if trainee == :sees_through and question.outcome is :blocked(blockage) {
+    return :spot(spot_of(question.surface.edge, blockage.bounce))
+  }
+
+  truth = question.true_spot() else return :no_path
+  match trainee {
+    :halfway => :spot(habits.midpoints(question)[0])
+    :surface_middle => :spot(habits.midpoints(question)[1])
+    else => :spot(truth)
+  }
+}
+
+table counted(trainee: Trainee, arrival: Arrival) -> Int {
+  :outward_only | _ => arrival.journey.outward
+  :back_only    | _ => arrival.journey.back
+  _             | _ => arrival.journey.full()
+}
+
+fn play(edit progress: Progress, trainee: Trainee, seed: Int) -> Attempt {
+  var attempt = Attempt(progress.next_round())
+  for letter in Letter.all {
+    attempt.give(letter, mark(trainee, attempt.round.question(letter)))
+  }
+
+  attempt.order.sort_by(arrival => counted(trainee, arrival))
+  progress.record(attempt, seed + progress.rounds_played)
+  attempt
+}
+
+test "a careful trainee gets full marks, and is cleared of every habit within a set" (seed: u16) {
+  var progress = Progress {}
+  for _ in 0..rounds_per_set {
+    expect progress.aim() is not :challenge(_) and not progress.is_set_over()
+    _ = play(edit progress, :careful, seed)
+  }
+
+  expect progress.is_set_over()
+  expect progress.scores.all(
+    it => it == Score { right_marks: 4, is_ranked_right: true, habits_shown: [] }
+  )
+  expect progress.coach == Coach { midpoint: :clear, obstacles: :clear, half_journey: :clear }
+
+  _ = play(edit progress, :careful, seed)
+  expect progress.scores.size == 1
+}
+
+const shortcuts: List<(Trainee, Habit)> = [
+  (:halfway, :midpoint), (:surface_middle, :midpoint), (:sees_through, :obstacles),
+  (:outward_only, :half_journey), (:back_only, :half_journey),
+]
+
+test "a habit is noticed within four rounds, costs her in each challenge, and can be overcome" (
+  seed: u16,
+  which: u8,
+) {
+  (trainee, habit) = shortcuts[which % 5]
+  var progress = Progress {}
+  for _ in 0..4 { _ = play(edit progress, trainee, seed) }
+
+  for _ in 0..2 {
+    expect progress.aim() == :challenge(habit)
+    attempt = play(edit progress, trainee, seed)
+    expect attempt.right_marks() < 4 or not attempt.is_ranked_right()
+  }
+
+  for _ in 0..2 {
+    expect progress.aim() == :challenge(habit)
+    _ = play(edit progress, :careful, seed)
+  }
+
+  expect progress.coach.standing(habit) == :overcome
+  expect Habit.all.all(
+    other => other == habit or progress.coach.standing(other) is :clear | :untested
+  )
+}
