@@ -14,13 +14,55 @@
 
 body { background: var(--night) }
 
-.app { max-width: 1600px; min-height: 100dvh; margin: auto; padding: 0 20px 20px; background: none }
+/* The page is no wider than lets the whole drawing fit in the window's height. */
+.app { max-width: max(1100px, (100dvh - 160px) * 1.4 + 450px); min-height: 100dvh; margin: auto; padding: 0 20px 20px; background: none }
 
 .masthead { display: flex; flex-wrap: wrap; align-items: center; justify-content: space-between; gap: 4px 24px; padding: 12px 0 }
 .masthead h1 { color: var(--ivory); font-size: 1.55rem; font-weight: 500 }
 
 .workbench { display: grid; grid-template-columns: minmax(0, 1fr) 390px; align-items: start; gap: 20px }
-.drawing { overflow: hidden; border: 1px solid var(--rule); border-radius: 14px; background: var(--panel) }
+.drawing, .panel { border: 1px solid var(--rule); border-radius: 14px; background: var(--panel) }
+.drawing { overflow: hidden; margin: 0 }
+.drawing figcaption { min-height: 4.4em; padding: 10px 16px; color: #c3cddd; font-size: 0.92rem; line-height: 1.45 }
+
+.panel { display: flex; flex-direction: column; gap: 12px; padding: 16px 18px 18px }
+.panel h2 { color: var(--ivory); font-size: 1.4rem; font-weight: 500 }
+.panel p { color: #c3cddd; line-height: 1.45 }
+.panel .hint { color: var(--muted-foreground); font-size: 0.88rem }
+
+/* Each surface has one colour, in the picture and beside it. */
+.tone-a { --tone: #ffb84d }
+.tone-b { --tone: #ff85a8 }
+.tone-c { --tone: #5cd3ff }
+.tone-d { --tone: #93e58f }
+
+.cards { display: grid; gap: 6px; margin: 0; padding: 0; list-style: none }
+
+.surface-card {
+  display: grid;
+  grid-template-columns: auto minmax(0, 1fr) auto;
+  align-items: center;
+  gap: 3px 10px;
+  margin: 0;
+  padding: 8px 10px;
+  border-radius: 10px;
+  background: var(--raised);
+}
+
+.title { font-weight: 600; line-height: 1.25 }
+.title small { display: block; color: var(--muted-foreground); font-weight: 400 }
+
+.letter {
+  display: grid;
+  flex: none;
+  place-items: center;
+  width: 26px;
+  height: 26px;
+  border-radius: 50%;
+  background: var(--tone);
+  color: var(--night);
+  font-weight: 700;
+}
 
 @media (max-width: 900px) {
   .app { padding: 0 10px 20px }

@@ -27,4 +27,14 @@ pub fn Face.new(edge: Edge) -> Face {
   Face { from, to, along, normal: Vector { x: along.y, y: -along.x } }
 }
 
-pub fn Face.middle(self) -> Vector { (@from + @to) / 2.0 }
+// The place that's this many decimetres along the face.
+pub fn Face.spot(self, spot: Int) -> Vector { @from + @along * F64(spot) }
+
+// How far along the face its nearest point to a place is.
+pub fn Face.nearest_spot(self, place: Vector) -> Int {
+  (place - @from).dot(@along).round().clamp(0.0, (@to - @from).length()).to_int_clamped()
+}
+
+pub fn Face.distance_to(self, place: Vector) -> F64 {
+  (@spot(@nearest_spot(place)) - place).length()
+}

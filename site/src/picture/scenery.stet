@@ -26,6 +26,7 @@ pub view Scenery() {
       <stop offset="0" stop-color="#1b3a52"/>
       <stop offset="1" stop-color="#0f2236"/>
     </radialGradient>
+    <clipPath id="air"><polygon points={room_points}/></clipPath>
   </defs>
   <Minaret x={12}/>
   <Minaret x={348}/>

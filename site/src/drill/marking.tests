@@ -1,0 +1,53 @@
+import test_tabs { css, open_tab, wait }
+import ../helpers { tap }
+
+with test_tabs
+
+test "a tap marks the nearest lettered surface, and a second tap moves the mark" {
+  tab = open_tab("/")
+  expect tab.is_visible("Still to answer: A, B, C and D.")
+  tap(tab, 188, 6)
+  expect tab.attribute(css(".tone-d .mark"), "transform") == some("translate(188,0)")
+  expect tab.is_visible("15.0 m from its left end")
+    and tab.is_visible("Still to answer: A, B and C.")
+  tap(tab, 100, -4)
+  expect tab.count(css(".mark")) == 1
+  expect tab.attribute(css(".tone-d .mark"), "transform") == some("translate(100,0)")
+}
+
+test "a tap in mid-air marks nothing, and says why" {
+  tab = open_tab("/")
+  tap(tab, 180, 100)
+  expect tab.count(css(".mark")) == 0
+  expect tab.has_text(css(".hint"), "That wasn't near a lettered surface.")
+}
+
+test "a slider moves the mark from left to right, even on the ceiling" {
+  tab = open_tab("/")
+  tab.type("Mark on A", "44")
+  expect tab.attribute(css(".tone-a .mark"), "transform") == some("translate(90,-155)")
+  expect tab.is_visible("4.4 m from its left end")
+}
+
+test "No path replaces a mark, and can be taken back" {
+  tab = open_tab("/")
+  tab.type("Mark on A", "10")
+  tab.click("No path for A")
+  expect tab.count(css(".mark")) == 0 and tab.count(css(".tone-a .ruled-out")) == 1
+  tab.click("No path for A")
+  expect tab.count(css(".ruled-out")) == 0 and tab.is_visible("Still to answer: A, B, C and D.")
+}
+
+test "a tap still lands on its place when the picture is zoomed in, and a drag marks nothing" {
+  tab = open_tab("/")
+  tab.click("Zoom in")
+  wait(1s)
+  helpers.point_to(tab, 180, 100)
+  tab.pointer_down()
+  helpers.point_to(tab, 180, 170)
+  tab.pointer_up()
+  wait(1s)
+  expect tab.count(css(".mark")) == 0 and tab.is_visible("Still to answer: A, B, C and D.")
+  tap(tab, 188, 6)
+  expect tab.attribute(css(".tone-d .mark"), "transform") == some("translate(188,0)")
+}
