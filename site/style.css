@@ -10,6 +10,8 @@
   --raised: #18263c;
   --rule: #27374f;
   --ivory: #fff6e0;
+  --right: #8fe0b0;
+  --wrong: #ff9c8a;
 }
 
 body { background: var(--night) }
@@ -26,8 +28,11 @@ body { background: var(--night) }
 .drawing figcaption { min-height: 4.4em; padding: 10px 16px; color: #c3cddd; font-size: 0.92rem; line-height: 1.45 }
 
 .panel { display: flex; flex-direction: column; gap: 12px; padding: 16px 18px 18px }
-.panel h2 { color: var(--ivory); font-size: 1.4rem; font-weight: 500 }
-.panel p { color: #c3cddd; line-height: 1.45 }
+.panel h2 { margin: 0; outline: none; color: var(--ivory); font: 500 1.45rem/1.2 var(--font-heading) }
+.panel p { margin: 0; color: #c3cddd; line-height: 1.45 }
+.panel button { font-weight: 600 }
+.panel button.small { border: 1px solid #3a4c68; background: #1f304a }
+.panel .primary { min-height: 42px; font-size: 1rem }
 .panel .hint { color: var(--muted-foreground); font-size: 0.88rem }
 
 /* Each surface has one colour, in the picture and beside it. */

@@ -1,3 +1,3 @@
-.surface-card input { grid-column: 2 / -1; width: 100%; height: 18px; margin: 0; accent-color: var(--tone) }
+.surface-card input { grid-column: 2 / -1; width: 100%; height: 18px; margin: 0; --primary: var(--tone) }
 .surface-card.unmarked input:not(:hover, :focus-visible) { opacity: 0.3 }
-.surface-card button[aria-pressed="true"] { border-color: var(--tone); background: var(--tone); color: var(--night) }
+li.surface-card button.small[aria-pressed="true"] { border-color: var(--tone); background: var(--tone); color: var(--night) }

@@ -4,6 +4,7 @@ import ../rules/geometry { Edge }
 import ../rules/question { last_spot }
 import ../rules/round { Letter }
 import ../words
+import ./advance { Advance }
 import ./session
 
 pub view MarkingOverlay() {
@@ -24,7 +25,7 @@ pub view MarkingOverlay() {
 pub view MarkingPanel() {
   live unanswered = session.attempt.unanswered().map(letter => Text(letter.label))
 
-  <h2>"Where does it bounce?"</h2>
+  <h2 id="step" tabindex="-1">"Where does it bounce?"</h2>
   <p>
     "Tap the spot on each lettered surface that sends the voice to the listener. If no sound gets there that way, choose "
     <b>"No path"</b> "."
@@ -41,6 +42,11 @@ pub view MarkingPanel() {
       "Still to answer: {words.listed(@unanswered)}."
     }
   </p>
+  <Advance
+    label="Check my marks"
+    disabled={not @unanswered.is_empty()}
+    on.press={session.check_marks()}
+  />
 }
 
 view SurfaceCard(letter: Letter) {

@@ -3,8 +3,11 @@ import extra/zoomable { Zoomable }
 import ../picture/frame
 import ../picture/people { People }
 import ../picture/stage { Stage }
+import ./explaining { ExplainingPanel }
 import ./marking { MarkingOverlay, MarkingPanel }
+import ./ordering { OrderingPanel }
 import ./session
+import ./verdicts { TruePaths }
 
 pub view Drill() {
   live people = session.attempt.round.seating
@@ -18,7 +21,7 @@ pub view Drill() {
           on.tap={session.tap(value)}
           on.point={session.point_at(value)}
         >
-          <MarkingOverlay/>
+          if session.step == :marking { <MarkingOverlay/> } else { <TruePaths/> }
           <People people={@people}/>
         </Stage>
       </Zoomable>
@@ -26,6 +29,12 @@ pub view Drill() {
         "Sound leaves a surface at the angle that it arrived. The dashed line stands square to the surface: at the right spot, it splits the angle between the speaker and the listener."
       </figcaption>
     </figure>
-    <section class="panel"><MarkingPanel/></section>
+    <section class="panel">
+      match session.step {
+        :marking => <MarkingPanel/>
+        :ordering => <OrderingPanel/>
+        :explaining => <ExplainingPanel/>
+      }
+    </section>
   </div>
 }

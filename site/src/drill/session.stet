@@ -1,9 +1,17 @@
 // The state of the drill, and each thing that the trainee can do to it.
+import storage
+import extra/sortable
 import ../picture/plane { Vector }
-import ../rules/round { Attempt, Letter, opening }
+import ../rules/progress { Progress }
+import ../rules/round { Attempt, Letter }
 import ./tapping { Target }
 
-pub var attempt = Attempt(opening())
+pub type Step = marking | ordering | explaining
+
+live saved = storage.slot("progress", Progress {})
+
+pub var step = Step.marking
+pub var attempt = Attempt(@saved.value.next_round())
 
 // The mark that was last placed or moved, or the one that a click would make.
 pub var guide: Target? = none
@@ -16,6 +24,7 @@ pub fn mark(letter: Letter, spot: Int) {
 }
 
 pub fn tap(place: Vector) {
+  if @step != :marking { return }
   if tapping.target_at(@attempt.round, place) is some(target) {
     mark(target.letter, target.spot)
   } else {
@@ -33,4 +42,29 @@ pub fn toggle_no_path(letter: Letter) {
   @attempt.give(letter, if @attempt.answer(letter) is some(:no_path) { none } else { :no_path })
   @guide = none
   @has_missed = false
+}
+
+pub fn check_marks() {
+  if @attempt.unanswered().is_empty() { go_to(:ordering) }
+}
+
+pub fn reorder(move: sortable.Move<Letter>) { move.apply(edit @attempt.order, it => it.letter) }
+
+pub fn check_order() {
+  if @step != :ordering { return }
+  (finished, seed) = (@attempt, Random.below(1_000_000))
+  @saved.change(it => it.record(finished, seed))
+  go_to(:explaining)
+}
+
+pub fn next_round() {
+  @attempt = Attempt(@saved.value.next_round())
+  (@guide, @has_missed) = (none, false)
+  go_to(:marking)
+}
+
+// The button that was pressed goes with its step, so the focus moves to the next one's heading.
+fn go_to(next: Step) {
+  @step = next
+  Window.focus("step")
 }

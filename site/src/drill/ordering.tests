@@ -1,0 +1,90 @@
+// The opening round's figures were worked out separately. A bounces at (85.47, 154.59) and is 33 ms
+// late, B at (214.22, 231.91) and 80 ms, and D at (187.54, 0) and 1 ms. A gallery blocks C.
+import test_tabs { css, open_tab, wait }
+import ../helpers { mark_opening, order, rank }
+
+with test_tabs
+
+test "marks can't be checked until all four are given, and no path is drawn until then" {
+  tab = open_tab("/")
+  mark_opening(tab)
+  tab.click("No path for C")
+  expect tab.is_disabled("Check my marks") and tab.count(css(".ray")) == 0
+  tab.click("No path for C")
+  tab.click("Check my marks")
+  expect tab.is_focused(css("h2", text: "Which arrives first?"))
+  expect tab.count(css(".ray")) == 3
+  expect tab.attribute(css(".tone-a .ray"), "points") == some("10,-46 85.47,-154.59 230,-11")
+  expect tab.attribute(css(".tone-b .ray"), "points") == some("10,-46 214.22,-231.91 230,-11")
+  expect tab.attribute(css(".tone-d .ray"), "points") == some("10,-46 187.54,0 230,-11")
+  expect tab.is_visible("4 of 4")
+}
+
+test "each kind of wrong answer is named" {
+  tab = open_tab("/")
+  tab.click("No path for A")
+  tab.type("Mark on B", "16")
+  tab.type("Mark on C", "10")
+  tab.type("Mark on D", "82")
+  tab.click("Check my marks")
+  expect tab.texts(css(".verdict")) == [
+    "You ruled this out, but it has a path",
+    "Your mark was on target",
+    "Your mark was 6.8 m off",
+    "You marked this, but there's no path",
+  ]
+  expect tab.is_visible("1 of 4") and tab.count(css(".verdict.right")) == 1
+  expect tab.is_visible("On the way back, the sound would hit the upper gallery.")
+}
+
+test "marks can't be moved once they've been checked" {
+  tab = open_tab("/")
+  mark_opening(tab)
+  tab.click("Check my marks")
+  helpers.tap(tab, 100, 0)
+  expect tab.attribute(css(".tone-d .mark"), "transform") == some("translate(188,0)")
+}
+
+test "the true order is accepted" {
+  tab = open_tab("/")
+  mark_opening(tab)
+  tab.click("Check my marks")
+  rank(tab, "DAB")
+  tab.click("Check my order")
+  expect tab.is_visible("That's the right order")
+  expect tab.texts(css(".finding")) == ["B is late enough to be an echo."]
+}
+
+test "a wrong order is told which pair was the wrong way round" {
+  tab = open_tab("/")
+  mark_opening(tab)
+  tab.click("Check my marks")
+  tab.drag("Move B", "Move A")
+  wait(1s)
+  expect order(tab) == "BAD"
+  tab.click("Check my order")
+  expect tab.is_visible("Not quite that order")
+  expect tab.has_text(css(".finding"), "You put B before A, but it arrives 47 ms later.")
+}
+
+test "a double click on one step's button doesn't finish the next step too" {
+  tab = open_tab("/")
+  mark_opening(tab)
+  tab.double_click("Check my marks")
+  expect tab.is_visible("Which arrives first?")
+}
+
+test "the next round moves both people and starts clean, and a reload comes back to it" {
+  tab = open_tab("/")
+  mark_opening(tab)
+  tab.click("Check my marks")
+  tab.click("Check my order")
+  tab.click("Next round")
+  expect tab.attribute(css(".speaker"), "transform") != some("translate(10,-46)")
+  expect tab.attribute(css(".listener"), "transform") != some("translate(230,-11)")
+  expect tab.is_visible("Still to answer: A, B, C and D.") and tab.count(css(".ray, .mark")) == 0
+
+  before = tab.screen()
+  tab.reload()
+  expect tab.screen() == before
+}
