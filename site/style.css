@@ -10,6 +10,7 @@
   --raised: #18263c;
   --rule: #27374f;
   --ivory: #fff6e0;
+  --echo: #ff6b5a;
   --right: #8fe0b0;
   --wrong: #ff9c8a;
 }
@@ -56,6 +57,8 @@ body { background: var(--night) }
 
 .title { font-weight: 600; line-height: 1.25 }
 .title small { display: block; color: var(--muted-foreground); font-weight: 400 }
+
+.echo-badge { padding: 1px 8px; border-radius: 99px; background: var(--echo); color: var(--night); font-size: 0.75rem; font-weight: 700 }
 
 .letter {
   display: grid;

@@ -7,3 +7,8 @@ test "the first screen has the speaker on the minbar and the listener on the flo
   expect tab.attribute(css(".speaker"), "transform") == some("translate(10,-46)")
   expect tab.attribute(css(".listener"), "transform") == some("translate(230,-11)")
 }
+
+test "the picture fills its frame" {
+  tab = open_tab("/")
+  expect tab.bounding_box(css(".stage")).width > tab.bounding_box(css(".drawing")).width - 3.0
+}

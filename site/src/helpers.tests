@@ -32,3 +32,10 @@ pub fn rank(tab: BrowserTab, letters: Str) {
 
   expect order(tab) == letters
 }
+
+// Goes through the opening round with true marks, and leaves the order as it was dealt.
+pub fn finish_opening(tab: BrowserTab) {
+  mark_opening(tab)
+  tab.click("Check my marks")
+  tab.click("Check my order")
+}

@@ -1,6 +1,24 @@
 // How numbers and lists are written.
+import ./rules/timing { Journey }
 
 pub fn metres(decimetres: Int) -> Text { "{(F64(decimetres) / 10.0).to_fixed(1)} m" }
+
+pub data Lengths { outward: Text, back: Text, full: Text, direct: Text, extra: Text }
+
+// The differences are taken after rounding, so that the figures on the page add up.
+pub fn lengths(journey: Journey) -> Lengths {
+  (outward, full, direct) =
+    (rounded(journey.outward), rounded(journey.full()), rounded(journey.direct))
+  Lengths {
+    outward: metres(outward),
+    back: metres(full - outward),
+    full: metres(full),
+    direct: metres(direct),
+    extra: metres(full - direct),
+  }
+}
+
+fn rounded(micrometres: Int) -> Int { (micrometres + 50_000) / 100_000 }
 
 // "A", "A and B" or "A, B and C".
 pub fn listed(items: [Text]) -> Text {

@@ -1,7 +1,6 @@
 // The second step of a round, in which she ranks the true paths by when they arrive.
 import extra/sortable { Sortable }
 import ../rules/ranking
-import ../rules/round { Letter }
 import ./advance { Advance }
 import ./reasons
 import ./session
@@ -31,8 +30,7 @@ pub view OrderingPanel() {
     </Sortable>
     <p class="end-label">"Last to arrive"</p>
   </div>
-  for letter in Letter.all {
-    if @round.question(letter).is_heard() { continue }
+  for letter in @round.silent() {
     <div class="surface-card silent tone-{letter.name}">
       <Judged letter={letter}/>
       <small class="why">{reasons.why_silent(@round.question(letter))}</small>

@@ -1,33 +1,20 @@
 // The drill: the hall on one side, and the step that she's on beside it.
 import extra/zoomable { Zoomable }
 import ../picture/frame
+import ../picture/mirror { image_of }
 import ../picture/people { People }
 import ../picture/stage { Stage }
-import ./explaining { ExplainingPanel }
+import ./explaining { ExplainingPanel, MirrorCaption, Mirrors }
 import ./marking { MarkingOverlay, MarkingPanel }
 import ./ordering { OrderingPanel }
 import ./session
 import ./verdicts { TruePaths }
 
 pub view Drill() {
-  live people = session.attempt.round.seating
-
   <div class="workbench">
     <figure class="drawing">
-      <Zoomable label="The hall" most={4.0}>
-        <Stage
-          frame={frame.whole_hall}
-          label="A section through the hall. The speaker is {@people.speaker.text()}. The listener is {@people.listener.text()}."
-          on.tap={session.tap(value)}
-          on.point={session.point_at(value)}
-        >
-          if session.step == :marking { <MarkingOverlay/> } else { <TruePaths/> }
-          <People people={@people}/>
-        </Stage>
-      </Zoomable>
-      <figcaption>
-        "Sound leaves a surface at the angle that it arrived. The dashed line stands square to the surface: at the right spot, it splits the angle between the speaker and the listener."
-      </figcaption>
+      <Picture/>
+      <figcaption aria-live="polite"><Caption/></figcaption>
     </figure>
     <section class="panel">
       match session.step {
@@ -37,4 +24,38 @@ pub view Drill() {
       }
     </section>
   </div>
+}
+
+view Picture() {
+  var zoom = zoomable.Zoom.new()
+  live round = session.attempt.round
+  live images = session.mirrored.map(letter => image_of(@round.question(letter)))
+
+  // Whatever she had zoomed in on, there's now something else to see.
+  task show_all {
+    restart on session.step, session.selected
+
+    @zoom = zoomable.Zoom.new()
+  }
+
+  <Zoomable label="The hall" most={4.0} zoom={edit @zoom}>
+    <Stage
+      frame={frame.around(@images)}
+      label="A section through the hall. {@round.seating.text()}"
+      on.tap={session.tap(value)}
+      on.point={session.point_at(value)}
+    >
+      <Mirrors/>
+      if session.step == :marking { <MarkingOverlay/> } else { <TruePaths/> }
+      <People people={@round.seating}/>
+    </Stage>
+  </Zoomable>
+}
+
+view Caption() {
+  match session.step {
+    :marking => "Sound leaves a surface at the same angle as it arrives. Your mark gets a dashed line, square to the surface. At the right spot, that line halves the angle between the speaker and the listener."
+    :ordering => "The rings are your marks. All sound travels at one speed, so the shortest path arrives first. Count the way out to the surface and the way back from it."
+    :explaining => <MirrorCaption/>
+  }
 }

@@ -17,6 +17,10 @@ pub var attempt = Attempt(@saved.value.next_round())
 pub var guide: Target? = none
 pub var has_missed = false
 
+// The surface whose mirror is being explained. With none, all of the mirrors are shown together.
+pub var selected: Letter? = none
+pub live mirrored = Letter.all.filter(it => @step == :explaining and (@selected else it) == it)
+
 pub fn mark(letter: Letter, spot: Int) {
   @attempt.give(letter, :spot(spot))
   @guide = Target { letter, spot }
@@ -54,12 +58,17 @@ pub fn check_order() {
   if @step != :ordering { return }
   (finished, seed) = (@attempt, Random.below(1_000_000))
   @saved.change(it => it.record(finished, seed))
+  @selected = @attempt.round.earliest_first().last()?.letter
   go_to(:explaining)
+}
+
+pub fn toggle_mirror(letter: Letter) {
+  @selected = if @selected == letter { none } else { letter }
 }
 
 pub fn next_round() {
   @attempt = Attempt(@saved.value.next_round())
-  (@guide, @has_missed) = (none, false)
+  (@guide, @has_missed, @selected) = (none, false, none)
   go_to(:marking)
 }
 

@@ -1,4 +1,5 @@
-.reveal { animation: appear 0.5s }
+.reveal { animation: appear 0.5s; transition: opacity 0.3s }
+.reveal.aside { opacity: 0.3 }
 
 @keyframes appear { from { opacity: 0 } }
 

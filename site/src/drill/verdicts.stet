@@ -10,7 +10,7 @@ pub view TruePaths() {
   for letter in Letter.all {
     question = session.attempt.round.question(letter)
     edge = question.surface.edge
-    <g class="reveal tone-{letter.name}">
+    <g class="reveal tone-{letter.name}" class.aside={(session.selected else letter) != letter}>
       <Highlight edge={edge}/>
       if question.outcome is :heard(path) { <Ray path={path}/> }
       <Tag edge={edge} letter={letter.label} is_ruled_out={not question.is_heard()}/>

@@ -15,3 +15,23 @@ pub fn Frame.view_box(self) -> Text { "{@corner().text()} {@size().text()}" }
 pub fn Frame.under(self, event: PointerEvent) -> Vector {
   @corner() + Vector { x: event.x, y: event.y } * (@width / event.width)
 }
+
+// The smallest frame that has the whole hall in it, and room round each of these places.
+pub fn around(places: [Vector]) -> Frame {
+  room = 45.0
+  var low = whole_hall.corner(), high = whole_hall.corner() + whole_hall.size()
+  for place in places {
+    low = Vector { x: min(low.x, place.x - 1.6 * room), y: min(low.y, place.y - room) }
+    high = Vector { x: max(high.x, place.x + 1.6 * room), y: max(high.y, place.y + room) }
+  }
+
+  Frame { centre: (low + high) / 2.0, width: max(high.x - low.x, (high.y - low.y) * aspect) }
+}
+
+// The frame that's `share` of the way to another.
+pub fn Frame.toward(self, other: Frame, share: F64) -> Frame {
+  Frame {
+    centre: @centre + (other.centre - @centre) * share,
+    width: @width + (other.width - @width) * share,
+  }
+}

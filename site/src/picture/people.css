@@ -1,4 +1,4 @@
-.figure { fill: #fff6e0 }
+.figure { fill: var(--figure, #fff6e0) }
 
 .name {
   fill: #fff6e0;

@@ -42,6 +42,9 @@ pub fn Round.arrival(self, letter: Letter) -> Arrival? {
 // The reflections that reach the listener, by letter.
 pub fn Round.arrivals(self) -> List<Arrival> { Letter.all.filter_map(letter => @arrival(letter)) }
 
+// The surfaces that send the listener nothing.
+pub fn Round.silent(self) -> List<Letter> { Letter.all.filter(it => not @question(it).is_heard()) }
+
 pub fn Round.earliest_first(self) -> List<Arrival> {
   @arrivals().sorted_by(arrival => arrival.journey.full())
 }

@@ -37,3 +37,7 @@ pub fn Seating.mouth(self) -> Point {
 pub fn Seating.ear(self) -> Point {
   Point { x: @listener.x, y: @listener.level.height + ear_height }
 }
+
+pub fn Seating.text(self) -> Text {
+  "The speaker is {@speaker.text()}. The listener is {@listener.text()}."
+}

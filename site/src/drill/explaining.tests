@@ -1,0 +1,64 @@
+// The figures here were worked out separately, by mirroring the speaker in each surface.
+import test_tabs { css, open_tab, wait }
+import ../helpers { finish_opening }
+
+with test_tabs
+
+test "the arrivals are listed in their true order, with their lengths and delays" {
+  tab = open_tab("/")
+  finish_opening(tab)
+  expect tab.texts(css(".cards .letter")) == ["D", "A", "B", "C"]
+  expect tab.texts(css(".cards small")) == [
+    "18.3 m out + 4.4 m back",
+    "13.2 m out + 20.4 m back",
+    "27.6 m out + 22.2 m back",
+    "Blocked",
+  ]
+  expect tab.texts(css(".delay b")) == ["1 ms", "33 ms", "80 ms"]
+  expect tab.count(css(".echo-badge")) == 1 and tab.count(css(".tone-b .echo-badge")) == 1
+}
+
+test "a bar is drawn to the scale of the longest path" {
+  tab = open_tab("/")
+  finish_opening(tab)
+  parts = [("outward", "26.6%"), ("back", "40.9%"), ("direct", "44.8%"), ("late", "79.2%")]
+  for (part, share) in parts {
+    expect (tab.attribute(css(".tone-a .bar .{part}"), "style") else "").contains(share)
+  }
+}
+
+test "the last arrival's mirror is explained first, and the picture pulls back to show it" {
+  tab = open_tab("/")
+  finish_opening(tab)
+  expect tab.attribute(css(".image"), "transform") == some("translate(194.55,-507.38)")
+  expect tab.attribute(css(".sight-line"), "points") == some("194.55,-507.38 230,-11")
+  expect tab.texts(css("figcaption")) == [
+    "B. From the mirrored speaker, the path is one straight line of 49.8 m, which crosses the surface at the bounce. Both angles are 64°. It's 27.5 m longer than the direct 22.3 m, so at 343 m/s it arrives 80 ms late.",
+  ]
+
+  wait(1s)
+  (stage, image) = (tab.bounding_box(css(".stage")), tab.bounding_box(css(".image circle")))
+  expect stage.y < image.y and image.overlaps(stage)
+  expect image.overlaps(tab.bounding_box(css(".copy circle")))
+}
+
+test "a blocked surface gets a cross on its obstacle, and no path" {
+  tab = open_tab("/")
+  finish_opening(tab)
+  tab.click(css("button.tone-c"))
+  expect tab.attribute(css(".failure"), "transform") == some("translate(310,-78.64)")
+  expect tab.has_text(css("figcaption"), "the upper gallery is in the way")
+  expect tab.count(css(".tone-c .ray")) == 0
+}
+
+test "choosing a row again shows all four mirrored speakers, and the next round has none" {
+  tab = open_tab("/")
+  finish_opening(tab)
+  tab.click(css("button.tone-b"))
+  expect tab.count(css(".image")) == 4 and tab.count(css(".mirrored-hall")) == 0
+  expect tab.attribute(css(".tone-d .image"), "transform") == some("translate(10,46)")
+  tab.click("Next round")
+  wait(1s)
+  expect tab.count(css(".image")) == 0
+  expect tab.attribute(css(".stage"), "viewBox") == some("-30,-274 420,300")
+}
