@@ -28,6 +28,7 @@ body { background: var(--night) }
 .drawing { overflow: hidden; margin: 0 }
 .drawing figcaption { min-height: 4.4em; padding: 10px 16px; color: #c3cddd; font-size: 0.92rem; line-height: 1.45 }
 
+.side { display: grid; gap: 12px }
 .panel { display: flex; flex-direction: column; gap: 12px; padding: 16px 18px 18px }
 .panel h2 { margin: 0; outline: none; color: var(--ivory); font: 500 1.45rem/1.2 var(--font-heading) }
 .panel p { margin: 0; color: #c3cddd; line-height: 1.45 }

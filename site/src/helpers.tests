@@ -1,5 +1,9 @@
 // Steps that the page tests share.
+import json
 import test_tabs { BrowserTab, css }
+import ./drill/marking { as_seen }
+import ./rules/progress { Progress }
+import ./rules/round { Letter, Round, opening }
 
 // Moves the pointer to a place in the hall, given in decimetres from the foot of the qibla wall.
 pub fn point_to(tab: BrowserTab, x: Int, y: Int) { tab.point_at(css(".stage"), F64(x), F64(-y)) }
@@ -37,5 +41,33 @@ pub fn rank(tab: BrowserTab, letters: Str) {
 pub fn finish_opening(tab: BrowserTab) {
   mark_opening(tab)
   tab.click("Check my marks")
+  tab.click("Check my order")
+}
+
+// The round that the page is showing, rebuilt from what it has saved.
+pub fn current_round(tab: BrowserTab) -> Round {
+  saved = tab.stored(:local, "progress") else return opening()
+  (json.try_decode<Progress>(saved) else panic("the progress can't be read")).next_round()
+}
+
+// Marks the round truly, and returns its letters in their true order.
+pub fn mark_truly(tab: BrowserTab) -> Text {
+  round = current_round(tab)
+  for letter in Letter.all {
+    question = round.question(letter)
+    if question.true_spot() is some(spot) {
+      tab.type("Mark on {letter.label}", "{as_seen(question.surface.edge, spot)}")
+    } else {
+      tab.click("No path for {letter.label}")
+    }
+  }
+
+  round.earliest_first().map(it => Text(it.letter.label)).join("")
+}
+
+pub fn play_perfectly(tab: BrowserTab) {
+  letters = mark_truly(tab)
+  tab.click("Check my marks")
+  rank(tab, letters)
   tab.click("Check my order")
 }

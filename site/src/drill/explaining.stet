@@ -5,6 +5,7 @@ import ../rules/round { Letter }
 import ../rules/timing { Journey }
 import ../words
 import ./advance { Advance }
+import ./coaching { Remarks }
 import ./reasons
 import ./session
 
@@ -62,6 +63,7 @@ pub view ExplainingPanel() {
   <p class="hint">
     "Choose a row to see its mirror, and again to see all four. The white tick is the direct sound. Echoes begin at the red one, {timing.echo_ms} ms later."
   </p>
+  <Remarks/>
   <Advance label="Next round" on.press={session.next_round()}/>
 }
 

@@ -5,6 +5,7 @@ import ../rules/question { last_spot }
 import ../rules/round { Letter }
 import ../words
 import ./advance { Advance }
+import ./coaching { Challenge }
 import ./session
 
 pub view MarkingOverlay() {
@@ -30,6 +31,7 @@ pub view MarkingPanel() {
     "Tap the spot on each lettered surface that sends the voice to the listener. If no sound gets there that way, choose "
     <b>"No path"</b> "."
   </p>
+  <Challenge/>
   <ul class="cards">
     for letter in Letter.all { <SurfaceCard letter={letter}/> }
   </ul>
@@ -85,6 +87,6 @@ view SurfaceCard(letter: Letter) {
 
 // A slider runs from left to right or from the bottom up, whichever way its surface does. This
 // converts in both directions.
-fn as_seen(edge: Edge, spot: Int) -> Int {
+pub fn as_seen(edge: Edge, spot: Int) -> Int {
   if (edge.dx(), edge.dy()) < (0, 0) { last_spot(edge) - spot } else { spot }
 }

@@ -2,6 +2,7 @@
 import extra/sortable { Sortable }
 import ../rules/ranking
 import ./advance { Advance }
+import ./coaching { Challenge }
 import ./reasons
 import ./session
 import ./verdicts { Judged }
@@ -14,6 +15,7 @@ pub view OrderingPanel() {
     "You got " <b>"{session.attempt.right_marks()} of 4"</b>
     " right, and the true paths are now drawn. Drag them into the order that they reach the listener."
   </p>
+  if session.start.aim() == :challenge(:half_journey) { <Challenge/> }
   <div class="ordering">
     <p class="end-label">"First to arrive"</p>
     <Sortable

@@ -4,6 +4,7 @@ import ../picture/frame
 import ../picture/mirror { image_of }
 import ../picture/people { People }
 import ../picture/stage { Stage }
+import ./coaching { Standings }
 import ./explaining { ExplainingPanel, MirrorCaption, Mirrors }
 import ./marking { MarkingOverlay, MarkingPanel }
 import ./ordering { OrderingPanel }
@@ -16,13 +17,16 @@ pub view Drill() {
       <Picture/>
       <figcaption aria-live="polite"><Caption/></figcaption>
     </figure>
-    <section class="panel">
-      match session.step {
-        :marking => <MarkingPanel/>
-        :ordering => <OrderingPanel/>
-        :explaining => <ExplainingPanel/>
-      }
-    </section>
+    <div class="side">
+      <section class="panel">
+        match session.step {
+          :marking => <MarkingPanel/>
+          :ordering => <OrderingPanel/>
+          :explaining => <ExplainingPanel/>
+        }
+      </section>
+      <Standings/>
+    </div>
   </div>
 }
 

@@ -8,7 +8,12 @@ import ./tapping { Target }
 
 pub type Step = marking | ordering | explaining
 
-live saved = storage.slot("progress", Progress {})
+// If another tab finishes a round, the one here is out of date.
+live saved = storage.slot("progress", Progress {}, on.outside_change: begin_round())
+pub live progress = @saved.value
+
+// Her progress as it was when this round began.
+pub var start = @saved.value
 
 pub var step = Step.marking
 pub var attempt = Attempt(@saved.value.next_round())
@@ -67,9 +72,14 @@ pub fn toggle_mirror(letter: Letter) {
 }
 
 pub fn next_round() {
-  @attempt = Attempt(@saved.value.next_round())
-  (@guide, @has_missed, @selected) = (none, false, none)
+  begin_round()
   go_to(:marking)
+}
+
+fn begin_round() {
+  @start = @saved.value
+  @attempt = Attempt(@start.next_round())
+  (@step, @guide, @has_missed, @selected) = (:marking, none, false, none)
 }
 
 // The button that was pressed goes with its step, so the focus moves to the next one's heading.

@@ -1,0 +1,78 @@
+import test_tabs { BrowserTab, css, open_tab }
+import ../helpers { current_round, mark_truly, play_perfectly, rank }
+import ../rules/round { Letter }
+
+with test_tabs
+
+fn standings(tab: BrowserTab) -> List<Text> { tab.texts(css(".standings dd")) }
+
+// She's right about everything, except that she marks surfaces that are blocked.
+fn play_through_obstacles(tab: BrowserTab) {
+  letters = mark_truly(tab)
+  for letter in Letter.all {
+    if current_round(tab).question(letter).is_blocked() { tab.type("Mark on {letter.label}", "9") }
+  }
+
+  tab.click("Check my marks")
+  rank(tab, letters)
+  tab.click("Check my order")
+}
+
+test "ignoring obstacles is noticed the second time, challenged, and then overcome" {
+  set_time_limit(120s)
+  tab = open_tab("/")
+  expect standings(tab) == ["Not tested yet", "Not tested yet", "Not tested yet"]
+  play_through_obstacles(tab)
+  expect tab.texts(css(".remark"))
+    == ["Ignoring obstacles. You marked a bounce that something solid blocks."]
+  expect standings(tab)[1] == "Seen once"
+
+  tab.click("Next round")
+  expect tab.count(css(".challenge")) == 0
+  play_through_obstacles(tab)
+  expect tab.has_text(css(".remark"), "That keeps happening") and standings(tab)[1] == "A habit"
+
+  for expected in ["Improving", "Overcome"] {
+    tab.click("Next round")
+    expect tab.has_text(css(".challenge"), "Challenge: ignoring obstacles.")
+    play_perfectly(tab)
+    expect tab.is_visible("Blocked") and standings(tab)[1] == expected
+    expect tab.count(css(".remark.avoided")) == 1
+  }
+
+  tab.click("Next round")
+  expect tab.count(css(".challenge")) == 0
+}
+
+test "marks in the middle of each surface, and an order by the way out, are both remarked on" {
+  tab = open_tab("/")
+  tab.type("Mark on A", "22")
+  tab.type("Mark on B", "19")
+  tab.click("No path for C")
+  tab.type("Mark on D", "161")
+  tab.click("Check my marks")
+  rank(tab, "ADB")
+  tab.click("Check my order")
+  expect tab.texts(css(".remark b")) == ["Picking the midpoint.", "Counting half the journey."]
+  expect standings(tab) == ["Seen once", "No sign of it", "Seen once"]
+
+  tab.reload()
+  expect standings(tab) == ["Seen once", "No sign of it", "Seen once"]
+}
+
+test "a round that's finished in one tab can't be handed in again from another" {
+  (first, second) = (open_tab("/"), open_tab("/"))
+  helpers.mark_opening(second)
+  second.click("Check my marks")
+  helpers.finish_opening(first)
+  first.click("Next round")
+  expect second.screen() == first.screen()
+}
+
+test "saved progress that makes no sense gives the opening round" {
+  tab = open_tab("/")
+  seating = `{"speaker":{"level":"minbar","x":400},"listener":{"level":"floor","x":100}}`
+  tab.store(:local, "progress", "\{\"last_seating\":{seating}}")
+  tab.reload()
+  expect tab.attribute(css(".listener"), "transform") == some("translate(230,-11)")
+}
