@@ -42,6 +42,7 @@ body { background: var(--night) }
 .tone-b { --tone: #ff85a8 }
 .tone-c { --tone: #5cd3ff }
 .tone-d { --tone: #93e58f }
+.tone-echo { --tone: var(--echo) }
 
 .cards { display: grid; gap: 6px; margin: 0; padding: 0; list-style: none }
 

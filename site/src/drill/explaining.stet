@@ -64,7 +64,10 @@ pub view ExplainingPanel() {
     "Choose a row to see its mirror, and again to see all four. The white tick is the direct sound. Echoes begin at the red one, {timing.echo_ms} ms later."
   </p>
   <Remarks/>
-  <Advance label="Next round" on.press={session.next_round()}/>
+  <Advance
+    label={if session.progress.is_set_over() { "See how the set went" } else { "Next round" }}
+    on.press={session.next_round()}
+  />
 }
 
 view Choice(letter: Letter, detail: Str, children: view()) {

@@ -4,30 +4,52 @@ import ../picture/frame
 import ../picture/mirror { image_of }
 import ../picture/people { People }
 import ../picture/stage { Stage }
+import ../rules/progress { rounds_per_set }
+import ../rules/timing
 import ./coaching { Standings }
 import ./explaining { ExplainingPanel, MirrorCaption, Mirrors }
 import ./marking { MarkingOverlay, MarkingPanel }
 import ./ordering { OrderingPanel }
 import ./session
+import ./summary { EchoMap, SummaryPanel }
 import ./verdicts { TruePaths }
 
 pub view Drill() {
   <div class="workbench">
     <figure class="drawing">
-      <Picture/>
+      if session.step == :summary { <EchoMap/> } else { <Picture/> }
       <figcaption aria-live="polite"><Caption/></figcaption>
     </figure>
     <div class="side">
       <section class="panel">
+        if session.step != :summary { <Whereabouts/> }
         match session.step {
           :marking => <MarkingPanel/>
           :ordering => <OrderingPanel/>
           :explaining => <ExplainingPanel/>
+          :summary => <SummaryPanel/>
         }
       </section>
       <Standings/>
     </div>
   </div>
+}
+
+const step_names: List<(session.Step, Text)> = [
+  (:marking, "Mark"), (:ordering, "Rank"), (:explaining, "See why"),
+]
+
+view Whereabouts() {
+  <header class="whereabouts">
+    <b>"Round {session.start.scores.size + 1} of {rounds_per_set}"</b>
+    <ol>
+      for (step, name) in step_names key step {
+        <li aria-current={if step == session.step { some("step") } else { none }}>
+          {name}
+        </li>
+      }
+    </ol>
+  </header>
 }
 
 view Picture() {
@@ -61,5 +83,6 @@ view Caption() {
     :marking => "Sound leaves a surface at the same angle as it arrives. Your mark gets a dashed line, square to the surface. At the right spot, that line halves the angle between the speaker and the listener."
     :ordering => "The rings are your marks. All sound travels at one speed, so the shortest path arrives first. Count the way out to the surface and the way back from it."
     :explaining => <MirrorCaption/>
+    :summary => "This is where the echoes came from. Each number counts the rounds of this set in which you were asked about that surface and it sent the voice back {timing.echo_ms} ms late or more."
   }
 }

@@ -6,7 +6,7 @@ import ../rules/progress { Progress }
 import ../rules/round { Attempt, Letter }
 import ./tapping { Target }
 
-pub type Step = marking | ordering | explaining
+pub type Step = marking | ordering | explaining | summary
 
 // If another tab finishes a round, the one here is out of date.
 live saved = storage.slot("progress", Progress {}, on.outside_change: begin_round())
@@ -15,7 +15,7 @@ pub live progress = @saved.value
 // Her progress as it was when this round began.
 pub var start = @saved.value
 
-pub var step = Step.marking
+pub var step = first_step(@saved.value)
 pub var attempt = Attempt(@saved.value.next_round())
 
 // The mark that was last placed or moved, or the one that a click would make.
@@ -73,13 +73,27 @@ pub fn toggle_mirror(letter: Letter) {
 
 pub fn next_round() {
   begin_round()
-  go_to(:marking)
+  go_to(@step)
+}
+
+pub fn next_set() {
+  @saved.change(it => it.scores.clear())
+  next_round()
+}
+
+pub fn forget() {
+  @saved.set(Progress {})
+  next_round()
+}
+
+fn first_step(so_far: Progress) -> Step {
+  if so_far.is_set_over() { :summary } else { :marking }
 }
 
 fn begin_round() {
   @start = @saved.value
   @attempt = Attempt(@start.next_round())
-  (@step, @guide, @has_missed, @selected) = (:marking, none, false, none)
+  (@step, @guide, @has_missed, @selected) = (first_step(@start), none, false, none)
 }
 
 // The button that was pressed goes with its step, so the focus moves to the next one's heading.

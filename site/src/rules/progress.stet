@@ -11,7 +11,7 @@ pub const rounds_per_set = 8
 
 pub type MarkCount = Int where 0 <= it <= 4
 
-pub data Score { right_marks: MarkCount, is_ranked_right: Bool, habits_shown: List<Habit> }
+pub data Score { right_marks: MarkCount, is_ranked_right: Bool, echo_sources: List<Text> }
 Score is Json
 
 pub data Progress {
@@ -39,21 +39,27 @@ pub fn Progress.is_set_over(self) -> Bool { @scores.size == rounds_per_set }
 
 // `seed` decides which round comes next, of those that would suit.
 pub fn Progress.record(edit self, attempt: Attempt, seed: Int) {
-  var habits_shown = List<Habit>()
   for habit in Habit.all {
-    sign = habits.sign_of(attempt, habit) else continue
-    @coach.observe(habit, sign)
-    if sign == :shown { habits_shown.push(habit) }
+    if habits.sign_of(attempt, habit) is some(sign) { @coach.observe(habit, sign) }
   }
 
+  echoes = attempt.round.arrivals().filter(it => it.journey.is_echo())
   if @is_set_over() { @scores.clear() }
   @scores.push(Score {
     right_marks: attempt.right_marks(),
     is_ranked_right: attempt.is_ranked_right(),
-    habits_shown,
+    echo_sources: echoes.map(it => it.path.surface.name),
   })
 
   @rounds_played += 1
   @last_seating = attempt.round.seating
   @seed = seed
+}
+
+// How many of this set's echoes came from each surface, by its name.
+pub fn Progress.echo_counts(self) -> Map<Text, Int> {
+  var counts = Map<Text, Int>()
+  for name in @scores.flat_map(score => score.echo_sources) { counts.get_or_insert(name, 0) += 1 }
+
+  counts
 }

@@ -42,9 +42,7 @@ test "a careful trainee gets full marks, and is cleared of every habit within a 
   }
 
   expect progress.is_set_over()
-  expect progress.scores.all(
-    it => it == Score { right_marks: 4, is_ranked_right: true, habits_shown: [] }
-  )
+  expect progress.scores.all(it => it.right_marks == 4 and it.is_ranked_right)
   expect progress.coach == Coach { midpoint: :clear, obstacles: :clear, half_journey: :clear }
 
   _ = play(edit progress, :careful, seed)
