@@ -25,7 +25,7 @@ body { background: var(--night) }
 
 .workbench { display: grid; grid-template-columns: minmax(0, 1fr) 390px; align-items: start; gap: 20px }
 .drawing, .panel { border: 1px solid var(--rule); border-radius: 14px; background: var(--panel) }
-.drawing { overflow: hidden; margin: 0 }
+.drawing { position: relative; overflow: hidden; margin: 0 }
 .drawing figcaption { min-height: 4.4em; padding: 10px 16px; color: #c3cddd; font-size: 0.92rem; line-height: 1.45 }
 
 .side { display: grid; gap: 12px }
@@ -33,7 +33,7 @@ body { background: var(--night) }
 .panel h2 { margin: 0; outline: none; color: var(--ivory); font: 500 1.45rem/1.2 var(--font-heading) }
 .panel p { margin: 0; color: #c3cddd; line-height: 1.45 }
 .panel button { font-weight: 600 }
-.panel button.small { border: 1px solid #3a4c68; background: #1f304a }
+.workbench button.small { border: 1px solid #3a4c68; background: #1f304a }
 .panel .primary { min-height: 42px; font-size: 1rem }
 .panel .hint { color: var(--muted-foreground); font-size: 0.88rem }
 

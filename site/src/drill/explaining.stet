@@ -1,6 +1,7 @@
 // The last step of a round, which gives the delays and explains the paths.
 import ../explanation
 import ../picture/mirror { MirroredHall, MirroredSpeaker }
+import ../playback/pulse { Pulse }
 import ../rules/round { Letter }
 import ../rules/timing { Journey }
 import ../words
@@ -15,6 +16,14 @@ pub view Mirrors() {
     <g class="mirror tone-{letter.name}">
       if session.selected == letter { <MirroredHall question={question}/> }
       <MirroredSpeaker question={question} label="Mirrored in {letter.label}"/>
+    </g>
+  }
+}
+
+pub view Pulses() {
+  for arrival in session.attempt.round.arrivals() {
+    <g class="tone-{arrival.letter.name}">
+      <Pulse path={arrival.path} has_twin={session.mirrored.has(arrival.letter)}/>
     </g>
   }
 }

@@ -4,10 +4,11 @@ import ../picture/frame
 import ../picture/mirror { image_of }
 import ../picture/people { People }
 import ../picture/stage { Stage }
+import ../playback/pulse { Controls }
 import ../rules/progress { rounds_per_set }
 import ../rules/timing
 import ./coaching { Standings }
-import ./explaining { ExplainingPanel, MirrorCaption, Mirrors }
+import ./explaining { ExplainingPanel, MirrorCaption, Mirrors, Pulses }
 import ./marking { MarkingOverlay, MarkingPanel }
 import ./ordering { OrderingPanel }
 import ./session
@@ -18,6 +19,9 @@ pub view Drill() {
   <div class="workbench">
     <figure class="drawing">
       if session.step == :summary { <EchoMap/> } else { <Picture/> }
+      if session.step == :explaining {
+        <Controls paths={session.attempt.round.arrivals().map(it => it.path)}/>
+      }
       <figcaption aria-live="polite"><Caption/></figcaption>
     </figure>
     <div class="side">
@@ -74,6 +78,7 @@ view Picture() {
       <Mirrors/>
       if session.step == :marking { <MarkingOverlay/> } else { <TruePaths/> }
       <People people={@round.seating}/>
+      if session.step == :explaining { <Pulses/> }
     </Stage>
   </Zoomable>
 }

@@ -1,0 +1,47 @@
+import test_tabs { css, open_tab, wait }
+import ../helpers { finish_opening }
+
+with test_tabs
+
+test "the pulses arrive in the order of their delays, and then the picture is still" {
+  tab = open_tab("/")
+  finish_opening(tab)
+  tab.click("Slow motion")
+  wait(1s)
+  expect tab.count(css(".pulse")) == 3 and tab.count(css(".tone-b .twin")) == 1
+  expect tab.is_visible("The direct sound is on its way")
+
+  // The paths are 22.7 m, 33.6 m and 49.8 m long, and a pulse goes 17 m in a second.
+  wait(500ms)
+  expect tab.count(css(".tone-d .ripple")) == 1 and tab.count(css(".pulse")) == 2
+  wait(600ms)
+  expect tab.count(css(".tone-a .ripple")) == 1 and tab.count(css(".pulse")) == 1
+  wait(900ms)
+  expect tab.count(css(".tone-b .ripple")) == 1 and tab.count(css(".pulse")) == 0
+  wait(1s)
+  expect tab.count(css(".ripple, .clock")) == 0
+}
+
+expect clock(274.9) == "80 ms after the direct sound"
+
+test "a pulse doesn't carry over into the next round" {
+  tab = open_tab("/")
+  finish_opening(tab)
+  tab.click("Slow motion")
+  wait(200ms)
+  tab.click("Next round")
+  _ = helpers.mark_truly(tab)
+  tab.click("Check my marks")
+  tab.click("Check my order")
+  wait(100ms)
+  expect tab.count(css(".pulse")) == 0
+}
+
+test "Listen can't be pressed again until it has finished" {
+  tab = open_tab("/")
+  finish_opening(tab)
+  tab.click("Listen")
+  expect tab.is_disabled("Listen")
+  wait(2s)
+  expect tab.is_enabled("Listen") and tab.browser_messages() == []
+}

@@ -1,0 +1,48 @@
+// A knock as the listener would hear it, at its true speed.
+import browser
+import ../rules/timing { Journey }
+
+// The share of the sound's pressure that a hard surface gives back.
+const reflectance = 0.9
+
+// The knock is played by itself, and this many seconds later with its reflections.
+const pause = 0.8
+
+data Knock { seconds: F64, volume: F64 }
+
+fn knocks(journeys: [Journey]) -> List<Knock> {
+  reflections = journeys.map(journey => Knock {
+    seconds: pause + F64(journey.delay_ms) / 1000.0,
+    volume: reflectance * F64(journey.direct) / F64(journey.full()),
+  })
+
+  [Knock { seconds: 0.0, volume: 1.0 }, Knock { seconds: pause, volume: 1.0 }] + reflections
+}
+
+// A browser allows sound only after a click or a key press, so this is made when it's first needed.
+var audio: AudioContext? = none
+
+pub action listen(journeys: List<Journey>) {
+  skip if running
+
+  if @audio is none and window.supports("AudioContext") { @audio = AudioContext() }
+  context = @audio else return
+  start = context.current_time + 0.1
+  for knock in knocks(journeys) { sound(context, start + knock.seconds, 0.25 * knock.volume) }
+
+  await sleep(1.4s)
+}
+
+// It's over in a few milliseconds, so that a late copy stands apart from it.
+fn sound(context: AudioContext, time: F64, volume: F64) {
+  tone = OscillatorNode(context, frequency: 1100, type: :triangle)
+  gain = GainNode(context)
+  tone.frequency.set_value_at_time(1100, time)
+  tone.frequency.exponential_ramp_to_value_at_time(400, time + 0.04)
+  gain.gain.set_value_at_time(volume, time)
+  gain.gain.exponential_ramp_to_value_at_time(volume / 500.0, time + 0.05)
+  tone.connect(gain)
+  gain.connect(context.destination)
+  tone.start(time)
+  tone.stop(time + 0.05)
+}

@@ -1,0 +1,7 @@
+import ../rules/round
+
+test "the knock is heard alone, and then with each reflection at its delay, fainter for a longer path" {
+  heard = knocks(round.opening().arrivals().map(it => it.journey))
+  expect heard.map(it => it.seconds.to_fixed(3)) == ["0.000", "0.800", "0.833", "0.880", "0.801"]
+  expect heard.map(it => it.volume.to_fixed(2)) == ["1.00", "1.00", "0.60", "0.40", "0.88"]
+}
