@@ -21,6 +21,9 @@ body { background: var(--night) }
 .app { max-width: max(1100px, (100dvh - 160px) * 1.4 + 450px); min-height: 100dvh; margin: auto; padding: 0 20px 20px; background: none }
 
 .masthead { display: flex; flex-wrap: wrap; align-items: center; justify-content: space-between; gap: 4px 24px; padding: 12px 0 }
+.masthead hgroup { display: flex; flex-flow: row wrap; align-items: baseline; gap: 0 16px }
+.masthead p { margin: 0; color: var(--muted-foreground) }
+[role="tabpanel"] { margin: 0; padding: 0 }
 .masthead h1 { color: var(--ivory); font-size: 1.55rem; font-weight: 500 }
 
 .workbench { display: grid; grid-template-columns: minmax(0, 1fr) 390px; align-items: start; gap: 20px }
@@ -30,6 +33,7 @@ body { background: var(--night) }
 
 .side { display: grid; gap: 12px }
 .panel { display: flex; flex-direction: column; gap: 12px; padding: 16px 18px 18px }
+.panel { --background: var(--panel); --muted: var(--raised); --accent: var(--raised); --border: var(--rule) }
 .panel h2 { margin: 0; outline: none; color: var(--ivory); font: 500 1.45rem/1.2 var(--font-heading) }
 .panel p { margin: 0; color: #c3cddd; line-height: 1.45 }
 .panel button { font-weight: 600 }
@@ -42,6 +46,8 @@ body { background: var(--night) }
 .tone-b { --tone: #ff85a8 }
 .tone-c { --tone: #5cd3ff }
 .tone-d { --tone: #93e58f }
+.tone-mirror { --tone: #f3d58f }
+.tone-early { --tone: #5cd3ff }
 .tone-echo { --tone: var(--echo) }
 
 .cards { display: grid; gap: 6px; margin: 0; padding: 0; list-style: none }

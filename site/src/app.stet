@@ -1,10 +1,40 @@
 import widgets/dialog
-import ./drill/screen { Drill }
+import widgets/tabs
+import ./drill/drill { Drill }
+import ./explore/explore { Explore }
+
+table Mode | label: Str {
+  drill    | "Drill"
+  explore  | "Explore the hall"
+}
+
+var mode = Mode.drill
 
 view Page() {
   <div class="app dark">
-    <header class="masthead"><h1>"Where the Echo Comes From"</h1></header>
-    <main><Drill/></main>
+    <header class="masthead">
+      <hgroup>
+        <h1>"Where the Echo Comes From"</h1>
+        <p>"Find the surfaces that send a voice back late"</p>
+      </hgroup>
+      <tabs.Tabs
+        id="modes"
+        aria-label="Mode"
+        items={Mode.all}
+        selected={@mode}
+        on.select={@mode = value}
+      >
+        view label(choice) { {choice.label} }
+      </tabs.Tabs>
+    </header>
+    <main>
+      <tabs.Panel id="modes">
+        match @mode {
+          :drill => <Drill/>
+          :explore => <Explore/>
+        }
+      </tabs.Panel>
+    </main>
     <dialog.ConfirmDialog/>
   </div>
 }

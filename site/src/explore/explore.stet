@@ -1,0 +1,104 @@
+// The open hall: every reflection for any two places, with no questions asked.
+import ../explanation
+import ../picture/marks { Highlight, Pin }
+import ../picture/mirror { MirroredHall, MirroredSpeaker }
+import ../picture/people { People }
+import ../picture/rays { Ray }
+import ../picture/stage { Stage }
+import ../playback/pulse { Controls, Pulse }
+import ../rules/reflection
+import ../rules/seating
+import ../rules/timing { Journey }
+import ./listing { Listing }
+import ./survey { Person }
+
+pub view Explore() {
+  live echoes = survey.paths.count(path => Journey(path).is_echo())
+
+  <div class="workbench">
+    <figure class="drawing">
+      <div class="draggable"><Picture/></div>
+      <Controls paths={survey.paths}/>
+      <figcaption><Caption/></figcaption>
+    </figure>
+    <section class="panel">
+      <h2>"{survey.paths.size.with_noun("reflection")}, {@echoes.with_noun("echo", "echoes")}"</h2>
+      for person in Person.all { <PlaceSlider person={person}/> }
+      if not reflection.is_in_sight(survey.people.mouth(), survey.people.ear()) {
+        <p class="hint">
+          "The direct sound is blocked here. Delays are still measured against the straight distance."
+        </p>
+      }
+      <Listing/>
+    </section>
+  </div>
+}
+
+view Picture() {
+  <Stage
+    frame={survey.framing}
+    label="A section through the hall. {survey.people.text()}"
+    on.point={if value is some(pointer) { survey.drag_to(pointer) }}
+  >
+    if survey.mirror is some(question) {
+      <g class="tone-mirror">
+        <MirroredHall question={question}/>
+        <Highlight edge={question.surface.edge}/>
+        <MirroredSpeaker question={question} label="Mirrored speaker"/>
+      </g>
+    }
+    for path in survey.paths key path.surface.name {
+      is_chosen = survey.chosen == path.surface.name
+      <g
+        class={if Journey(path).is_echo() { "tone-echo" } else { "tone-early" }}
+        class.aside={survey.chosen is not none and not is_chosen}
+      >
+        <Highlight edge={path.surface.edge}/>
+        <Ray path={path}/>
+        <Pulse path={path} has_twin={is_chosen}/>
+      </g>
+    }
+    <People people={survey.people}/>
+    for person in Person.all { <Grip person={person}/> }
+  </Stage>
+}
+
+view Grip(person: Person) {
+  <Pin place={survey.waist(survey.place_of(person))}>
+    <circle
+      class="grip grip-{person.name}"
+      r="13"
+      on.pointerdown={if event.button == 0 { survey.grab(person) }}
+      on.pointermove={}
+      on.pointerup={survey.let_go()}
+      on.pointercancel={survey.let_go()}
+    />
+  </Pin>
+}
+
+view Caption() {
+  if survey.question is some(question) {
+    <b>"{question.surface.name}. "</b>
+    "{explanation.of_mirror(question)} "
+    <button class="link" on.click={survey.choose(none)}>"Hide the mirror"</button>
+  } else {
+    "Drag the speaker or the listener. Red paths arrive {timing.echo_ms} ms late or more, and are heard as echoes. Blue ones come soon enough to strengthen the voice. Choose a surface in the table to see its mirror."
+  }
+}
+
+view PlaceSlider(person: Person) {
+  live place = survey.place_of(person)
+
+  <label class="place">
+    <span><b>{person.label}</b> " {@place.text()}"</span>
+    <input
+      type="range"
+      aria-label={person.label}
+      aria-valuetext={@place.text()}
+      min="0"
+      max={seating.places.size - 1}
+      value={Int(seating.places.find(@place) else 0)}
+      on.input={survey.put(person, seating.places[value])}
+    />
+  </label>
+}

@@ -1,0 +1,92 @@
+import test_tabs { BrowserTab, css, open_tab, wait }
+import ../helpers { point_to }
+
+with test_tabs
+
+fn open_hall() -> BrowserTab {
+  tab = open_tab("/")
+  tab.click("Explore the hall")
+  tab
+}
+
+fn listener(tab: BrowserTab) -> Text { tab.attribute(css(".listener"), "transform") else "" }
+
+// These figures were worked out separately, by mirroring the speaker in each surface.
+test "every reflection is listed and drawn, with the echoes picked out" {
+  tab = open_hall()
+  expect tab.texts(css("h2")) == ["6 reflections, 3 echoes"]
+  expect tab.texts(css("tbody td")).chunks(3).map(row => row.join(" | ")) == [
+    "Floor | 21.3 m | 1 ms",
+    "Qibla wall | 22.8 m | 6 ms",
+    "Front half-dome, crown | 32.6 m | 34 ms",
+    "Rear wall, low | 49.6 m | Echo 84 ms",
+    "Dome facet 5 | 49.7 m | Echo 84 ms",
+    "Rear half-dome, low | 52.4 m | Echo 92 ms",
+  ]
+  expect tab.count(css(".tone-echo .ray")) == 3 and tab.count(css(".tone-early .ray")) == 3
+}
+
+test "a dragged listener goes to the nearest place to sit, and stays there once let go" {
+  tab = open_hall()
+  point_to(tab, 215, 8)
+  tab.pointer_down()
+  point_to(tab, 331, 95)
+  expect listener(tab) == "translate(330,-89)"
+  tab.pointer_up()
+  point_to(tab, 100, 8)
+  expect listener(tab) == "translate(330,-89)"
+  expect tab.is_visible("Listener in the upper gallery, 33.0 m from the qibla wall")
+}
+
+test "a drag that's interrupted is over" {
+  tab = open_hall()
+  tab.finger_down(css(".stage"), 215.0, -8.0)
+  tab.finger_move(css(".stage"), 250.0, -8.0)
+  tab.cancel_touch()
+  point_to(tab, 100, 8)
+  expect listener(tab) == "translate(250,-11)"
+}
+
+test "a chosen mirror goes on to explain why its path has gone" {
+  tab = open_hall()
+  tab.click("Qibla wall")
+  expect tab.attribute(css(".image"), "transform") == some("translate(-10,-46)")
+  tab.type("Listener", "60")
+  expect listener(tab) == "translate(340,-11)"
+  expect tab.has_text(css("figcaption"), "the muezzin's platform is in the way")
+  expect tab.has_text(css(".hint"), "The direct sound is blocked here.")
+  tab.click("Hide the mirror")
+  expect tab.count(css(".image")) == 0
+}
+
+test "the picture holds still while someone is dragged" {
+  tab = open_hall()
+  tab.click("Rear wall, low")
+  wait(1s)
+  before = tab.attribute(css(".stage"), "viewBox")
+  point_to(tab, 10, 38)
+  tab.pointer_down()
+  point_to(tab, 100, 8)
+  wait(1s)
+  expect tab.attribute(css(".image"), "transform") == some("translate(620,-16)")
+  expect tab.attribute(css(".stage"), "viewBox") == before
+  tab.pointer_up()
+  wait(1s)
+  expect tab.attribute(css(".stage"), "viewBox") != before
+}
+
+test "a place that no reflection reaches says so" {
+  tab = open_hall()
+  tab.type("Speaker", "3")
+  tab.type("Listener", "80")
+  expect tab.texts(css("h2")) == ["0 reflections, 0 echoes"] and tab.is_disabled("Listen")
+  expect tab.has_text(css(".panel"), "No single bounce reaches the listener here.")
+}
+
+test "a look at the hall doesn't lose a half-marked round" {
+  tab = open_tab("/")
+  tab.type("Mark on A", "40")
+  tab.click("Explore the hall")
+  tab.click("Drill")
+  expect tab.value("Mark on A") == "40" and tab.count(css(".mark")) == 1
+}

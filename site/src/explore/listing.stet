@@ -1,0 +1,63 @@
+// The table of reflections.
+import fields
+import extra/data_table
+import ../rules/reflection { Path }
+import ../rules/timing { Journey }
+import ../words
+import ./survey
+
+data Line { surface: Text, micrometres: Int, length: Text, delay_ms: Int, is_echo: Bool }
+Line is fields.Fields
+
+fn line_for(path: Path) -> Line {
+  journey = Journey(path)
+  Line {
+    surface: path.surface.name,
+    micrometres: journey.full(),
+    length: words.lengths(journey).full,
+    delay_ms: journey.delay_ms,
+    is_echo: journey.is_echo(),
+  }
+}
+
+pub view Listing() {
+  live columns = [
+    data_table.column("surface", "Surface", cell_class: "wrap"),
+    data_table.column("micrometres", "Path"),
+    data_table.column("delay_ms", "Delay"),
+  ]
+  live table = data_table.table(
+    survey.paths.map(line_for),
+    line => line.surface,
+    @columns,
+    default_sort: "delay_ms",
+  )
+
+  <data_table.Table
+    table={@table}
+    label="Reflections"
+    cards={false}
+    empty="No single bounce reaches the listener here. Try moving one of them into the open."
+  >
+    view cell(line, field) {
+      match field {
+        "surface" => {
+          <button
+            class="link"
+            aria-pressed={survey.chosen == line.surface}
+            on.click={survey.choose(line.surface)}
+          >
+            {line.surface}
+          </button>
+        }
+        "micrometres" => "{line.length}"
+        else => {
+          <span class="delay {if line.is_echo { "tone-echo" } else { "tone-early" }}">
+            if line.is_echo { <span class="echo-badge">"Echo"</span> }
+            " {line.delay_ms} ms"
+          </span>
+        }
+      }
+    }
+  </data_table.Table>
+}

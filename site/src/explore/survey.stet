@@ -1,0 +1,67 @@
+// The state of the open hall, where people can be put anywhere and every reflection is shown.
+import ../picture/frame { Frame }
+import ../picture/mirror { image_of }
+import ../picture/plane { Vector }
+import ../rules/hall
+import ../rules/question { Question }
+import ../rules/reflection
+import ../rules/seating { Place, Seating }
+
+pub table Person | label: Str {
+  speaker        | "Speaker"
+  listener       | "Listener"
+}
+
+pub var people = Seating {
+  speaker: Place { level: :minbar, x: 10 },
+  listener: Place { level: :floor, x: 215 },
+}
+
+pub live paths = reflection.paths_between(@people.mouth(), @people.ear())
+
+// The name of the surface whose mirror is shown. It stays chosen as people move, even once it has
+// no path, since that shows why.
+pub var chosen: Text? = none
+pub live question = @chosen.map(name => Question(hall.surface_named(name), @people))
+
+pub live mirror = if @question is some(it) and it.outcome is not :faces_away {
+  @question
+} else {
+  none
+}
+
+// The picture holds still during a drag, or the hall would slide about under the pointer.
+data Drag { person: Person, still: Frame }
+
+var drag: Drag? = none
+
+pub live framing =
+  @drag?.still else frame.around(if @mirror is some(it) { [image_of(it)] } else { [] })
+
+pub fn place_of(person: Person) -> Place {
+  if person == :speaker { @people.speaker } else { @people.listener }
+}
+
+pub fn put(person: Person, place: Place) {
+  match person {
+    :speaker => @people.speaker = place
+    :listener => @people.listener = place
+  }
+}
+
+pub fn grab(person: Person) { @drag = Drag { person, still: @framing } }
+
+pub fn let_go() { @drag = none }
+
+pub fn drag_to(pointer: Vector) {
+  held = @drag else return
+  if seating.places.min_by(place => (waist(place) - pointer).length()) is some(nearest) {
+    put(held.person, nearest)
+  }
+}
+
+pub fn waist(place: Place) -> Vector { Vector { x: F64(place.x), y: F64(-place.level.height - 8) } }
+
+pub fn choose(name: Text?) {
+  @chosen = if @chosen == name { none } else { name }
+}
