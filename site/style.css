@@ -29,11 +29,15 @@ body { background: var(--night) }
 .workbench { display: grid; grid-template-columns: minmax(0, 1fr) 390px; align-items: start; gap: 20px }
 .drawing, .panel { border: 1px solid var(--rule); border-radius: 14px; background: var(--panel) }
 .drawing { position: relative; overflow: hidden; margin: 0 }
+/* In their own corner, the zoom buttons would cover the floor and whoever sits at the back. */
+.drawing div:has(> button[aria-label="Zoom in"]) { inset: 8px 8px auto auto }
+
 .drawing figcaption { min-height: 4.4em; padding: 10px 16px; color: #c3cddd; font-size: 0.92rem; line-height: 1.45 }
 
 .side { display: grid; gap: 12px }
 .panel { display: flex; flex-direction: column; gap: 12px; padding: 16px 18px 18px }
 .panel { --background: var(--panel); --muted: var(--raised); --accent: var(--raised); --border: var(--rule) }
+.panel :is(tr, th) { --row-background: var(--panel); background: var(--panel) }
 .panel h2 { margin: 0; outline: none; color: var(--ivory); font: 500 1.45rem/1.2 var(--font-heading) }
 .panel p { margin: 0; color: #c3cddd; line-height: 1.45 }
 .panel button { font-weight: 600 }
@@ -80,7 +84,22 @@ body { background: var(--night) }
   font-weight: 700;
 }
 
+/* However long the panel gets, the picture and the way forward stay in view. */
+@media (min-width: 901px) {
+  .drawing { position: sticky; top: 10px }
+  .panel .primary:enabled { position: sticky; bottom: 8px }
+}
+
 @media (max-width: 900px) {
   .app { padding: 0 10px 20px }
   .workbench { grid-template-columns: minmax(0, 1fr); gap: 12px }
+}
+
+/* On a phone, the picture stays at the top while the panel scrolls under it. */
+@media (max-width: 600px) and (min-height: 600px) {
+  html { scroll-padding-top: 76vw }
+  .workbench { display: flex; flex-direction: column; align-items: stretch; gap: 8px }
+  .drawing { display: contents }
+  .drawing > :first-child { position: sticky; top: 0; z-index: 2; margin: 0 -10px; background: var(--night) }
+  .drawing figcaption { min-height: 0; padding: 0 4px 4px; font-size: 0.88rem }
 }

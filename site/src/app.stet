@@ -12,7 +12,7 @@ var mode = Mode.drill
 
 view Page() {
   <div class="app dark">
-    <header class="masthead">
+    <header class="masthead" id="masthead">
       <hgroup>
         <h1>"Where the Echo Comes From"</h1>
         <p>"Find the surfaces that send a voice back late"</p>

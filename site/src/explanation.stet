@@ -17,8 +17,8 @@ pub fn of_mirror(question: Question) -> Text {
 fn of_path(path: Path) -> Text {
   journey = Journey(path)
   lengths = words.lengths(journey)
-  "From the mirrored speaker, the path is one straight line of {lengths.full}, which crosses the surface at the bounce. Both angles are {degrees(path)}°."
-    + " It's {lengths.extra} longer than the direct {lengths.direct}, so at {timing.metres_per_second} m/s it arrives {journey.delay_ms} ms late."
+  "From the mirrored speaker, the path is one straight line of {lengths.full}, through the bounce. The sound meets the surface and leaves it at {degrees(path)}°."
+    + " The path is {lengths.extra} longer than the direct {lengths.direct}, so at {timing.metres_per_second} m/s it arrives {journey.delay_ms} ms late."
 }
 
 // The angle between the surface and the sound.

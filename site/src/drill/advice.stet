@@ -34,7 +34,7 @@ table slip(habit: Habit) -> Str {
 pub fn remark(habit: Habit, before: Standing, sign: Sign) -> Text? {
   match coach.after(before, sign) {
     :suspected => Text(slip(habit))
-    :noticed => "{slip(habit)} That keeps happening, so the coming rounds will challenge it."
+    :noticed => "{slip(habit)} That keeps happening, so a challenge is coming."
     :improving => "You avoided it this time. Once more, and the challenges stop."
     :overcome if before != :overcome => "You've avoided it twice running, so the challenges stop."
     else => none

@@ -20,7 +20,8 @@ pub view Remarks() {
 }
 
 pub view Standings() {
-  <dl class="standings" aria-label="Habits that the drill watches for">
+  <h3 id="habits">"What the drill watches for"</h3>
+  <dl class="standings" aria-labelledby="habits">
     for habit in Habit.all {
       standing = session.progress.coach.standing(habit)
       <div class="standing-{standing.name}">

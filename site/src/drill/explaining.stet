@@ -45,7 +45,9 @@ pub view ExplainingPanel() {
   <h2 id="step" tabindex="-1">
     if @attempt.is_ranked_right() { "That's the right order" } else { "Not quite that order" }
   </h2>
-  <p class="finding">"{reasons.on_order(@attempt.order)} {reasons.on_echoes(@arrivals)}"</p>
+  <p class="finding">
+    "{reasons.on_order(@attempt.order)} {reasons.on_echoes(@attempt.round.arrivals())}"
+  </p>
   <ol class="cards">
     for arrival in @arrivals {
       journey = arrival.journey
@@ -62,7 +64,11 @@ pub view ExplainingPanel() {
       <Choice
         letter={letter}
         detail={
-          if @attempt.round.question(letter).is_blocked() { "Blocked" } else { "Out of reach" }
+          if @attempt.round.question(letter).is_blocked() {
+            "Blocked"
+          } else {
+            "The bounce would be past its end"
+          }
         }
       >
         <span class="delay muted">"No path"</span>

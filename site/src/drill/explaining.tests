@@ -33,7 +33,7 @@ test "the last arrival's mirror is explained first, and the picture pulls back t
   expect tab.attribute(css(".image"), "transform") == some("translate(194.55,-507.38)")
   expect tab.attribute(css(".sight-line"), "points") == some("194.55,-507.38 230,-11")
   expect tab.texts(css("figcaption")) == [
-    "B. From the mirrored speaker, the path is one straight line of 49.8 m, which crosses the surface at the bounce. Both angles are 64°. It's 27.5 m longer than the direct 22.3 m, so at 343 m/s it arrives 80 ms late.",
+    "B. From the mirrored speaker, the path is one straight line of 49.8 m, through the bounce. The sound meets the surface and leaves it at 64°. The path is 27.5 m longer than the direct 22.3 m, so at 343 m/s it arrives 80 ms late.",
   ]
 
   wait(1s)

@@ -100,4 +100,5 @@ fn begin_round() {
 fn go_to(next: Step) {
   @step = next
   Window.focus("step")
+  Window.scroll_into_view("masthead")
 }

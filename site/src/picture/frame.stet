@@ -25,7 +25,9 @@ pub fn around(places: [Vector]) -> Frame {
     high = Vector { x: max(high.x, place.x + 1.6 * room), y: max(high.y, place.y + room) }
   }
 
-  Frame { centre: (low + high) / 2.0, width: max(high.x - low.x, (high.y - low.y) * aspect) }
+  // Any spare height goes to the sky.
+  width = max(high.x - low.x, (high.y - low.y) * aspect)
+  Frame { centre: Vector { x: (low.x + high.x) / 2.0, y: high.y - width / aspect / 2.0 }, width }
 }
 
 // The frame that's `share` of the way to another.

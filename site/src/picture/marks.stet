@@ -21,7 +21,6 @@ pub view Tag(edge: Edge, letter: Str, is_ruled_out: Bool) {
     <g transform="translate({(@face.normal * -7.0).text()})">
       <circle r="5"/>
       <text y="2.2">{letter}</text>
-      if is_ruled_out { <path d="M -5 5 L 5 -5"/> }
     </g>
   </Pin>
 }

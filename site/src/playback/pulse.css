@@ -5,5 +5,5 @@
 .twin circle, .ripple circle { fill: none; stroke: var(--tone); stroke-width: 1 }
 
 @media (max-width: 600px) {
-  .controls { position: static; padding: 10px 12px 0 }
+  .controls { position: static; padding: 4px }
 }
