@@ -116,15 +116,37 @@ pub proof fn never_blames_a_right_answer(attempt: Attempt, habit: Habit) {
   claim sign_of(attempt, habit) != some(:shown)
 }
 
-// Where a round is set against counting half the journey, an order that comes from doing so is
-// wrong.
-pub proof fn half_the_journey_fails(order: [Arrival]) {
-  require defeats_both_halves(order), counted_half(order) is not none
-  claim not ranking.is_accepted(round.delays(order))
+// In a round that's set against a habit, someone who follows that habit gets something wrong.
+pub proof fn midpoint_fails(round: Round) {
+  require is_trap(round, :midpoint)
+  claim any question in round.questions {
+    every spot in midpoints(question) { not question.judge(:spot(spot)).is_right() }
+  }
 }
 
-// Where a surface is set against the midpoint, a mark at either midpoint is wrong.
-pub proof fn the_midpoint_fails(question: Question) {
-  require defeats_midpoint(question)
-  claim every spot in midpoints(question) { not question.judge(:spot(spot)).is_right() }
+pub proof fn ignoring_obstacles_fails(round: Round, spot: Int) {
+  require is_trap(round, :obstacles)
+  claim any question in round.questions {
+    question.is_blocked() and not question.judge(:spot(spot)).is_right()
+  }
+}
+
+pub proof fn half_the_journey_fails(attempt: Attempt) {
+  require is_trap(attempt.round, :half_journey), counted_half(attempt.order) is not none
+  require every arrival in attempt.round.arrivals() { attempt.order.has(arrival) }
+  claim not attempt.is_ranked_right()
+
+  misleads_in_any_order(attempt.round.arrivals(), attempt.order, :outward)
+  misleads_in_any_order(attempt.round.arrivals(), attempt.order, :back)
+  misleading_order_is_wrong(attempt.order)
+}
+
+proof fn misleads_in_any_order(arrivals: [Arrival], order: [Arrival], half: Half) {
+  require misleads(arrivals, half), every arrival in arrivals { order.has(arrival) }
+  claim misleads(order, half)
+}
+
+proof fn misleading_order_is_wrong(order: [Arrival]) {
+  require defeats_both_halves(order), counted_half(order) is not none
+  claim not ranking.is_accepted(round.delays(order))
 }
