@@ -51,3 +51,9 @@ test "a tap still lands on its place when the picture is zoomed in, and a drag m
   tap(tab, 188, 6)
   expect tab.attribute(css(".tone-d .mark"), "transform") == some("translate(188,0)")
 }
+
+test "a mark gets a line that's square to its surface, and points into the hall" {
+  tab = open_tab("/")
+  tab.type("Mark on D", "62")
+  expect tab.attribute(css(".normal"), "points") == some("100,0 100,-400")
+}

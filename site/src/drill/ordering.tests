@@ -1,6 +1,9 @@
 // The opening round's figures were worked out separately. A bounces at (85.47, 154.59) and is 33 ms
 // late, B at (214.22, 231.91) and 80 ms, and D at (187.54, 0) and 1 ms. A gallery blocks C.
-import test_tabs { css, open_tab, wait }
+import json
+import test_tabs { BrowserTab, css, open_tab, wait }
+import ../rules/progress { Progress }
+import ../rules/round { delays, opening }
 import ../helpers { mark_opening, order, rank }
 
 with test_tabs
@@ -87,4 +90,40 @@ test "the next round moves both people and starts clean, and a reload comes back
   before = tab.screen()
   tab.reload()
   expect tab.screen() == before
+}
+
+// Sets the page up with the first planned round whose last two arrivals are 1 to 5 ms apart.
+fn open_round_with_tie() -> BrowserTab {
+  for seed in 0..100 {
+    saved = Progress { rounds_played: 3, last_seating: opening().seating, seed }
+    [.., a, b] = delays(saved.next_round().earliest_first()) else continue
+    if not 1 <= b - a <= 5 { continue }
+    tab = open_tab("/")
+    tab.store(:local, "progress", json.encode(saved))
+    return tab
+  }
+
+  panic("no round has a tie")
+}
+
+test "two arrivals that are too close to tell apart are accepted either way" {
+  is_swapped = each(false, true)
+  tab = open_round_with_tie()
+  var letters = helpers.mark_truly(tab).into_bytes()
+  if is_swapped { letters.swap(letters.size - 2, letters.size - 1) }
+  tab.click("Check my marks")
+  rank(tab, letters.utf8_lossy())
+  tab.click("Check my order")
+  expect tab.is_visible("That's the right order")
+  expect tab.has_text(css(".finding"), "are too close to tell apart, so either order counts.")
+}
+
+test "the equal angles are drawn between the surface and each half of the path" {
+  tab = open_tab("/")
+  mark_opening(tab)
+  tab.click("Check my marks")
+
+  // On the floor, both are 14.5°, and each wedge has a radius of 10.
+  expect tab.attribute(css(".tone-d .angles"), "d")
+    == some("M 0 0 L 10,0 A 10 10 0 0 0 9.68,-2.51 Z M 0 0 L -9.68,-2.51 A 10 10 0 0 0 -10,0 Z ")
 }

@@ -19,7 +19,8 @@ pub fn why_silent(question: Question) -> Text {
       "On the way {leg}, the sound would hit {blockage.obstacle.structure.label}."
     }
     :beyond_end(_) => "The angles would only be equal past the end of this surface."
-    :faces_away | :heard(_) => ""
+    :faces_away => "This surface faces away from one of them."
+    :heard(_) => ""
   }
 }
 
