@@ -1,3 +1,98 @@
 # Where the Echo Comes From
 
-A drill for room acoustics trainees, written in Stet. SPEC.md describes it.
+A drill for room acoustics trainees, set in the section of a domed prayer hall. It's a web page with
+no server, written in Stet. Stet's pages are experimental, and this one has only been tried in
+Chromium.
+
+    stet run --watch    # serves it at http://127.0.0.1:8080
+    stet test           # runs the tests, some of them in Chromium
+    stet prove          # proves the claims
+    stet release        # writes the site to site/dist
+
+## How to use it
+
+A set has eight rounds, and each round has three steps.
+
+1. **Mark.** Tap where the voice bounces off each of four lettered surfaces, or choose "No path".
+   Each surface also has a slider, and the picture zooms.
+2. **Rank.** The true paths appear. Put them in the order that they reach the listener.
+3. **See why.** Choose a surface to see the speaker mirrored in it. You can watch the sound travel in
+   slow motion, or listen to a knock with those reflections.
+
+The drill watches for three habits: picking the midpoint, ignoring obstacles, and counting half the
+journey. When it notices one, it moves the speaker and the listener to places where that habit
+fails. In **Explore the hall**, you can drag either person and see every reflection between them.
+
+Progress is kept in the browser. A reload starts the unfinished round again.
+
+## The rules that it keeps
+
+- Every path shown bounces once, at equal angles, and passes through no solid surface. Grazing a
+  corner counts as being blocked. The dotted line from a mirrored speaker is a line of sight and not
+  a path, so it does cross walls. The direct sound doesn't bounce, so it's never drawn.
+- A delay is the full path minus the direct distance, at 343 m/s, to the nearest millisecond.
+- Arrivals too close to distinguish are accepted in either order.
+
+The brief leaves these open, so they were decided here.
+
+- "Too close" means 5 ms or less, by the delays that are shown. It applies to every pair, so a chain
+  of near ties doesn't excuse the two at its ends.
+- A delay of 50 ms or more is an echo. Loudness isn't considered.
+- A mark is right within 1 m, measured along the surface to the nearest 10 cm.
+- "The midpoint" is either halfway between the two people or the middle of the surface. "Half the
+  journey" is either the way out or the way back.
+- A habit is noticed when it shows twice running, and overcome when it's then avoided twice running.
+  Rounds that say nothing about it don't count. Several noticed habits take turns.
+- A round never asks about a surface if moving both people by 30 cm would make or break its path.
+- Lengths are shown to 10 cm. The way back and the extra distance are differences of rounded
+  lengths, so that the figures add up.
+- The hall is two-dimensional, and sound doesn't bend round edges or bounce twice. Whatever is drawn
+  faintly, such as columns and windows, is beyond the cut and doesn't affect it.
+
+## What's proved
+
+The geometry is worked in whole numbers and exact fractions. The proofs hold for calls that return:
+they don't rule out an overflow, which would stop the action and not give a wrong answer.
+
+- Every `Path` bounces once, within its surface, on the side that faces the air, and at equal
+  angles. Neither half of it touches any other surface of the hall.
+- The two halves of a path and the direct distance are right to the micrometre, and the delay is the
+  nearest millisecond to the halves' sum less the direct distance.
+- A list of delays is accepted exactly when none comes before one that's more than 5 ms earlier. So
+  the true order is accepted, and so is that order with two close arrivals swapped.
+- An answer is right exactly when it's within 1 m of the true spot, or says "No path" where none was
+  found. Turning the bounce into a spot along the surface is only tested.
+- Someone who gets a round entirely right is never said to have shown a habit in it.
+- A habit that shows twice running is challenged, and one that's avoided twice running isn't. While
+  any habit is being challenged, the next round is aimed at such a habit.
+- A planned round moves both people by at least 2 m. If it's aimed at a habit, that habit gets
+  something wrong in it: a mark at either midpoint of one surface, any mark on a blocked surface, or
+  an order that fits either half of the journey.
+
+## What's only tested
+
+- That no path is missed. For every pair of places, the paths and the delays are compared with a
+  second method, which mirrors the speaker and works in floats.
+- That the hall's outline is sound, and that people are always in the air.
+- That a round can always be found for each habit, and that its questions are fair.
+- That a habit is recognised from someone's answers. Imaginary trainees who each have one are
+  noticed within four rounds.
+- All that the page draws, says and saves. Page tests read back the paths, mirrors, lengths, delays,
+  verdicts and totals, against figures that were worked out separately.
+- The timing and volume of the knock's reflections. Nobody has yet listened to it.
+
+## Where things are
+
+| In site/src | What it has |
+|-|-|
+| rules/ | The hall, the acoustics, the marking and the coach, with their claims. It has no vars or views |
+| picture/ | The drawing of the hall, its paths and its mirrors |
+| drill/ | The drill's state, in session.stet, and each of its steps |
+| explore/ | The open hall |
+| playback/ | The slow-motion pulse, and the sound |
+
+The page uses Stet's look, tabs, dialog, icons, extra/sortable, extra/zoomable and extra/data_table.
+It leaves extra/zoomable out of the open hall, where a drag moves a person and not the picture, and
+out of the summary's map, which has nothing to aim at. A round's arrivals aren't a data table, since
+they're buttons with a bar each, and sorting them would hide their order. It has no shortcuts, so it
+doesn't use widgets/shortcuts.

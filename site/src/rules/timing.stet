@@ -51,7 +51,7 @@ spec fn is_root(root: Int, numerator: Int, denominator: Int) -> Bool {
   root * root * denominator <= numerator < (root + 1) * (root + 1) * denominator
 }
 
-pub fn length_of(leg: Leg) -> Size {
+fn length_of(leg: Leg) -> Size {
   claim is_length_of(leg, result)
 
   (start, end) = (leg.start, leg.end)
