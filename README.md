@@ -43,7 +43,8 @@ The brief leaves these open, so they were decided here.
   journey" is either the way out or the way back.
 - A habit is noticed when it shows twice running, and overcome when it's then avoided twice running.
   Rounds that say nothing about it don't count. Several noticed habits take turns.
-- A round never asks about a surface if moving both people by 30 cm would make or break its path.
+- Rounds avoid borderline questions, such as a path that only just clears an obstacle. Each has at
+  least three reflections, of which one or more is an echo.
 - Lengths are shown to 10 cm. The way back and the extra distance are differences of rounded
   lengths, so that the figures add up.
 - The hall is two-dimensional, and sound doesn't bend round edges or bounce twice. Whatever is drawn

@@ -58,8 +58,8 @@ fn Leg.side_of(self, point: Point) -> Int {
     - (@end.y - @start.y * @end.scale) * (point.x - @start.x)
 }
 
-// A blend of two positive numbers is positive.
-proof fn blend_is_positive(a: Int, b: Int, part: Int, whole: Int) {
+// A blend of two numbers that have the same sign has that sign too.
+proof fn blend_keeps_sign(a: Int, b: Int, part: Int, whole: Int) {
   require 0 <= part <= whole, whole > 0
   claim if a > 0 and b > 0 { (whole - part) * a + part * b > 0 }
   claim if a < 0 and b < 0 { (whole - part) * a + part * b < 0 }
@@ -71,10 +71,13 @@ proof fn spans_differ(start: Int, end: Int, scale: Int, from: Int, to: Int, plac
   claim if are_apart(start, end, scale, from, to) { not agree(start, end, scale, from, to, places) }
 
   (low, high) = (min(from, to), max(from, to))
-  blend_is_positive((start - low) * scale, end - low * scale, places.step, places.steps)
-  blend_is_positive((start - high) * scale, end - high * scale, places.step, places.steps)
-  blend_is_positive((from - low) * scale, (to - low) * scale, places.at, places.steps)
-  blend_is_positive((high - from) * scale, (high - to) * scale, places.at, places.steps)
+
+  // A place on the leg stays below `low` or above `high`, and a place on the edge stays between
+  // them.
+  blend_keeps_sign((start - low) * scale, end - low * scale, places.step, places.steps)
+  blend_keeps_sign((start - high) * scale, end - high * scale, places.step, places.steps)
+  blend_keeps_sign((from - low) * scale, (to - low) * scale, places.at, places.steps)
+  blend_keeps_sign((high - from) * scale, (high - to) * scale, places.at, places.steps)
 }
 
 proof fn leg_stays_on_one_side(leg: Leg, edge: Edge, places: Places) {
@@ -82,7 +85,7 @@ proof fn leg_stays_on_one_side(leg: Leg, edge: Edge, places: Places) {
     not coincide(leg, edge, places)
   }
 
-  blend_is_positive(
+  blend_keeps_sign(
     edge.height_of(leg.start) * leg.end.scale,
     edge.exact_height_of(leg.end),
     places.step,
@@ -99,7 +102,9 @@ proof fn edge_stays_on_one_side(leg: Leg, edge: Edge, places: Places) {
   (dx, dy) = (end.x - start.x * end.scale, end.y - start.y * end.scale)
   x = (steps - at) * edge.from.x + at * edge.to.x - steps * start.x
   y = (steps - at) * edge.from.y + at * edge.to.y - steps * start.y
-  blend_is_positive(leg.side_of(edge.from), leg.side_of(edge.to), at, steps)
+  blend_keeps_sign(leg.side_of(edge.from), leg.side_of(edge.to), at, steps)
+
+  // So the place on the edge is off the leg's line, and yet a shared place would be on that line.
   prove (steps - at) * leg.side_of(edge.from) + at * leg.side_of(edge.to) == dx * y - dy * x
   if coincide(leg, edge, places) { parallel(x, y, end.scale, dx, dy, places.step) }
 }
@@ -108,7 +113,4 @@ proof fn edge_stays_on_one_side(leg: Leg, edge: Edge, places: Places) {
 proof fn parallel(x: Int, y: Int, scale: Int, dx: Int, dy: Int, step: Int) {
   require scale > 0, x * scale == dx * step, y * scale == dy * step
   claim dx * y == dy * x
-
-  multiply_both_sides(x * scale, dx * step, dy)
-  multiply_both_sides(y * scale, dy * step, dx)
 }

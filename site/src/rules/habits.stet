@@ -136,6 +136,7 @@ pub proof fn half_the_journey_fails(attempt: Attempt) {
   require every arrival in attempt.round.arrivals() { attempt.order.has(arrival) }
   claim not attempt.is_ranked_right()
 
+  // Her order has the same arrivals as the round, so each half misleads in it too.
   misleads_in_any_order(attempt.round.arrivals(), attempt.order, :outward)
   misleads_in_any_order(attempt.round.arrivals(), attempt.order, :back)
   misleading_order_is_wrong(attempt.order)
