@@ -127,3 +127,12 @@ test "the equal angles are drawn between the surface and each half of the path" 
   expect tab.attribute(css(".tone-d .angles"), "d")
     == some("M 0 0 L 10,0 A 10 10 0 0 0 9.68,-2.51 Z M 0 0 L -9.68,-2.51 A 10 10 0 0 0 -10,0 Z ")
 }
+
+test "arrows point from the speaker to the listener, and only a silent surface is ruled out" {
+  tab = open_tab("/")
+  mark_opening(tab)
+  tab.click("Check my marks")
+  expect tab.count(css(`.tone-d .arrow[transform="rotate(14.5)"]`)) == 1
+  expect tab.count(css(`.tone-d .arrow[transform="rotate(-14.5)"]`)) == 1
+  expect tab.texts(css(".ruled-out text")) == ["C"]
+}

@@ -1,4 +1,4 @@
-import test_tabs { css, open_tab, wait }
+import test_tabs { BrowserTab, css, open_tab, wait }
 import ../helpers { finish_opening }
 
 with test_tabs
@@ -44,4 +44,21 @@ test "Listen can't be pressed again until it has finished" {
   expect tab.is_disabled("Listen")
   wait(2s)
   expect tab.is_enabled("Listen") and tab.browser_messages() == []
+}
+
+fn x_of(tab: BrowserTab, selector: Str) -> F64 {
+  transform = tab.attribute(css(selector), "transform") else panic("it has no transform")
+  (x, _) = transform.replace("translate(", "").cut(',')
+  x.to_float() else panic("its transform has another form")
+}
+
+test "every pulse has gone the same distance along its own path" {
+  tab = open_tab("/")
+  finish_opening(tab)
+  tab.click("Slow motion")
+  wait(1s)
+
+  // After 17 m, give or take a frame or two, D is nearly at the floor and A has bounced.
+  expect 168.0 < x_of(tab, ".tone-d .pulse") < 175.0
+  expect 107.0 < x_of(tab, ".tone-a .pulse") < 113.0
 }
