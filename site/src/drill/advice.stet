@@ -18,14 +18,18 @@ pub table label(standing: Standing) -> Str {
 }
 
 // This is shown during a round that's been set against a habit.
-pub table challenge(habit: Habit) -> Str {
-  :midpoint     => "The speaker and listener have moved so that the midpoint fails. The bounce is nearer to whoever is closer to the surface."
-  :obstacles    => "The speaker and listener have moved so that something solid is in the way. Follow each path out and back."
-  :half_journey => "The speaker and listener have moved so that either half alone gives the wrong order. Add the two halves."
+pub table challenge(habit: Habit) -> Text {
+  :midpoint     => "The speaker and listener have moved so that the midpoint fails. The bounce "
+    + "is nearer to whoever is closer to the surface."
+  :obstacles    => "The speaker and listener have moved so that something solid is in the way. "
+    + "Follow each path out and back."
+  :half_journey => "The speaker and listener have moved so that either half alone gives the "
+    + "wrong order. Add the two halves."
 }
 
-table slip(habit: Habit) -> Str {
-  :midpoint     => "Most of your marks were at a midpoint, but the bounce is nearer to whoever is closer to the surface."
+table slip(habit: Habit) -> Text {
+  :midpoint     => "Most of your marks were at a midpoint, but the bounce is nearer to whoever "
+    + "is closer to the surface."
   :obstacles    => "You marked a bounce that something solid blocks."
   :half_journey => "Your order fits just one half of each path, but the sound has to travel both."
 }
@@ -33,7 +37,7 @@ table slip(habit: Habit) -> Str {
 // What to say after a round, given where the habit stood before it.
 pub fn remark(habit: Habit, before: Standing, sign: Sign) -> Text? {
   match coach.after(before, sign) {
-    :suspected => Text(slip(habit))
+    :suspected => slip(habit)
     :noticed => "{slip(habit)} That keeps happening, so a challenge is coming."
     :improving => "You avoided it this time. Once more, and the challenges stop."
     :overcome if before != :overcome => "You've avoided it twice running, so the challenges stop."

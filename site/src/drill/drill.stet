@@ -85,9 +85,20 @@ view Picture() {
 
 view Caption() {
   match session.step {
-    :marking => "Sound leaves a surface at the same angle as it arrives. Your mark gets a dashed line, square to the surface. At the right spot, that line halves the angle between the speaker and the listener."
-    :ordering => "The rings are your marks. All sound travels at one speed, so the shortest path arrives first. Count the way out to the surface and the way back from it."
+    :marking => {
+      "Sound leaves a surface at the same angle as it arrives. Your mark gets a dashed line, "
+      "square to the surface. At the right spot, that line halves the angle between the speaker "
+      "and the listener."
+    }
+    :ordering => {
+      "The rings are your marks. All sound travels at one speed, so the shortest path arrives "
+      "first. Count the way out to the surface and the way back from it."
+    }
     :explaining => <MirrorCaption/>
-    :summary => "This is where the echoes came from. Each number counts the rounds of this set in which you were asked about that surface and it sent the voice back {timing.echo_ms} ms late or more."
+    :summary => {
+      "This is where the echoes came from. Each number counts the rounds of this set in which "
+      "you were asked about that surface and it sent the voice back {timing.echo_ms} ms late or "
+      "more."
+    }
   }
 }

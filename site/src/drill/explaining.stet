@@ -33,7 +33,9 @@ pub view MirrorCaption() {
     <b class="subject tone-{letter.name}">"{letter.label}. "</b>
     {explanation.of_mirror(session.attempt.round.question(letter))}
   } else {
-    "Each surface has its own mirrored speaker, as far behind it as the real one is in front. The further that copy is from the listener, the later its sound arrives. The dotted lines are lines of sight, and not paths of sound."
+    "Each surface has its own mirrored speaker, as far behind it as the real one is in front. "
+    "The further that copy is from the listener, the later its sound arrives. The dotted lines "
+    "are lines of sight, and not paths of sound."
   }
 }
 
@@ -76,7 +78,8 @@ pub view ExplainingPanel() {
     }
   </ol>
   <p class="hint">
-    "Choose a row to see its mirror, and again to see all four. The white tick is the direct sound. Echoes begin at the red one, {timing.echo_ms} ms later."
+    "Choose a row to see its mirror, and again to see all four. The white tick is the direct "
+    "sound. Echoes begin at the red one, {timing.echo_ms} ms later."
   </p>
   <Remarks/>
   <Advance

@@ -28,7 +28,8 @@ pub view MarkingPanel() {
 
   <h2 id="step" tabindex="-1">"Where does it bounce?"</h2>
   <p>
-    "Tap the spot on each lettered surface that sends the voice to the listener. If no sound gets there that way, choose "
+    "Tap the spot on each lettered surface that sends the voice to the listener. If no sound "
+    "gets there that way, choose "
     <b>"No path"</b> "."
   </p>
   <Challenge/>

@@ -82,7 +82,9 @@ view Caption() {
     "{explanation.of_mirror(question)} "
     <button class="link" on.click={survey.choose(none)}>"Hide the mirror"</button>
   } else {
-    "Drag the speaker or the listener. Red paths arrive {timing.echo_ms} ms late or more, and are heard as echoes. Blue ones come soon enough to strengthen the voice. Choose a surface in the table to see its mirror."
+    "Drag the speaker or the listener. Red paths arrive {timing.echo_ms} ms late or more, and "
+    "are heard as echoes. Blue ones come soon enough to strengthen the voice. Choose a surface "
+    "in the table to see its mirror."
   }
 }
 
