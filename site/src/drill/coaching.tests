@@ -60,6 +60,35 @@ test "marks in the middle of each surface, and an order by the way out, are both
   expect standings(tab) == ["Seen once", "No sign of it", "Seen once"]
 }
 
+// Plays the opening round with these marks on A, B and D, and is right about the rest. The true
+// bounces are at 39, 16 and 150. The midpoints are at 22 and 44, 19 and 4, and 161 and 82.
+fn opening_marked(marks: (Int, Int, Int)) -> BrowserTab {
+  tab = open_tab("/")
+  tab.type("Mark on A", "{marks.0}")
+  tab.type("Mark on B", "{marks.1}")
+  tab.click("No path for C")
+  tab.type("Mark on D", "{marks.2}")
+  tab.click("Check my marks")
+  rank(tab, "DAB")
+  tab.click("Check my order")
+  tab
+}
+
+test "a near miss isn't blamed on the midpoint" {
+  // In all, these are 11, 25 and 62 from the bounces, and 24, 22 and 31 from the midpoints.
+  tab = opening_marked(each((39, 27, 150), (39, 16, 175), (22, 19, 192)))
+  expect tab.count(css(".remark")) == 0 and standings(tab)[0] == "Not tested yet"
+}
+
+test "marks that are less than half as far from the midpoints as from the bounces are remarked on" {
+  // In all, these are 85 and 61 from the bounces, and 0 and 30 from the midpoints.
+  tab = opening_marked(each((44, 4, 82), (22, 19, 191)))
+  expect standings(tab)[0] == "Seen once"
+  expect tab.texts(css(".remark")) == [
+    "Picking the midpoint. Your marks were much nearer the midpoints than the true bounces. The bounce is nearer to whoever is closer to the surface.",
+  ]
+}
+
 test "a round that's finished in one tab can't be handed in again from another" {
   (first, second) = (open_tab("/"), open_tab("/"))
   helpers.mark_opening(second)
