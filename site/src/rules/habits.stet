@@ -116,6 +116,21 @@ pub proof fn never_blames_a_right_answer(attempt: Attempt, habit: Habit) {
   claim sign_of(attempt, habit) != some(:shown)
 }
 
+// Nor is she said to pick the midpoint if her marks, in total, are as near to the true bounces.
+pub proof fn never_blames_a_near_miss(attempt: Attempt) {
+  require Letter.all.sum(letter => lean_to_midpoint(attempt, letter)) <= 0
+  claim sign_of(attempt, :midpoint) != some(:shown)
+}
+
+// How much nearer a mark is to a midpoint than to the true bounce, if there is one.
+spec fn lean_to_midpoint(attempt: Attempt, letter: Letter) -> Int {
+  question = attempt.round.question(letter)
+  some(:spot(spot)) = attempt.answer(letter) else return 0
+  truth = question.true_spot() else return 0
+  middles = midpoints(question)
+  (spot - truth).abs() - min((spot - middles[0]).abs(), (spot - middles[1]).abs())
+}
+
 // In a round that's set against a habit, someone who follows that habit gets something wrong.
 pub proof fn midpoint_fails(round: Round) {
   require is_trap(round, :midpoint)

@@ -1,4 +1,5 @@
 import ./hall
+import ./planner
 import ./question { Answer }
 import ./seating { Place, Seating }
 
@@ -43,6 +44,28 @@ test "the midpoint is halfway between the people, or the middle of the surface" 
 test "marks that are wrong in some other way say nothing about the midpoint" {
   expect sign_of(marked(sample(), _ => :spot(0)), :midpoint) is none
   expect sign_of(marked(sample(), _ => :no_path), :midpoint) is none
+}
+
+type Miss = Int where -15 <= it <= 15
+
+test "an unsteady hand is only blamed if it lands under half as far from the midpoints" (
+  seed: u16,
+  misses: [[Miss; 4]; 8],
+) {
+  planned = planner.plan(none, round.opening().seating, seed) else panic("there's no such round")
+  for row in misses {
+    var attempt = Attempt(planned), from_bounces = 0, from_midpoints = 0
+    for letter in Letter.all {
+      question = planned.question(letter)
+      truth = question.true_spot() else continue
+      spot = (truth + row[Int(letter)]).clamp(0, last_spot(question.surface.edge))
+      attempt.give(letter, :spot(spot))
+      from_bounces += (spot - truth).abs()
+      from_midpoints += midpoints(question).map(it => (spot - it).abs()).sorted()[0]
+    }
+
+    expect sign_of(attempt, :midpoint) != some(:shown) or 2 * from_midpoints < from_bounces
+  }
 }
 
 test "marking a blocked surface shows that obstacles were ignored" {
