@@ -39,8 +39,20 @@ The brief leaves these open, so they were decided here.
   of near ties doesn't excuse the two at its ends.
 - A delay of 50 ms or more is an echo. Loudness isn't considered.
 - A mark is right within 1 m, measured along the surface to the nearest 10 cm.
-- "The midpoint" is either halfway between the two people or the middle of the surface. "Half the
-  journey" is either the way out or the way back.
+- A surface has two midpoints: its own middle, and the spot that's level with the point halfway
+  between the two people. A halfway point past a surface's end counts as that end.
+- Picking the midpoint is judged from the marks on surfaces that have a path, measured along the
+  surface to 10 cm. A mark is at a midpoint within 1 m, or a twentieth of the surface's length if
+  that's more. A round shows the habit when all of these hold:
+  - More than half of those marks are at a midpoint.
+  - One of the marks at a midpoint is wrong.
+  - The sum of the marks' distances from the nearer midpoint is less than half the sum of their
+    distances from the true bounces. Exactly half isn't enough.
+- A round avoids that habit when no mark at a midpoint is wrong, and a mark is right on a surface
+  whose midpoints are both more than 1.2 m from the bounce. Any other round says nothing about it.
+- "Half the journey" is either the way out or the way back.
+- Answers can't settle what someone meant. A poor aim can still be taken for picking the midpoint,
+  and a guessed order for counting half the journey.
 - A habit is noticed when it shows twice running, and overcome when it's then avoided twice running.
   Rounds that say nothing about it don't count. Several noticed habits take turns.
 - Rounds avoid borderline questions, such as a path that only just clears an obstacle. Each has at
@@ -64,6 +76,8 @@ they don't rule out an overflow, which would stop the action and not give a wron
 - An answer is right exactly when it's within 1 m of the true spot, or says "No path" where none was
   found. Turning the bounce into a spot along the surface is only tested.
 - Someone who gets a round entirely right is never said to have shown a habit in it.
+- A round never shows picking the midpoint if its marks, in total, are as near to the true bounces as
+  to the midpoints. Finding the midpoints, and the stricter limit of half, are only tested.
 - A habit that shows twice running is challenged, and one that's avoided twice running isn't. While
   any habit is being challenged, the next round is aimed at such a habit.
 - A planned round moves both people by at least 2 m. If it's aimed at a habit, that habit gets

@@ -28,8 +28,8 @@ pub table challenge(habit: Habit) -> Text {
 }
 
 table slip(habit: Habit) -> Text {
-  :midpoint     => "Most of your marks were at a midpoint, but the bounce is nearer to whoever "
-    + "is closer to the surface."
+  :midpoint     => "Your marks were much nearer the midpoints than the true bounces. The bounce "
+    + "is nearer to whoever is closer to the surface."
   :obstacles    => "You marked a bounce that something solid blocks."
   :half_journey => "Your order fits just one half of each path, but the sound has to travel both."
 }

@@ -44,21 +44,42 @@ pub fn defeats_midpoint(question: Question) -> Bool {
   midpoints(question).all(spot => (spot - truth).abs() > tolerance + 2)
 }
 
-// The middle of a long surface is harder to find by eye, so it's given more room.
-fn is_at_a_midpoint(question: Question, spot: Int) -> Bool {
-  reach = max(tolerance, last_spot(question.surface.edge) / 20)
-  midpoints(question).any(middle => (spot - middle).abs() <= reach)
+fn distance_to_midpoint(question: Question, spot: Int) -> Int {
+  [halfway, middle] = midpoints(question)
+  min((spot - halfway).abs(), (spot - middle).abs())
 }
 
-// The habit shows when most of her marks are at a midpoint, and that has cost her one.
+// The middle of a long surface is harder to find by eye, so it's given more room.
+fn is_at_a_midpoint(question: Question, spot: Int) -> Bool {
+  distance_to_midpoint(question, spot) <= max(tolerance, last_spot(question.surface.edge) / 20)
+}
+
+// The habit shows when most of her marks are at a midpoint, and that has cost her one. A bounce is
+// often near a midpoint too, so in total her marks must also be much nearer the midpoints.
 fn midpoint_sign(attempt: Attempt) -> Sign? {
+  claim if result == some(:shown) { Letter.all.sum(it => lean_to_midpoint(attempt, it)) > 0 }
+  claim if result == some(:shown) {
+    any letter: Letter { is_marked_wrong(attempt, letter) }
+  }
+
   var marks = 0, central = 0, is_costly = false, has_escaped = false
-  for letter in Letter.all {
+  var from_bounces = 0, from_midpoints = 0
+  for done, letter in Letter.all {
+    invariant if is_costly {
+      any it: Letter { is_marked_wrong(attempt, it) }
+    }
+
+    invariant from_midpoints >= 0
+    invariant from_bounces - from_midpoints
+      == Letter.all[..done].sum(it => lean_to_midpoint(attempt, it))
+
     question = attempt.round.question(letter)
     some(:spot(spot)) = attempt.answer(letter) else continue
-    if not question.is_heard() { continue }
+    truth = question.true_spot() else continue
     is_right = question.judge(:spot(spot)).is_right()
     marks += 1
+    from_bounces += (spot - truth).abs()
+    from_midpoints += distance_to_midpoint(question, spot)
     if is_at_a_midpoint(question, spot) {
       central += 1
       is_costly = is_costly or not is_right
@@ -67,8 +88,12 @@ fn midpoint_sign(attempt: Attempt) -> Sign? {
     has_escaped = has_escaped or (is_right and defeats_midpoint(question))
   }
 
-  if is_costly and 2 * central > marks { return :shown }
+  if is_costly and 2 * central > marks and 2 * from_midpoints < from_bounces { return :shown }
   if has_escaped and not is_costly { :avoided } else { none }
+}
+
+spec fn is_marked_wrong(attempt: Attempt, letter: Letter) -> Bool {
+  attempt.verdict(letter) is some(verdict) and not verdict.is_right()
 }
 
 fn obstacles_sign(attempt: Attempt) -> Sign? {
@@ -118,7 +143,7 @@ pub proof fn never_blames_a_right_answer(attempt: Attempt, habit: Habit) {
 
 // Nor is she said to pick the midpoint if her marks, in total, are as near to the true bounces.
 pub proof fn never_blames_a_near_miss(attempt: Attempt) {
-  require Letter.all.sum(letter => lean_to_midpoint(attempt, letter)) <= 0
+  require Letter.all.sum(it => lean_to_midpoint(attempt, it)) <= 0
   claim sign_of(attempt, :midpoint) != some(:shown)
 }
 

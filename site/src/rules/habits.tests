@@ -46,6 +46,25 @@ test "marks that are wrong in some other way say nothing about the midpoint" {
   expect sign_of(marked(sample(), _ => :no_path), :midpoint) is none
 }
 
+// Its true spots are 5, 21, none and 150. Its midpoints are 0 and 22, 33 and 18, 34 and 17, and 82
+// and 161.
+fn opening_sign(spots: [Int]) -> Sign? {
+  var attempt = Attempt(round.opening())
+  for letter in Letter.all { attempt.give(letter, :spot(spots[Int(letter)])) }
+
+  sign_of(attempt, :midpoint)
+}
+
+test "a mark on a surface with no path isn't added to either distance" {
+  spot = each(0, 17)
+  expect opening_sign([22, 18, spot, 191]) == some(:shown)
+  expect opening_sign([22, 18, spot, 192]) is none
+}
+
+test "being much nearer the midpoints isn't enough, unless most marks are at one" {
+  expect opening_sign([33, 7, 0, 82]) is none and opening_sign([32, 7, 0, 82]) == some(:shown)
+}
+
 type Miss = Int where -15 <= it <= 15
 
 test "an unsteady hand is only blamed if it lands under half as far from the midpoints" (
