@@ -42,11 +42,11 @@ test "the last arrival's mirror is explained first, and the picture pulls back t
   expect image.overlaps(tab.bounding_box(css(".copy circle")))
 }
 
-test "a blocked surface gets a cross on its obstacle, and no path" {
+test "a blocked surface gets a cross where the sound meets its obstacle, and no path" {
   tab = open_tab("/")
   finish_opening(tab)
   tab.click(css("button.tone-c"))
-  expect tab.attribute(css(".failure"), "transform") == some("translate(310,-78.64)")
+  expect tab.attribute(css(".failure"), "transform") == some("translate(312,-80.33)")
   expect tab.has_text(css("figcaption"), "the upper gallery is in the way")
   expect tab.count(css(".tone-c .ray")) == 0
 }

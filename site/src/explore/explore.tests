@@ -1,5 +1,6 @@
 import test_tabs { BrowserTab, css, open_tab, wait }
 import ../helpers { point_to }
+import ../rules/seating { Place }
 
 with test_tabs
 
@@ -57,6 +58,29 @@ test "a chosen mirror goes on to explain why its path has gone" {
   expect tab.has_text(css(".hint"), "The direct sound is blocked here.")
   tab.click("Hide the mirror")
   expect tab.count(css(".image")) == 0
+}
+
+fn put(tab: BrowserTab, person: Str, place: Place) {
+  tab.type(person, "{seating.places.find(place) else panic("nobody can be there")}")
+}
+
+test "sound that would go through the platform and then a gallery is stopped by the platform" {
+  tab = open_hall()
+  tab.click("Floor")
+  put(tab, "Speaker", Place { level: :floor, x: 90 })
+  put(tab, "Listener", Place { level: :upper_gallery, x: 320 })
+  expect tab.has_text(css("figcaption"), "the muezzin's platform is in the way")
+  expect tab.attribute(css(".failure"), "transform") == some("translate(182,-26)")
+}
+
+test "sound that would come down through both galleries is stopped by the upper one" {
+  tab = open_hall()
+  put(tab, "Speaker", Place { level: :platform, x: 145 })
+  put(tab, "Listener", Place { level: :upper_gallery, x: 330 })
+  tab.click("Rear half-dome, middle")
+  put(tab, "Listener", Place { level: :floor, x: 340 })
+  expect tab.has_text(css("figcaption"), "the upper gallery is in the way")
+  expect tab.attribute(css(".failure"), "transform") == some("translate(336.32,-78)")
 }
 
 test "the picture holds still while someone is dragged" {
