@@ -30,6 +30,9 @@ Progress is kept in the browser. A reload starts the unfinished round again.
 - Every path shown bounces once, at equal angles, and passes through no solid surface. Grazing a
   corner counts as being blocked. The dotted line from a mirrored speaker is a line of sight and not
   a path, so it does cross walls. The direct sound doesn't bounce, so it's never drawn.
+- A blocked path is blamed on the first solid thing that the sound meets, going from the speaker to
+  the bounce and on to the listener. The red cross is where the sound meets it. If that's on the way
+  out, the mirrored hall has a copy of the cross, on the dotted line.
 - A delay is the full path minus the direct distance, at 343 m/s, to the nearest millisecond.
 - Arrivals too close to distinguish are accepted in either order.
 
@@ -69,6 +72,8 @@ they don't rule out an overflow, which would stop the action and not give a wron
 
 - Every `Path` bounces once, within its surface, on the side that faces the air, and at equal
   angles. Neither half of it touches any other surface of the hall.
+- On a blocked path, the sound touches no other surface before the point where it's said to stop.
+  That this point is on the named obstacle, and that the cross is drawn there, is only tested.
 - The two halves of a path and the direct distance are right to the micrometre, and the delay is the
   nearest millisecond to the halves' sum less the direct distance.
 - A list of delays is accepted exactly when none comes before one that's more than 5 ms earlier. So
@@ -88,6 +93,8 @@ they don't rule out an overflow, which would stop the action and not give a wron
 
 - That no path is missed. For every pair of places, the paths and the delays are compared with a
   second method, which mirrors the speaker and works in floats.
+- That the cross is on the named obstacle. That's checked in floats for every blocked path between
+  every pair of places, along with the way to the cross being open.
 - That the hall's outline is sound, and that people are always in the air.
 - That a round can always be found for each habit, and that its questions are fair.
 - That a habit is recognised from someone's answers. Imaginary trainees who each have one are

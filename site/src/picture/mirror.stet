@@ -16,9 +16,10 @@ pub fn image_of(question: Question) -> Vector {
 fn failures(question: Question) -> List<Vector> {
   match question.outcome {
     :blocked(blockage) => {
-      people = question.seating
-      person = if blockage.half == :outward { people.mouth() } else { people.ear() }
-      hit = Face(blockage.obstacle.edge).crossing(at(person), at_exact(blockage.bounce))
+      (mouth, ear) = (at(question.seating.mouth()), at(question.seating.ear()))
+      bounce = at_exact(blockage.bounce)
+      (from, to) = if blockage.half == :outward { (mouth, bounce) } else { (bounce, ear) }
+      hit = from + (to - from) * (F64(blockage.share.part) / F64(blockage.share.whole))
       if blockage.half == :back { [hit] } else { [hit, Face(question.surface.edge).mirrored(hit)] }
     }
     :beyond_end(point) => [at_exact(point)]

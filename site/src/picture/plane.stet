@@ -43,9 +43,3 @@ pub fn Face.distance_to(self, place: Vector) -> F64 {
 pub fn Face.height_of(self, place: Vector) -> F64 { (place - @from).dot(@normal) }
 
 pub fn Face.mirrored(self, place: Vector) -> Vector { place - @normal * (2.0 * @height_of(place)) }
-
-// Where the way from one place to another crosses the face's line.
-pub fn Face.crossing(self, start: Vector, end: Vector) -> Vector {
-  drop = @height_of(start) - @height_of(end)
-  if drop == 0.0 { @from } else { start + (end - start) * (@height_of(start) / drop) }
-}

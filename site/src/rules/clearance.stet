@@ -1,4 +1,4 @@
-// Whether sound gets past an edge.
+// Whether sound gets past an edge, and how far it gets if it doesn't.
 import ./geometry { Edge, ExactPoint, Point }
 
 // A straight stretch between a person and the place where sound bounces.
@@ -42,6 +42,105 @@ pub fn Leg.clears(self, edge: Edge) -> Bool {
   }
 
   is_clear
+}
+
+// On the way out, sound goes from a leg's start to its end. On the way back, it goes the other way.
+pub type Half = outward | back
+
+// How far sound has got along a leg, in the direction that it travels: `part / whole` of the way.
+pub data Share { part: Int, whole: Int } where whole > 0
+
+pub fn Share.is_before(self, other: Share) -> Bool {
+  i128(@part) * other.whole < i128(other.part) * @whole
+}
+
+// The sound touches no point of the edge before it has got this far.
+pub spec fn is_clear_until(leg: Leg, half: Half, share: Share, edge: Edge) -> Bool {
+  opaque
+  every places: Places {
+    not coincide(leg, edge, places) or is_at_or_past(places, half, share)
+  }
+}
+
+spec fn is_at_or_past(places: Places, half: Half, share: Share) -> Bool {
+  steps_gone(places, half) * share.whole >= share.part * places.steps
+}
+
+spec fn steps_gone(places: Places, half: Half) -> Int {
+  if half == :outward { places.step } else { places.steps - places.step }
+}
+
+// Where the sound sets out and where it's going, at one scale.
+fn Leg.course(self, half: Half) -> (ExactPoint, ExactPoint) {
+  person = ExactPoint { x: @start.x * @end.scale, y: @start.y * @end.scale, scale: @end.scale }
+  if half == :outward { (person, @end) } else { (@end, person) }
+}
+
+// Where the sound first touches an edge, if it does.
+pub fn Leg.first_touch(self, half: Half, edge: Edge) -> Share? {
+  claim match result {
+    some(share) => is_clear_until(self, half, share, edge)
+    none => never_meet(self, edge)
+  }
+
+  if @clears(edge) { return none }
+  (from, to) = @course(half)
+  height = edge.exact_height_of(from)
+
+  // It has to get to the edge's line, or if it sets out on that line, to the edge's nearer end.
+  share = if height != 0 {
+    share_to_enter(height, edge.exact_height_of(to), 0)
+  } else {
+    share_to_enter(
+      edge.exact_reach_of(from),
+      edge.exact_reach_of(to),
+      edge.squared_length() * from.scale,
+    )
+  }
+
+  prove every places: Places {
+    not coincide(self, edge, places) or is_at_or_past(places, half, share)
+  } by {
+    shared_place_is_on_edge(self, half, edge, places)
+  }
+
+  share
+}
+
+// A measure changes steadily from `from` to `to`. This is when it's first between 0 and `limit`,
+// given that it ever is.
+fn share_to_enter(from: Int, to: Int, limit: Int) -> Share {
+  claim every places: Places {
+    every half: Half {
+      not is_within(from, to, limit, half, places) or is_at_or_past(places, half, result)
+    }
+  }
+
+  gap = from - from.clamp(0, limit)
+  Share { part: gap.abs(), whole: if gap == 0 { 1 } else { (to - from).abs() } }
+}
+
+spec fn is_within(from: Int, to: Int, limit: Int, half: Half, places: Places) -> Bool {
+  0 <= from * places.steps + (to - from) * steps_gone(places, half) <= limit * places.steps
+}
+
+proof fn shared_place_is_on_edge(leg: Leg, half: Half, edge: Edge, places: Places) {
+  spec from = leg.course(half).0
+  spec to = leg.course(half).1
+  spec length = edge.squared_length() * from.scale
+  claim if coincide(leg, edge, places) {
+    is_within(edge.exact_height_of(from), edge.exact_height_of(to), 0, half, places)
+      and is_within(edge.exact_reach_of(from), edge.exact_reach_of(to), length, half, places)
+  }
+
+  (start, end) = (edge.exact_reach_of(from), edge.exact_reach_of(to))
+  if coincide(leg, edge, places) {
+    prove start * places.steps + (end - start) * steps_gone(places, half) == length * places.at
+  }
+
+  prove length >= 0
+  blend_keeps_sign(0, length, places.at, places.steps)
+  blend_keeps_sign(length, 0, places.at, places.steps)
 }
 
 // Whether the span from `start` to `end / scale` has nothing in common with that from `a` to `b`.

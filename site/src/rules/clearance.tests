@@ -17,6 +17,19 @@ test "a leg clears an edge that it misses by a hair, or only points at" {
   expect leg(0, 10, 9, 10).clears(shelf)
 }
 
+fn percent_gone(way: Leg, half: Half) -> Int? {
+  way.first_touch(half, shelf).map(share => 100 * share.part / share.whole)
+}
+
+test "where sound first touches an edge depends on which way it's going" {
+  expect Half.all.map(half => percent_gone(leg(15, 0, 150, 400, scale: 10), half)) == [25, 75]
+  expect Half.all.map(half => percent_gone(leg(5, 0, 5, 40), half)) == [none, none]
+
+  // These run along the shelf, and so meet it at one end, unless they set out on it.
+  expect Half.all.map(half => percent_gone(leg(0, 10, 50, 10), half)) == [20, 60]
+  expect Half.all.map(half => percent_gone(leg(0, 10, 16, 10), half)) == [62, 0]
+}
+
 type Small = Int where 0 <= it <= 4
 
 // On so small a grid, two segments that touch do so at a fraction whose denominator is at most 32.

@@ -1,9 +1,9 @@
 // Three shortcuts that trainees take, how to tell one from an attempt, and what makes each fail.
 import json { Json }
+import ./clearance { Half }
 import ./geometry { ExactPoint }
 import ./question { Question, last_spot, spot_of, tolerance }
 import ./ranking
-import ./reflection { Half }
 import ./round { Arrival, Attempt, Letter, Round }
 import ./timing { Journey }
 

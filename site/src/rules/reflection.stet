@@ -1,5 +1,5 @@
 // Where sound bounces off one surface on its way from the speaker to the listener.
-import ./clearance { Leg, never_meet }
+import ./clearance { Half, Leg, Share, is_clear_until, never_meet }
 import ./geometry { Edge, ExactPoint, Point }
 import ./hall { Surface }
 
@@ -54,10 +54,21 @@ spec fn touches_only(surfaces: [Surface], mirror: Surface, leg: Leg) -> Bool {
   every other in surfaces { other == mirror or never_meet(leg, other.edge) }
 }
 
-pub type Half = outward | back
+spec fn gets_as_far(
+  surfaces: [Surface],
+  mirror: Surface,
+  leg: Leg,
+  half: Half,
+  share: Share,
+) -> Bool {
+  every other in surfaces {
+    other == mirror or is_clear_until(leg, half, share, other.edge)
+  }
+}
 
-// A bounce that would have had equal angles, if something weren't in the way.
-pub data Blockage { bounce: ExactPoint, obstacle: Surface, half: Half }
+// A bounce that would have had equal angles, if something weren't in the way. `obstacle` is the
+// first thing that the sound meets, when it has gone `share` of this half of its journey.
+pub data Blockage { bounce: ExactPoint, obstacle: Surface, half: Half, share: Share }
 
 pub type Outcome =
   | heard(Path)
@@ -70,6 +81,17 @@ pub fn reflect(surface: Surface, speaker: Point, listener: Point) -> Outcome {
     path.surface == surface and path.speaker == speaker and path.listener == listener
   }
 
+  // Sound gets from the speaker to a blockage without touching anything else on the way.
+  claim if result is :blocked(blockage) {
+    (out, home) =
+      (Leg { start: speaker, end: blockage.bounce }, Leg { start: listener, end: blockage.bounce })
+    match blockage.half {
+      :outward => gets_as_far(hall.surfaces, surface, out, :outward, blockage.share)
+      :back => touches_only(hall.surfaces, surface, out)
+        and gets_as_far(hall.surfaces, surface, home, :back, blockage.share)
+    }
+  }
+
   edge = surface.edge
   if edge.height_of(speaker) <= 0 or edge.height_of(listener) <= 0 { return :faces_away }
   bounce = equal_angle_point(edge, bearing(edge, speaker), bearing(edge, listener))
@@ -77,14 +99,9 @@ pub fn reflect(surface: Surface, speaker: Point, listener: Point) -> Outcome {
     return :beyond_end(bounce)
   }
 
-  if obstacle_to(hall.surfaces, surface, Leg { start: speaker, end: bounce }) is some(obstacle) {
-    return :blocked(Blockage { bounce, obstacle, half: :outward })
-  }
-
-  if obstacle_to(hall.surfaces, surface, Leg { start: listener, end: bounce }) is some(obstacle) {
-    return :blocked(Blockage { bounce, obstacle, half: :back })
-  }
-
+  (outward, back) = (Leg { start: speaker, end: bounce }, Leg { start: listener, end: bounce })
+  if first_blockage(hall.surfaces, surface, outward, :outward) is some(it) { return :blocked(it) }
+  if first_blockage(hall.surfaces, surface, back, :back) is some(it) { return :blocked(it) }
   :heard(Path { surface, speaker, bounce, listener })
 }
 
@@ -112,8 +129,28 @@ fn equal_angle_point(edge: Edge, speaker: Bearing, listener: Bearing) -> ExactPo
   edge.point_along(reach, edge.squared_length() * (speaker.height + listener.height))
 }
 
-fn obstacle_to(surfaces: [Surface], mirror: Surface, leg: Leg) -> Surface? {
-  claim if result is none { touches_only(surfaces, mirror, leg) }
+fn first_blockage(surfaces: [Surface], mirror: Surface, leg: Leg, half: Half) -> Blockage? {
+  claim match result {
+    some(it) => it.bounce == leg.end
+      and it.half == half
+      and gets_as_far(surfaces, mirror, leg, half, it.share)
+    none => touches_only(surfaces, mirror, leg)
+  }
 
-  surfaces.first_where(other => other != mirror and not leg.clears(other.edge))
+  var first: Blockage? = none
+  for done, obstacle in surfaces {
+    invariant match first {
+      some(it) => it.bounce == leg.end
+        and it.half == half
+        and gets_as_far(surfaces[..done], mirror, leg, half, it.share)
+      none => touches_only(surfaces[..done], mirror, leg)
+    }
+
+    if obstacle == mirror { continue }
+    share = leg.first_touch(half, obstacle.edge) else continue
+    if first is some(other) and not share.is_before(other.share) { continue }
+    first = Blockage { bounce: leg.end, obstacle, half, share }
+  }
+
+  first
 }
