@@ -78,3 +78,18 @@ test "a habit is noticed within four rounds, costs her in each challenge, and ca
     other => other == habit or progress.coach.standing(other) is :clear | :untested
   )
 }
+
+test "picking the midpoint of every surface, blocked or not, is noticed within four rounds" {
+  var progress = Progress {}
+  for turn in 0..4 {
+    var attempt = Attempt(progress.next_round())
+    for letter in Letter.all {
+      attempt.give(letter, :spot(habits.midpoints(attempt.round.question(letter))[0]))
+    }
+
+    attempt.order = attempt.round.earliest_first()
+    progress.record(attempt, 21 + turn)
+  }
+
+  expect progress.coach.midpoint == :noticed
+}
