@@ -31,6 +31,11 @@ pub fn Progress.next_round(self) -> Round {
     habits.is_trap(result, habit)
   }
 
+  // Once she's been seen to pick the midpoint, no other habit can put off finding out.
+  claim if @last_seating is not none and @coach.midpoint == :suspected {
+    habits.is_trap(result, :midpoint)
+  }
+
   previous = @last_seating else return opening()
   planner.plan(@aim().habit(), previous, @seed) else panic("every aim has a round to move to")
 }

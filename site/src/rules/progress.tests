@@ -93,3 +93,31 @@ test "picking the midpoint of every surface, blocked or not, is noticed within f
 
   expect progress.coach.midpoint == :noticed
 }
+
+// Which midpoint she picks on each surface, and what she does about everything else.
+data Whims { midpoints: [Bool; 4], marks_silent: Bool, ranks_as: Trainee }
+
+test "always picking a midpoint is noticed and challenged, whatever else she does" (
+  seed: u16,
+  rounds: [Whims; 7],
+) {
+  var progress = Progress {}, was_challenged = false
+  for turn, whims in rounds {
+    was_challenged = was_challenged or progress.aim() == :challenge(:midpoint)
+    var attempt = Attempt(progress.next_round())
+    for letter in Letter.all {
+      question = attempt.round.question(letter)
+      spot = habits.midpoints(question)[if whims.midpoints[Int(letter)] { 1 } else { 0 }]
+      attempt.give(
+        letter,
+        if question.is_heard() or whims.marks_silent { :spot(spot) } else { :no_path },
+      )
+    }
+
+    attempt.order.sort_by(arrival => counted(whims.ranks_as, arrival))
+    progress.record(attempt, seed + turn)
+    expect turn < 3 or progress.coach.midpoint == :noticed
+  }
+
+  expect was_challenged
+}
