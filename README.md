@@ -58,6 +58,8 @@ The brief leaves these open, so they were decided here.
   and a guessed order for counting half the journey.
 - A habit is noticed when it shows twice running, and overcome when it's then avoided twice running.
   Rounds that say nothing about it don't count. Several noticed habits take turns.
+- While picking the midpoint stands at "Seen once", each round makes the midpoint fail, even if it's
+  aimed at another habit.
 - Rounds avoid borderline questions, such as a path that only just clears an obstacle. Each has at
   least three reflections, of which one or more is an echo.
 - Lengths are shown to 10 cm. The way back and the extra distance are differences of rounded
@@ -87,7 +89,8 @@ they don't rule out an overflow, which would stop the action and not give a wron
   any habit is being challenged, the next round is aimed at such a habit.
 - A planned round moves both people by at least 2 m. If it's aimed at a habit, that habit gets
   something wrong in it: a mark at either midpoint of one surface, any mark on a blocked surface, or
-  an order that fits either half of the journey.
+  an order that fits either half of the journey. The midpoint also fails in any round that's planned
+  while it stands at "Seen once".
 
 ## What's only tested
 
@@ -98,7 +101,7 @@ they don't rule out an overflow, which would stop the action and not give a wron
 - That the hall's outline is sound, and that people are always in the air.
 - That a round can always be found for each habit, and that its questions are fair.
 - That a habit is recognised from someone's answers. Imaginary trainees who each have one are
-  noticed within four rounds.
+  noticed within four rounds. So is one who always picks a midpoint, whatever else she does.
 - All that the page draws, says and saves. Page tests read back the paths, mirrors, lengths, delays,
   verdicts and totals, against figures that were worked out separately.
 - The timing and volume of the knock's reflections. Nobody has yet listened to it.

@@ -71,7 +71,7 @@ test "an unsteady hand is only blamed if it lands under half as far from the mid
   seed: u16,
   misses: [[Miss; 4]; 8],
 ) {
-  planned = planner.plan(none, round.opening().seating, seed) else panic("there's no such round")
+  planned = planner.plan([], round.opening().seating, seed) else panic("there's no such round")
   for row in misses {
     var attempt = Attempt(planned), from_bounces = 0, from_midpoints = 0
     for letter in Letter.all {

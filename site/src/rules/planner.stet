@@ -18,9 +18,13 @@ const least_gap = 60
 // Nobody would speak from under the galleries.
 const last_speaker_x = 280
 
-// The search only gives up once it has tried every pair of places.
-pub fn plan(habit: Habit?, previous: Seating, seed: Int) -> Round? {
-  claim if result is some(round) and habit is some(target) { habits.is_trap(round, target) }
+// The round defeats each habit in `targets`. The search only gives up once it has tried every pair
+// of places.
+pub fn plan(targets: [Habit], previous: Seating, seed: Int) -> Round? {
+  claim if result is some(round) {
+    every habit in targets { habits.is_trap(round, habit) }
+  }
+
   claim if result is some(round) { have_both_moved(previous, round.seating) }
 
   var rng = random.new(seed)
@@ -28,7 +32,7 @@ pub fn plan(habit: Habit?, previous: Seating, seed: Int) -> Round? {
     for listener in shuffled(seating.places, edit rng) {
       people = Seating { speaker, listener }
       if not have_both_moved(previous, people) or not can_see_each_other(people) { continue }
-      if round_for(people, habit, edit rng) is some(round) { return round }
+      if round_for(people, targets, edit rng) is some(round) { return round }
     }
   }
 
@@ -56,14 +60,17 @@ fn can_see_each_other(people: Seating) -> Bool {
     and reflection.is_in_sight(people.mouth(), people.ear())
 }
 
-fn round_for(people: Seating, habit: Habit?, edit rng: Rng) -> Round? {
-  claim if result is some(round) and habit is some(target) { habits.is_trap(round, target) }
+fn round_for(people: Seating, targets: [Habit], edit rng: Rng) -> Round? {
+  claim if result is some(round) {
+    every habit in targets { habits.is_trap(round, habit) }
+  }
+
   claim if result is some(round) { round.seating == people }
 
   fair = hall.surfaces.map(surface => Question(surface, people)).filter(it => it.is_fair())
   for questions in shuffled(choices(fair), edit rng) {
     round = Round { seating: people, questions }
-    if habit is some(target) and not habits.is_trap(round, target) { continue }
+    if not targets.all(habit => habits.is_trap(round, habit)) { continue }
     if is_worth_ranking(round) { return round }
   }
 

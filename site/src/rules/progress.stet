@@ -37,7 +37,10 @@ pub fn Progress.next_round(self) -> Round {
   }
 
   previous = @last_seating else return opening()
-  planner.plan(@aim().habit(), previous, @seed) else panic("every aim has a round to move to")
+  targets = Habit.all.filter(
+    it => @aim().habit() == it or (it == :midpoint and @coach.midpoint == :suspected)
+  )
+  planner.plan(targets, previous, @seed) else panic("every aim has a round to move to")
 }
 
 pub fn Progress.is_set_over(self) -> Bool { @scores.size == rounds_per_set }
