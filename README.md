@@ -83,8 +83,8 @@ they don't rule out an overflow, which would stop the action and not give a wron
 - An answer is right exactly when it's within 1 m of the true spot, or says "No path" where none was
   found. Turning the bounce into a spot along the surface is only tested.
 - Someone who gets a round entirely right is never said to have shown a habit in it.
-- A round never shows picking the midpoint if its marks, in total, are as near to the true bounces as
-  to the midpoints. Finding the midpoints, and the stricter limit of half, are only tested.
+- A round never shows picking the midpoint if its marks, in total, are as near to the true bounces
+  as to the midpoints. Finding the midpoints, and the stricter limit of half, are only tested.
 - A habit that shows twice running is challenged, and one that's avoided twice running isn't. While
   any habit is being challenged, the next round is aimed at such a habit.
 - A planned round moves both people by at least 2 m. If it's aimed at a habit, that habit gets
@@ -99,7 +99,8 @@ they don't rule out an overflow, which would stop the action and not give a wron
 - That the cross is on the named obstacle. That's checked in floats for every blocked path between
   every pair of places, along with the way to the cross being open.
 - That the hall's outline is sound, and that people are always in the air.
-- That a round can always be found for each habit, and that its questions are fair.
+- That a round can always be found for each habit, alone or with the midpoint, and that its
+  questions are fair.
 - That a habit is recognised from someone's answers. Imaginary trainees who each have one are
   noticed within four rounds. So is one who always picks a midpoint, whatever else she does.
 - All that the page draws, says and saves. Page tests read back the paths, mirrors, lengths, delays,

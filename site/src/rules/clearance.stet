@@ -133,6 +133,7 @@ proof fn shared_place_is_on_edge(leg: Leg, half: Half, edge: Edge, places: Place
       and is_within(edge.exact_reach_of(from), edge.exact_reach_of(to), length, half, places)
   }
 
+  // The shared place is `at / steps` of the way along the edge, and so is between its ends.
   (start, end) = (edge.exact_reach_of(from), edge.exact_reach_of(to))
   if coincide(leg, edge, places) {
     prove start * places.steps + (end - start) * steps_gone(places, half) == length * places.at

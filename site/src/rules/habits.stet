@@ -92,6 +92,15 @@ fn midpoint_sign(attempt: Attempt) -> Sign? {
   if has_escaped and not is_costly { :avoided } else { none }
 }
 
+// How much nearer a mark is to a midpoint than to the true bounce, if there is one.
+spec fn lean_to_midpoint(attempt: Attempt, letter: Letter) -> Int {
+  question = attempt.round.question(letter)
+  some(:spot(spot)) = attempt.answer(letter) else return 0
+  truth = question.true_spot() else return 0
+  middles = midpoints(question)
+  (spot - truth).abs() - min((spot - middles[0]).abs(), (spot - middles[1]).abs())
+}
+
 spec fn is_marked_wrong(attempt: Attempt, letter: Letter) -> Bool {
   attempt.verdict(letter) is some(verdict) and not verdict.is_right()
 }
@@ -145,15 +154,6 @@ pub proof fn never_blames_a_right_answer(attempt: Attempt, habit: Habit) {
 pub proof fn never_blames_a_near_miss(attempt: Attempt) {
   require Letter.all.sum(it => lean_to_midpoint(attempt, it)) <= 0
   claim sign_of(attempt, :midpoint) != some(:shown)
-}
-
-// How much nearer a mark is to a midpoint than to the true bounce, if there is one.
-spec fn lean_to_midpoint(attempt: Attempt, letter: Letter) -> Int {
-  question = attempt.round.question(letter)
-  some(:spot(spot)) = attempt.answer(letter) else return 0
-  truth = question.true_spot() else return 0
-  middles = midpoints(question)
-  (spot - truth).abs() - min((spot - middles[0]).abs(), (spot - middles[1]).abs())
 }
 
 // In a round that's set against a habit, someone who follows that habit gets something wrong.
