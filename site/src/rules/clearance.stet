@@ -7,7 +7,7 @@ part proofs/clearance
 pub data Leg { start: Point, end: ExactPoint }
 
 // Two places, `step / steps` of the way along a leg and `at / steps` of the way along an edge.
-pub data Places { step: Int, at: Int, steps: Int }
+pub spec data Places { step: Int, at: Int, steps: Int }
   where 0 <= step <= steps and 0 <= at <= steps and steps > 0
 
 spec fn coincide(leg: Leg, edge: Edge, places: Places) -> Bool {
@@ -30,7 +30,7 @@ pub spec fn never_meet(leg: Leg, edge: Edge) -> Bool {
 
 // A leg that grazes the end of an edge doesn't clear it.
 pub fn Leg.clears(self, edge: Edge) -> Bool {
-  claim if result { never_meet(self, edge) }
+  claim result == never_meet(self, edge)
 
   is_clear = are_apart(@start.x, @end.x, @end.scale, edge.from.x, edge.to.x)
     or are_apart(@start.y, @end.y, @end.scale, edge.from.y, edge.to.y)
@@ -43,6 +43,7 @@ pub fn Leg.clears(self, edge: Edge) -> Bool {
     edge_stays_on_one_side(self, edge, places)
   }
 
+  proof if not is_clear { meets_somewhere(self, edge) }
   is_clear
 }
 

@@ -48,3 +48,21 @@ pub fn Edge.point_along(self, part: Int, whole: Int) -> ExactPoint {
 
   ExactPoint { x: @from.x * whole + @dx() * part, y: @from.y * whole + @dy() * part, scale: whole }
 }
+
+// The claims about paths and marks are worded in the two measures, so this says what those are:
+// going a point's reach along the edge, and then its height to the left, gets to that point.
+pub proof fn measures_locate_a_point(edge: Edge, point: ExactPoint) {
+  spec dx = edge.to.x - edge.from.x
+  spec dy = edge.to.y - edge.from.y
+  claim edge.squared_length() == dx * dx + dy * dy
+  claim (point.x - edge.from.x * point.scale) * edge.squared_length()
+    == edge.exact_reach_of(point) * dx - edge.exact_height_of(point) * dy
+  claim (point.y - edge.from.y * point.scale) * edge.squared_length()
+    == edge.exact_reach_of(point) * dy + edge.exact_height_of(point) * dx
+}
+
+pub proof fn measures_agree(edge: Edge, point: Point) {
+  claim point.exact() == ExactPoint { x: point.x, y: point.y, scale: 1 }
+  claim edge.reach_of(point) == edge.exact_reach_of(point.exact())
+  claim edge.height_of(point) == edge.exact_height_of(point.exact())
+}

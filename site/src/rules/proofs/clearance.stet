@@ -77,3 +77,155 @@ proof fn shared_place_is_on_edge(leg: Leg, half: Half, edge: Edge, places: Place
   blend_keeps_sign(0, length, places.at, places.steps)
   blend_keeps_sign(length, 0, places.at, places.steps)
 }
+
+// The opposite of `are_apart`, for numbers that have no limit.
+spec fn overlap(start: Int, end: Int, scale: Int, a: Int, b: Int) -> Bool {
+  (start >= min(a, b) or end >= min(a, b) * scale)
+    and (start <= max(a, b) or end <= max(a, b) * scale)
+}
+
+// A leg that none of the four tests in `clears` separates from an edge does meet it.
+proof fn meets_somewhere(leg: Leg, edge: Edge) {
+  require overlap(leg.start.x, leg.end.x, leg.end.scale, edge.from.x, edge.to.x)
+  require overlap(leg.start.y, leg.end.y, leg.end.scale, edge.from.y, edge.to.y)
+  require not have_same_sign(edge.height_of(leg.start), edge.exact_height_of(leg.end))
+  require not have_same_sign(leg.side_of(edge.from), leg.side_of(edge.to))
+  claim not never_meet(leg, edge)
+
+  if edge.height_of(leg.start) == 0 and edge.exact_height_of(leg.end) == 0 {
+    overlap_meets(leg, edge)
+  } else {
+    crossing_meets(leg, edge)
+  }
+}
+
+// The lines cross where the height over the edge has fallen to nothing, and likewise the side.
+proof fn crossing_meets(leg: Leg, edge: Edge) {
+  spec start = edge.height_of(leg.start) * leg.end.scale
+  spec end = edge.exact_height_of(leg.end)
+
+  require start != 0 or end != 0
+  require not have_same_sign(edge.height_of(leg.start), end)
+  require not have_same_sign(leg.side_of(edge.from), leg.side_of(edge.to))
+
+  claim not never_meet(leg, edge)
+
+  (from, to) = (leg.side_of(edge.from), leg.side_of(edge.to))
+  prove start - end == to - from
+  if start > end {
+    prove coincide(leg, edge, Places { step: start, at: -from, steps: start - end })
+  } else {
+    prove coincide(leg, edge, Places { step: -start, at: from, steps: end - start })
+  }
+}
+
+// The leg runs along the edge's line, so it starts on the edge or passes one of its ends.
+proof fn overlap_meets(leg: Leg, edge: Edge) {
+  require edge.height_of(leg.start) == 0 and edge.exact_height_of(leg.end) == 0
+  require overlap(leg.start.x, leg.end.x, leg.end.scale, edge.from.x, edge.to.x)
+  require overlap(leg.start.y, leg.end.y, leg.end.scale, edge.from.y, edge.to.y)
+  claim not never_meet(leg, edge)
+
+  (start, end) = (start_of(leg), end_of(leg))
+  (from, to) = (reach(edge, start), reach(edge, end))
+  length = edge.squared_length() * leg.end.scale
+  past_an_end(edge, start)
+  past_an_end(edge, end)
+  not_both_past(leg.start.x, leg.end.x, leg.end.scale, edge.from.x, edge.to.x)
+  not_both_past(leg.start.y, leg.end.y, leg.end.scale, edge.from.y, edge.to.y)
+  prove edge.dx() != 0 or edge.dy() != 0
+  prove not (from < 0 and to < 0)
+  prove not (from > length and to > length)
+  if from < 0 {
+    _ = shared_place(leg, edge, -from, to - from)
+  } else if from > length {
+    prove blend(from, to, from - length, from - to) == length * (from - to)
+    blend_keeps_sign(0, length, from - to, from - to)
+    _ = shared_place(leg, edge, from - length, from - to)
+  } else {
+    _ = shared_place(leg, edge, 0, 1)
+  }
+}
+
+// An ExactPoint whose numbers have no limit, and its two measures from an edge.
+spec data AnyPoint { x: Int, y: Int, scale: Int } where scale > 0
+
+spec fn start_of(leg: Leg) -> AnyPoint {
+  AnyPoint { x: leg.start.x * leg.end.scale, y: leg.start.y * leg.end.scale, scale: leg.end.scale }
+}
+
+spec fn end_of(leg: Leg) -> AnyPoint {
+  AnyPoint { x: leg.end.x, y: leg.end.y, scale: leg.end.scale }
+}
+
+spec fn height(edge: Edge, point: AnyPoint) -> Int {
+  edge.dx() * (point.y - edge.from.y * point.scale)
+    - edge.dy() * (point.x - edge.from.x * point.scale)
+}
+
+spec fn reach(edge: Edge, point: AnyPoint) -> Int {
+  edge.dx() * (point.x - edge.from.x * point.scale)
+    + edge.dy() * (point.y - edge.from.y * point.scale)
+}
+
+// A point that's on an edge's line but past one end is past that end in each coordinate that
+// varies.
+proof fn past_an_end(edge: Edge, point: AnyPoint) {
+  spec length = edge.squared_length() * point.scale
+
+  require height(edge, point) == 0
+
+  claim if reach(edge, point) < 0 {
+    is_against(point.x - edge.from.x * point.scale, edge.dx())
+      and is_against(point.y - edge.from.y * point.scale, edge.dy())
+  }
+
+  claim if reach(edge, point) > length {
+    is_against(edge.to.x * point.scale - point.x, edge.dx())
+      and is_against(edge.to.y * point.scale - point.y, edge.dy())
+  }
+
+  (along, squared) = (reach(edge, point), edge.squared_length())
+  prove squared > 0
+  opposes(point.x - edge.from.x * point.scale, edge.dx(), along, squared)
+  opposes(point.y - edge.from.y * point.scale, edge.dy(), along, squared)
+  opposes(edge.to.x * point.scale - point.x, edge.dx(), length - along, squared)
+  opposes(edge.to.y * point.scale - point.y, edge.dy(), length - along, squared)
+}
+
+spec fn is_against(offset: Int, direction: Int) -> Bool {
+  (if direction > 0 { offset < 0 }) and (if direction < 0 { offset > 0 })
+}
+
+proof fn not_both_past(start: Int, end: Int, scale: Int, from: Int, to: Int) {
+  require scale > 0, overlap(start, end, scale, from, to)
+  claim from == to
+    or not (is_against(start * scale - from * scale, to - from)
+      and is_against(end - from * scale, to - from))
+  claim from == to
+    or not (is_against(to * scale - start * scale, to - from)
+      and is_against(to * scale - end, to - from))
+}
+
+proof fn opposes(offset: Int, direction: Int, along: Int, squared: Int) {
+  require squared > 0, offset * squared == direction * along
+  claim if along < 0 { is_against(offset, direction) }
+}
+
+spec fn blend(a: Int, b: Int, step: Int, steps: Int) -> Int { (steps - step) * a + step * b }
+
+// A place on the leg that's on the edge's line, and between its ends, is a place on the edge too.
+spec fn shared_place(leg: Leg, edge: Edge, step: Int, steps: Int) -> Places {
+  require 0 <= step <= steps, steps > 0
+  require blend(height(edge, start_of(leg)), height(edge, end_of(leg)), step, steps) == 0
+  require 0
+    <= blend(reach(edge, start_of(leg)), reach(edge, end_of(leg)), step, steps)
+    <= edge.squared_length() * leg.end.scale * steps
+  claim coincide(leg, edge, result)
+  claim result.step * steps == step * result.steps
+
+  length = edge.squared_length() * leg.end.scale
+  at = blend(reach(edge, start_of(leg)), reach(edge, end_of(leg)), step, steps)
+  prove edge.squared_length() > 0
+  Places { step: step * length, at, steps: steps * length }
+}
