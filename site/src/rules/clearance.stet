@@ -1,5 +1,5 @@
 // Whether sound gets past an edge, and how far it gets if it doesn't.
-import ./geometry { Edge, ExactPoint, Point }
+import ./geometry { AnyPoint, Edge, ExactPoint, Point, height, reach }
 
 part proofs/clearance
 
@@ -65,6 +65,16 @@ pub spec fn is_clear_until(leg: Leg, half: Half, share: Share, edge: Edge) -> Bo
   }
 }
 
+// The sound is on the edge when it has got exactly this far.
+pub spec fn touches_at(leg: Leg, half: Half, share: Share, edge: Edge) -> Bool {
+  opaque
+  any places: Places { coincide(leg, edge, places) and is_at(places, half, share) }
+}
+
+spec fn is_at(places: Places, half: Half, share: Share) -> Bool {
+  steps_gone(places, half) * share.whole == share.part * places.steps
+}
+
 spec fn is_at_or_past(places: Places, half: Half, share: Share) -> Bool {
   steps_gone(places, half) * share.whole >= share.part * places.steps
 }
@@ -82,17 +92,19 @@ fn Leg.course(self, half: Half) -> (ExactPoint, ExactPoint) {
 // Where the sound first touches an edge, if it does.
 pub fn Leg.first_touch(self, half: Half, edge: Edge) -> Share? {
   claim match result {
-    some(share) => is_clear_until(self, half, share, edge)
+    some(share) => touches_at(self, half, share, edge) and is_clear_until(self, half, share, edge)
     none => never_meet(self, edge)
   }
 
+  claim (result is none) == never_meet(self, edge)
+
   if @clears(edge) { return none }
   (from, to) = @course(half)
-  height = edge.exact_height_of(from)
+  start_height = edge.exact_height_of(from)
 
   // It has to get to the edge's line, or if it sets out on that line, to the edge's nearer end.
-  share = if height != 0 {
-    share_to_enter(height, edge.exact_height_of(to), 0)
+  share = if start_height != 0 {
+    share_to_enter(start_height, edge.exact_height_of(to), 0)
   } else {
     share_to_enter(
       edge.exact_reach_of(from),
@@ -107,6 +119,13 @@ pub fn Leg.first_touch(self, half: Half, edge: Edge) -> Share? {
     shared_place_is_on_edge(self, half, edge, places)
   }
 
+  prove every places: Places {
+    if coincide(self, edge, places) { touches_at(self, half, share, edge) }
+  } by {
+    shared_place_is_on_edge(self, half, edge, places)
+    entry_is_on_edge(self, half, edge, places, share)
+  }
+
   share
 }
 
@@ -119,8 +138,21 @@ fn share_to_enter(from: Int, to: Int, limit: Int) -> Share {
     }
   }
 
+  claim enters_at(from, to, limit, result)
+
   gap = from - from.clamp(0, limit)
   Share { part: gap.abs(), whole: if gap == 0 { 1 } else { (to - from).abs() } }
+}
+
+// The measure sets out within its limits, or else this share is where it comes to the nearer one.
+spec fn enters_at(from: Int, to: Int, limit: Int, share: Share) -> Bool {
+  if from < 0 {
+    share.part == -from and share.whole == (to - from).abs()
+  } else if from > limit {
+    share.part == from - limit and share.whole == (to - from).abs()
+  } else {
+    share.part == 0 and share.whole == 1
+  }
 }
 
 spec fn is_within(from: Int, to: Int, limit: Int, half: Half, places: Places) -> Bool {

@@ -43,26 +43,41 @@ pub fn Edge.exact_reach_of(self, point: ExactPoint) -> Int {
 // The point that's `part / whole` of the way along the edge's line.
 pub fn Edge.point_along(self, part: Int, whole: Int) -> ExactPoint {
   require whole > 0
-  claim result.scale == whole and @exact_height_of(result) == 0
-  claim @exact_reach_of(result) == part * @squared_length()
+  claim result.scale == whole and height(self, result.unlimited()) == 0
+  claim reach(self, result.unlimited()) == part * @squared_length()
 
   ExactPoint { x: @from.x * whole + @dx() * part, y: @from.y * whole + @dy() * part, scale: whole }
 }
 
+// For claims, here are a point and its two measures with no limit on their numbers.
+pub spec data AnyPoint { x: Int, y: Int, scale: Int } where scale > 0
+
+pub spec fn ExactPoint.unlimited(self) -> AnyPoint { AnyPoint { x: @x, y: @y, scale: @scale } }
+
+pub spec fn height(edge: Edge, point: AnyPoint) -> Int {
+  edge.dx() * (point.y - edge.from.y * point.scale)
+    - edge.dy() * (point.x - edge.from.x * point.scale)
+}
+
+pub spec fn reach(edge: Edge, point: AnyPoint) -> Int {
+  edge.dx() * (point.x - edge.from.x * point.scale)
+    + edge.dy() * (point.y - edge.from.y * point.scale)
+}
+
 // The claims about paths and marks are worded in the two measures, so this says what those are:
 // going a point's reach along the edge, and then its height to the left, gets to that point.
-pub proof fn measures_locate_a_point(edge: Edge, point: ExactPoint) {
+pub proof fn measures_locate_a_point(edge: Edge, point: AnyPoint) {
   spec dx = edge.to.x - edge.from.x
   spec dy = edge.to.y - edge.from.y
   claim edge.squared_length() == dx * dx + dy * dy
   claim (point.x - edge.from.x * point.scale) * edge.squared_length()
-    == edge.exact_reach_of(point) * dx - edge.exact_height_of(point) * dy
+    == reach(edge, point) * dx - height(edge, point) * dy
   claim (point.y - edge.from.y * point.scale) * edge.squared_length()
-    == edge.exact_reach_of(point) * dy + edge.exact_height_of(point) * dx
+    == reach(edge, point) * dy + height(edge, point) * dx
 }
 
 pub proof fn measures_agree(edge: Edge, point: Point) {
   claim point.exact() == ExactPoint { x: point.x, y: point.y, scale: 1 }
-  claim edge.reach_of(point) == edge.exact_reach_of(point.exact())
-  claim edge.height_of(point) == edge.exact_height_of(point.exact())
+  claim edge.reach_of(point) == reach(edge, point.exact().unlimited())
+  claim edge.height_of(point) == height(edge, point.exact().unlimited())
 }

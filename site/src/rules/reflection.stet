@@ -1,6 +1,6 @@
 // Where sound bounces off one surface on its way from the speaker to the listener.
-import ./clearance { Half, Leg, Share, is_clear_until, never_meet }
-import ./geometry { Edge, ExactPoint, Point }
+import ./clearance { Half, Leg, Share, is_clear_until, never_meet, touches_at }
+import ./geometry { Edge, ExactPoint, Point, height, reach }
 import ./hall { Surface }
 
 // The page draws sound only from a Path, and only this file can make one.
@@ -33,8 +33,8 @@ fn bearing(edge: Edge, person: Point) -> Bearing {
 spec fn faces(edge: Edge, person: Point) -> Bool { edge.height_of(person) > 0 }
 
 spec fn lies_on(edge: Edge, point: ExactPoint) -> Bool {
-  edge.exact_height_of(point) == 0
-    and 0 < edge.exact_reach_of(point) < edge.squared_length() * point.scale
+  height(edge, point.unlimited()) == 0
+    and 0 < reach(edge, point.unlimited()) < edge.squared_length() * point.scale
 }
 
 // The two legs rise from the surface at the same slope, in opposite directions along it.
@@ -45,8 +45,8 @@ spec fn has_equal_angles(
   listener: Bearing,
 ) -> Bool {
   opaque
-  run_before = edge.exact_reach_of(bounce) - speaker.reach * bounce.scale
-  run_after = listener.reach * bounce.scale - edge.exact_reach_of(bounce)
+  run_before = reach(edge, bounce.unlimited()) - speaker.reach * bounce.scale
+  run_after = listener.reach * bounce.scale - reach(edge, bounce.unlimited())
   run_before * listener.height == run_after * speaker.height
 }
 
@@ -76,21 +76,66 @@ pub type Outcome =
   | beyond_end(ExactPoint)  // The angles are equal only at this point, which is off the surface.
   | faces_away
 
-pub fn reflect(surface: Surface, speaker: Point, listener: Point) -> Outcome {
-  claim if result is :heard(path) {
-    path.surface == surface and path.speaker == speaker and path.listener == listener
+// Whether an outcome is the truth about this surface and these people.
+pub spec fn is_true_of(
+  outcome: Outcome,
+  surface: Surface,
+  speaker: Point,
+  listener: Point,
+) -> Bool {
+  edge = surface.edge
+  match outcome {
+    :heard(path) =>
+      path.surface == surface and path.speaker == speaker and path.listener == listener
+    :blocked(blockage) => would_bounce_at(edge, speaker, blockage.bounce, listener)
+      and lies_on(edge, blockage.bounce)
+      and is_first_in_the_way(blockage, surface, speaker, listener)
+    :beyond_end(point) =>
+      would_bounce_at(edge, speaker, point, listener) and not lies_on(edge, point)
+    :faces_away => not faces(edge, speaker) or not faces(edge, listener)
   }
+}
 
-  // Sound gets from the speaker to a blockage without touching anything else on the way.
-  claim if result is :blocked(blockage) {
-    (out, home) =
-      (Leg { start: speaker, end: blockage.bounce }, Leg { start: listener, end: blockage.bounce })
-    match blockage.half {
-      :outward => gets_as_far(hall.surfaces, surface, out, :outward, blockage.share)
-      :back => touches_only(hall.surfaces, surface, out)
-        and gets_as_far(hall.surfaces, surface, home, :back, blockage.share)
-    }
-  }
+// The angles are equal at this point of the edge's line, and both people are in front of it.
+spec fn would_bounce_at(edge: Edge, speaker: Point, point: ExactPoint, listener: Point) -> Bool {
+  faces(edge, speaker)
+    and faces(edge, listener)
+    and height(edge, point.unlimited()) == 0
+    and has_equal_angles(edge, bearing(edge, speaker), point, bearing(edge, listener))
+}
+
+// The way back is only blamed if the way out is clear.
+spec fn is_first_in_the_way(
+  blockage: Blockage,
+  mirror: Surface,
+  speaker: Point,
+  listener: Point,
+) -> Bool {
+  (out, home) =
+    (Leg { start: speaker, end: blockage.bounce }, Leg { start: listener, end: blockage.bounce })
+  stops(hall.surfaces, mirror, out, :outward, blockage)
+    or (touches_only(hall.surfaces, mirror, out)
+      and stops(hall.surfaces, mirror, home, :back, blockage))
+}
+
+// The sound meets the obstacle just where the blockage says, and has met nothing before that.
+spec fn stops(
+  surfaces: [Surface],
+  mirror: Surface,
+  leg: Leg,
+  half: Half,
+  blockage: Blockage,
+) -> Bool {
+  blockage.bounce == leg.end
+    and blockage.half == half
+    and surfaces.has(blockage.obstacle)
+    and blockage.obstacle != mirror
+    and touches_at(leg, half, blockage.share, blockage.obstacle.edge)
+    and gets_as_far(surfaces, mirror, leg, half, blockage.share)
+}
+
+pub fn reflect(surface: Surface, speaker: Point, listener: Point) -> Outcome {
+  claim is_true_of(result, surface, speaker, listener)
 
   edge = surface.edge
   if edge.height_of(speaker) <= 0 or edge.height_of(listener) <= 0 { return :faces_away }
@@ -123,26 +168,22 @@ pub fn Outcome.path(self) -> Path? {
 // nearer to whoever is closer.
 fn equal_angle_point(edge: Edge, speaker: Bearing, listener: Bearing) -> ExactPoint {
   require speaker.height > 0, listener.height > 0
-  claim edge.exact_height_of(result) == 0 and has_equal_angles(edge, speaker, result, listener)
+  claim height(edge, result.unlimited()) == 0 and has_equal_angles(edge, speaker, result, listener)
 
-  reach = speaker.reach * listener.height + listener.reach * speaker.height
-  edge.point_along(reach, edge.squared_length() * (speaker.height + listener.height))
+  part = speaker.reach * listener.height + listener.reach * speaker.height
+  edge.point_along(part, edge.squared_length() * (speaker.height + listener.height))
 }
 
 fn first_blockage(surfaces: [Surface], mirror: Surface, leg: Leg, half: Half) -> Blockage? {
   claim match result {
-    some(it) => it.bounce == leg.end
-      and it.half == half
-      and gets_as_far(surfaces, mirror, leg, half, it.share)
+    some(it) => stops(surfaces, mirror, leg, half, it)
     none => touches_only(surfaces, mirror, leg)
   }
 
   var first: Blockage? = none
   for done, obstacle in surfaces {
     invariant match first {
-      some(it) => it.bounce == leg.end
-        and it.half == half
-        and gets_as_far(surfaces[..done], mirror, leg, half, it.share)
+      some(it) => stops(surfaces[..done], mirror, leg, half, it)
       none => touches_only(surfaces[..done], mirror, leg)
     }
 

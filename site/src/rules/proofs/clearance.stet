@@ -147,26 +147,11 @@ proof fn overlap_meets(leg: Leg, edge: Edge) {
   }
 }
 
-// An ExactPoint whose numbers have no limit, and its two measures from an edge.
-spec data AnyPoint { x: Int, y: Int, scale: Int } where scale > 0
-
 spec fn start_of(leg: Leg) -> AnyPoint {
   AnyPoint { x: leg.start.x * leg.end.scale, y: leg.start.y * leg.end.scale, scale: leg.end.scale }
 }
 
-spec fn end_of(leg: Leg) -> AnyPoint {
-  AnyPoint { x: leg.end.x, y: leg.end.y, scale: leg.end.scale }
-}
-
-spec fn height(edge: Edge, point: AnyPoint) -> Int {
-  edge.dx() * (point.y - edge.from.y * point.scale)
-    - edge.dy() * (point.x - edge.from.x * point.scale)
-}
-
-spec fn reach(edge: Edge, point: AnyPoint) -> Int {
-  edge.dx() * (point.x - edge.from.x * point.scale)
-    + edge.dy() * (point.y - edge.from.y * point.scale)
-}
+spec fn end_of(leg: Leg) -> AnyPoint { leg.end.unlimited() }
 
 // A point that's on an edge's line but past one end is past that end in each coordinate that
 // varies.
@@ -228,4 +213,60 @@ spec fn shared_place(leg: Leg, edge: Edge, step: Int, steps: Int) -> Places {
   at = blend(reach(edge, start_of(leg)), reach(edge, end_of(leg)), step, steps)
   prove edge.squared_length() > 0
   Places { step: step * length, at, steps: steps * length }
+}
+
+// Given some place that the leg and the edge share, the share from `first_touch` is one too.
+proof fn entry_is_on_edge(leg: Leg, half: Half, edge: Edge, places: Places, share: Share) {
+  spec from = if half == :outward { start_of(leg) } else { end_of(leg) }
+  spec to = if half == :outward { end_of(leg) } else { start_of(leg) }
+  spec length = edge.squared_length() * leg.end.scale
+
+  require coincide(leg, edge, places)
+  require is_within(height(edge, from), height(edge, to), 0, half, places)
+  require is_within(reach(edge, from), reach(edge, to), length, half, places)
+  require if height(edge, from) != 0 {
+    enters_at(height(edge, from), height(edge, to), 0, share)
+  } else {
+    enters_at(reach(edge, from), reach(edge, to), length, share)
+  }
+
+  claim touches_at(leg, half, share, edge)
+
+  (start, end) = if half == :outward {
+    (start_of(leg), end_of(leg))
+  } else {
+    (end_of(leg), start_of(leg))
+  }
+
+  limit = edge.squared_length() * leg.end.scale
+  if height(edge, start) != 0 {
+    // The leg only comes to the edge's line once.
+    crosses_once(height(edge, start), height(edge, end), half, places, share)
+    prove is_at(places, half, share)
+  } else if height(edge, end) != 0 {
+    // It leaves that line as it sets out.
+    prove steps_gone(places, half) == 0
+    prove 0 <= reach(edge, start) <= limit
+    prove is_at(places, half, share)
+  } else {
+    // It runs along that line.
+    entry_is_within(reach(edge, start), reach(edge, end), limit, half, places, share)
+    step = if half == :outward { share.part } else { share.whole - share.part }
+    first = shared_place(leg, edge, step, share.whole)
+    prove is_at(first, half, share)
+  }
+}
+
+proof fn crosses_once(from: Int, to: Int, half: Half, places: Places, share: Share) {
+  require from != 0, is_within(from, to, 0, half, places), enters_at(from, to, 0, share)
+  claim is_at(places, half, share)
+}
+
+proof fn entry_is_within(from: Int, to: Int, limit: Int, half: Half, places: Places, share: Share) {
+  require is_within(from, to, limit, half, places), enters_at(from, to, limit, share)
+  claim 0 <= share.part <= share.whole
+  claim 0 <= blend(from, to, share.part, share.whole) <= limit * share.whole
+
+  blend_keeps_sign(from, to, steps_gone(places, half), places.steps)
+  blend_keeps_sign(from - limit, to - limit, steps_gone(places, half), places.steps)
 }
