@@ -1,5 +1,5 @@
 // Whether sound gets past an edge, and how far it gets if it doesn't.
-import ./geometry { AnyPoint, Edge, ExactPoint, Point, height, reach }
+import ./geometry { AnyPoint, Edge, ExactPoint, Point, height, is_same_point, reach }
 
 part proofs/clearance
 
@@ -69,6 +69,23 @@ pub spec fn is_clear_until(leg: Leg, half: Half, share: Share, edge: Edge) -> Bo
 pub spec fn touches_at(leg: Leg, half: Half, share: Share, edge: Edge) -> Bool {
   opaque
   any places: Places { coincide(leg, edge, places) and is_at(places, half, share) }
+}
+
+// A leg that touches an edge does so whatever scale its end is written at.
+pub proof fn touches_at_any_scale(leg: Leg, end: ExactPoint, half: Half, share: Share, edge: Edge) {
+  require touches_at(leg, half, share, edge), is_same_point(leg.end, end)
+  claim not never_meet(Leg { start: leg.start, end }, edge)
+
+  prove every places: Places {
+    if coincide(leg, edge, places) { coincide(Leg { start: leg.start, end }, edge, places) }
+  } by {
+    agrees_at_any_scale(
+      leg.start.x, leg.end.x, leg.end.scale, end.x, end.scale, edge.from.x, edge.to.x, places,
+    )
+    agrees_at_any_scale(
+      leg.start.y, leg.end.y, leg.end.scale, end.y, end.scale, edge.from.y, edge.to.y, places,
+    )
+  }
 }
 
 spec fn is_at(places: Places, half: Half, share: Share) -> Bool {

@@ -54,6 +54,11 @@ pub spec data AnyPoint { x: Int, y: Int, scale: Int } where scale > 0
 
 pub spec fn ExactPoint.unlimited(self) -> AnyPoint { AnyPoint { x: @x, y: @y, scale: @scale } }
 
+// One point can be written at many scales.
+pub spec fn is_same_point(a: ExactPoint, b: ExactPoint) -> Bool {
+  a.x * b.scale == b.x * a.scale and a.y * b.scale == b.y * a.scale
+}
+
 pub spec fn height(edge: Edge, point: AnyPoint) -> Int {
   edge.dx() * (point.y - edge.from.y * point.scale)
     - edge.dy() * (point.x - edge.from.x * point.scale)

@@ -3,6 +3,8 @@ import ./clearance { Half, Leg, Share, is_clear_until, never_meet, touches_at }
 import ./geometry { Edge, ExactPoint, Point, height, reach }
 import ./hall { Surface }
 
+part proofs/reflection
+
 // The page draws sound only from a Path, and only this file can make one.
 pub type Path {
   pub readonly surface: Surface,
@@ -96,6 +98,39 @@ pub spec fn is_true_of(
   }
 }
 
+// Sound can get from the speaker to the listener by one bounce, anywhere on this surface. This
+// doesn't depend on how the bounce is looked for.
+pub spec fn has_path(surface: Surface, speaker: Point, listener: Point) -> Bool {
+  opaque
+  any bounce: ExactPoint { is_path(surface, speaker, bounce, listener) }
+}
+
+spec fn is_path(surface: Surface, speaker: Point, bounce: ExactPoint, listener: Point) -> Bool {
+  would_bounce_at(surface.edge, speaker, bounce, listener)
+    and lies_on(surface.edge, bounce)
+    and touches_only(hall.surfaces, surface, Leg { start: speaker, end: bounce })
+    and touches_only(hall.surfaces, surface, Leg { start: listener, end: bounce })
+}
+
+// No path is ever missed: a true outcome is only silent where there's none to find.
+pub proof fn is_heard_if_possible(
+  outcome: Outcome,
+  surface: Surface,
+  speaker: Point,
+  listener: Point,
+) {
+  require is_true_of(outcome, surface, speaker, listener)
+  claim (outcome is :heard(_)) == has_path(surface, speaker, listener)
+
+  if outcome is :heard(path) {
+    prove is_path(surface, speaker, path.bounce, listener)
+  } else {
+    prove every bounce: ExactPoint { not is_path(surface, speaker, bounce, listener) } by {
+      no_other_bounce(outcome, surface, speaker, bounce, listener)
+    }
+  }
+}
+
 // The angles are equal at this point of the edge's line, and both people are in front of it.
 spec fn would_bounce_at(edge: Edge, speaker: Point, point: ExactPoint, listener: Point) -> Bool {
   faces(edge, speaker)
@@ -136,6 +171,9 @@ spec fn stops(
 
 pub fn reflect(surface: Surface, speaker: Point, listener: Point) -> Outcome {
   claim is_true_of(result, surface, speaker, listener)
+  claim (result is :heard(_)) == has_path(surface, speaker, listener) by {
+    is_heard_if_possible(result, surface, speaker, listener)
+  }
 
   edge = surface.edge
   if edge.height_of(speaker) <= 0 or edge.height_of(listener) <= 0 { return :faces_away }
@@ -152,11 +190,23 @@ pub fn reflect(surface: Surface, speaker: Point, listener: Point) -> Outcome {
 
 // Every reflection that reaches the listener.
 pub fn paths_between(speaker: Point, listener: Point) -> List<Path> {
+  claim every path in result {
+    path.speaker == speaker and path.listener == listener and hall.surfaces.has(path.surface)
+  }
+
+  claim every surface in hall.surfaces {
+    if has_path(surface, speaker, listener) { result.any(path => path.surface == surface) }
+  }
+
   hall.surfaces.filter_map(surface => reflect(surface, speaker, listener).path())
 }
 
 // Whether the direct sound gets through.
 pub fn is_in_sight(speaker: Point, listener: Point) -> Bool {
+  claim result == every surface in hall.surfaces {
+    never_meet(Leg { start: speaker, end: listener.exact() }, surface.edge)
+  }
+
   hall.surfaces.all(surface => Leg { start: speaker, end: listener.exact() }.clears(surface.edge))
 }
 

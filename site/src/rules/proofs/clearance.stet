@@ -270,3 +270,18 @@ proof fn entry_is_within(from: Int, to: Int, limit: Int, half: Half, places: Pla
   blend_keeps_sign(from, to, steps_gone(places, half), places.steps)
   blend_keeps_sign(from - limit, to - limit, steps_gone(places, half), places.steps)
 }
+
+proof fn agrees_at_any_scale(
+  start: Int,
+  end: Int,
+  scale: Int,
+  other_end: Int,
+  other_scale: Int,
+  from: Int,
+  to: Int,
+  places: Places,
+) {
+  require scale > 0, end * other_scale == other_end * scale
+  require agree(start, end, scale, from, to, places)
+  claim agree(start, other_end, other_scale, from, to, places)
+}
