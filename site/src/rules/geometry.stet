@@ -14,6 +14,19 @@ pub fn squared_distance(a: Point, b: Point) -> Int {
   (b.x - a.x) * (b.x - a.x) + (b.y - a.y) * (b.y - a.y)
 }
 
+// The square root of a fraction, rounded down.
+pub fn square_root(numerator: i128, denominator: i128) -> Size {
+  require numerator >= 0, denominator > 0
+  claim is_root(result, numerator, denominator)
+
+  Int(numerator / denominator).isqrt()
+}
+
+pub spec fn is_root(root: Int, numerator: Int, denominator: Int) -> Bool {
+  opaque
+  root * root * denominator <= numerator < (root + 1) * (root + 1) * denominator
+}
+
 // The face of something solid. Going from `from` to `to`, the air is on the left.
 pub data Edge { from: Point, to: Point } where from != to
 

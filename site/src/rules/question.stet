@@ -1,9 +1,11 @@
 // One surface that the trainee is asked about, and how her answer is marked. A spot on a surface is
 // a whole number of decimetres from its start.
-import ./geometry { Edge, ExactPoint, Point }
+import ./geometry { Edge, ExactPoint, Point, height, reach, square_root }
 import ./hall { Surface }
-import ./reflection { Outcome }
+import ./reflection { Outcome, has_path }
 import ./seating { Seating }
+
+part proofs/question
 
 // A mark that's within a metre of the bounce is right.
 pub const tolerance = 10
@@ -24,8 +26,12 @@ pub type Question {
   pub readonly seating: Seating,
   pub readonly outcome: Outcome,
 }
+  claim reflection.is_true_of(@outcome, @surface, @seating.mouth(), @seating.ear())
+  claim (@outcome is :heard(_)) == has_path(@surface, @seating.mouth(), @seating.ear())
 
 pub fn Question.new(surface: Surface, seating: Seating) -> Question {
+  claim result.surface == surface and result.seating == seating
+
   Question {
     surface,
     seating,
@@ -37,13 +43,45 @@ pub fn Question.is_heard(self) -> Bool { @outcome is :heard(_) }
 pub fn Question.is_blocked(self) -> Bool { @outcome is :blocked(_) }
 
 pub fn Question.true_spot(self) -> Int? {
-  if @outcome is :heard(path) { spot_of(@surface.edge, path.bounce) } else { none }
+  claim match @outcome {
+    :heard(path) => result is some(spot) and is_distance(spot, @surface.edge.from, path.bounce)
+    else => result is none
+  }
+
+  :heard(path) = @outcome else return none
+  spot = spot_of(@surface.edge, path.bounce)
+  proof spot_is_distance(@surface.edge, path.bounce, spot)
+  spot
+}
+
+// This is Pythagoras, to the nearest decimetre.
+spec fn is_distance(decimetres: Int, from: Point, to: ExactPoint) -> Bool {
+  opaque
+  (dx, dy) = (to.x - from.x * to.scale, to.y - from.y * to.scale)
+  is_nearest_root(decimetres, dx * dx + dy * dy, to.scale * to.scale)
+}
+
+// The square root of the fraction is at least `root - 1/2`, and less than `root + 1/2`.
+spec fn is_nearest_root(root: Int, numerator: Int, denominator: Int) -> Bool {
+  opaque
+  root >= 0
+    and (root == 0 or (2 * root - 1) * (2 * root - 1) * denominator <= 4 * numerator)
+    and 4 * numerator < (2 * root + 1) * (2 * root + 1) * denominator
 }
 
 pub fn Question.judge(self, answer: Answer) -> Verdict {
   claim result.is_right() == match answer {
     :spot(spot) => @true_spot() is some(truth) and -10 <= spot - truth <= 10
-    :no_path => not @is_heard()
+    :no_path => not has_path(@surface, @seating.mouth(), @seating.ear())
+  }
+
+  // What she's told about a wrong answer is true too.
+  claim match result {
+    :on_target => answer is :spot(_)
+    :rightly_ruled_out | :overlooked => answer == :no_path
+    :off_target(miss) =>
+      answer is :spot(spot) and @true_spot() is some(truth) and miss == (spot - truth).abs()
+    :imagined => answer is :spot(_) and not has_path(@surface, @seating.mouth(), @seating.ear())
   }
 
   match (answer, @true_spot()) {
@@ -58,12 +96,38 @@ pub fn Question.judge(self, answer: Answer) -> Verdict {
 }
 
 // The spot at the far end of an edge.
-pub fn last_spot(edge: Edge) -> Int { edge.squared_length().isqrt() }
+pub fn last_spot(edge: Edge) -> Int {
+  claim result >= 0 and result * result <= edge.squared_length() < (result + 1) * (result + 1)
+
+  edge.squared_length().isqrt()
+}
 
 // The spot that's level with a point, which may be past either end of the edge.
 pub fn spot_of(edge: Edge, point: ExactPoint) -> Int {
-  length = F64(edge.squared_length()).sqrt()
-  (F64(edge.exact_reach_of(point)) / F64(point.scale) / length).round().to_int_clamped()
+  claim is_level_with(result, edge, point)
+
+  along = i128(edge.exact_reach_of(point))
+  spot = nearest_root(along * along, i128(point.scale) * point.scale * edge.squared_length())
+  if along < 0 { -spot } else { spot }
+}
+
+// The spot is the point's reach, divided by its scale and the edge's length, to the nearest whole.
+pub spec fn is_level_with(spot: Int, edge: Edge, point: ExactPoint) -> Bool {
+  along = reach(edge, point.unlimited())
+  is_nearest_root(
+    if along < 0 { -spot } else { spot },
+    along * along,
+    point.scale * point.scale * edge.squared_length(),
+  )
+}
+
+fn nearest_root(numerator: i128, denominator: i128) -> Int {
+  require numerator >= 0, denominator > 0
+  claim is_nearest_root(result, numerator, denominator)
+
+  halves = square_root(4 * numerator, denominator)
+  proof halves_round_to_nearest(halves, (halves + 1) / 2, numerator, denominator)
+  (halves + 1) / 2
 }
 
 // Whether the answer can be judged by eye. It can't if the surface is tiny, if sound only skims it,

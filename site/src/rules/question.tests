@@ -36,3 +36,11 @@ test "a question that can't be judged by eye isn't fair" {
   // Nobody would think that this facet could reflect.
   expect not from_minbar("Dome facet 1", 124).is_fair()
 }
+
+test "a spot is the nearest decimetre, with a half going away from the start" {
+  // This edge is 50 long, so a step of (3, 4) goes 5 along it, and a step of (-4, 3) goes nowhere.
+  edge = Edge { from: Point { x: 10, y: 10 }, to: Point { x: 40, y: 50 } }
+  hundredths = [0, 49, 50, 1249, 1250, 6000, -49, -50, -1250]
+  points = hundredths.map(it => ExactPoint { x: 3000 + 3 * it, y: 6500 + 4 * it, scale: 500 })
+  expect points.map(it => spot_of(edge, it)) == [0, 0, 1, 12, 13, 60, 0, -1, -13]
+}

@@ -1,5 +1,6 @@
 // How far sound travels, and how long after the direct sound it arrives.
 import ./clearance { Leg }
+import ./geometry { is_root, square_root }
 import ./reflection { Path }
 
 pub const metres_per_second = 343
@@ -46,11 +47,6 @@ spec fn is_length_of(leg: Leg, micrometres: Int) -> Bool {
   is_root(micrometres, dx * dx + dy * dy, end.scale * end.scale)
 }
 
-spec fn is_root(root: Int, numerator: Int, denominator: Int) -> Bool {
-  opaque
-  root * root * denominator <= numerator < (root + 1) * (root + 1) * denominator
-}
-
 fn length_of(leg: Leg) -> Size {
   claim is_length_of(leg, result)
 
@@ -58,11 +54,4 @@ fn length_of(leg: Leg) -> Size {
   dx = i128(end.x - start.x * end.scale) * micrometres_per_decimetre
   dy = i128(end.y - start.y * end.scale) * micrometres_per_decimetre
   square_root(dx * dx + dy * dy, i128(end.scale) * end.scale)
-}
-
-fn square_root(numerator: i128, denominator: i128) -> Size {
-  require numerator >= 0, denominator > 0
-  claim is_root(result, numerator, denominator)
-
-  Int(numerator / denominator).isqrt()
 }
