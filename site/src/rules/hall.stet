@@ -97,6 +97,27 @@ pub const surfaces: List<Surface> = surfaces_of(room) + surfaces_of(platform)
 pub const room_outline: List<Point> = room.map(it => it.point)
 pub const platform_outline: List<Point> = platform.map(it => it.point)
 
+pub fn has_no_repeats(list: [Surface]) -> Bool {
+  claim result == every later in 0..list.size {
+    every earlier in 0..later { list[earlier] != list[later] }
+  }
+
+  for at, surface in list {
+    if list[..at].has(surface) { return false }
+  }
+
+  true
+}
+
+// The build works this out, since a proof can't go through so long a list.
+const lists_each_once: Bool = has_no_repeats(surfaces)
+
+pub proof fn surfaces_are_different() {
+  claim has_no_repeats(surfaces)
+
+  prove lists_each_once
+}
+
 pub fn surface_named(name: Str) -> Surface {
   surfaces.first_where(surface => surface.name == name) else panic("the hall has no such surface")
 }

@@ -6,7 +6,7 @@ import ./habits { Habit }
 import ./hall
 import ./question { Question }
 import ./ranking
-import ./round { Round, delays }
+import ./round { Round, are_different, delays }
 import ./seating { Level, Place, Seating }
 
 // Each of them goes at least this far, so that the move is plain to see.
@@ -25,7 +25,9 @@ pub fn plan(targets: [Habit], previous: Seating, seed: Int) -> Round? {
     every habit in targets { habits.is_trap(round, habit) }
   }
 
-  claim if result is some(round) { have_both_moved(previous, round.seating) }
+  claim if result is some(round) {
+    are_two_metres_apart(previous, round.seating) and is_worth_asking(round)
+  }
 
   var rng = random.new(seed)
   for speaker in speaker_places(edit rng) {
@@ -39,6 +41,13 @@ pub fn plan(targets: [Habit], previous: Seating, seed: Int) -> Round? {
   none
 }
 
+// Its questions are fair, and it has three or more reflections, of which one or more is an echo.
+pub spec fn is_worth_asking(round: Round) -> Bool {
+  (every question in round.questions { question.is_fair() and hall.surfaces.has(question.surface) })
+    and round.questions.count(it => it.is_heard()) >= 3
+    and any arrival in round.arrivals() { arrival.journey.delay_ms >= 50 }
+}
+
 // The level is drawn first, or the minbar's one place would seldom come up.
 fn speaker_places(edit rng: Rng) -> List<Place> {
   var places = List<Place>()
@@ -48,6 +57,13 @@ fn speaker_places(edit rng: Rng) -> List<Place> {
   }
 
   places
+}
+
+// Both the mouth and the ear are 2 m or more from where they were.
+pub spec fn are_two_metres_apart(before: Seating, after: Seating) -> Bool {
+  [(before.mouth(), after.mouth()), (before.ear(), after.ear())].all(
+    ((a, b)) => (a.x - b.x) * (a.x - b.x) + (a.y - b.y) * (a.y - b.y) >= 20 * 20
+  )
 }
 
 fn have_both_moved(before: Seating, after: Seating) -> Bool {
@@ -65,11 +81,12 @@ fn round_for(people: Seating, targets: [Habit], edit rng: Rng) -> Round? {
     every habit in targets { habits.is_trap(round, habit) }
   }
 
-  claim if result is some(round) { round.seating == people }
+  claim if result is some(round) { round.seating == people and is_worth_asking(round) }
 
-  fair = hall.surfaces.map(surface => Question(surface, people)).filter(it => it.is_fair())
+  fair = fair_questions(people)
   for questions in shuffled(choices(fair), edit rng) {
-    round = Round { seating: people, questions }
+    prove is_choice_from(fair, questions)
+    round = Round.asking(people, questions)
     if not targets.all(habit => habits.is_trap(round, habit)) { continue }
     if is_worth_ranking(round) { return round }
   }
@@ -77,12 +94,46 @@ fn round_for(people: Seating, targets: [Habit], edit rng: Rng) -> Round? {
   none
 }
 
+fn fair_questions(people: Seating) -> List<Question> {
+  claim are_different(result)
+  claim every it in result {
+    it.seating == people and it.is_fair() and hall.surfaces.has(it.surface)
+  }
+
+  proof hall.surfaces_are_different()
+  var fair = List<Question>()
+  for done, surface in hall.surfaces {
+    invariant are_different(fair)
+    invariant every it in fair {
+      it.seating == people and it.is_fair() and hall.surfaces[..done].has(it.surface)
+    }
+
+    // This surface hasn't come up before.
+    prove not hall.surfaces[..done].has(surface)
+    prove every it in fair { it.surface != surface }
+    question = Question(surface, people)
+    if question.is_fair() { fair.push(question) }
+  }
+
+  fair
+}
+
 // Every way to ask about four surfaces of which at least three are heard. The hall's outline goes
 // anticlockwise, so taking them in reverse makes the letters read clockwise.
 fn choices(questions: [Question]) -> List<List<Question>> {
+  proved require are_different(questions)
+  claim every group in result { group.size == 4 and is_choice_from(questions, group) }
+
   if questions.count(it => it.is_heard()) < 3 { return [] }
   var chosen: List<List<Question>> = [[]]
-  for question in questions.reversed() {
+  for at, question in reverse questions {
+    invariant every group in chosen { is_choice_from(questions[at..], group) }
+
+    prove every group in chosen {
+      are_different(group + [question])
+        and every it in group + [question] { questions[at..].has(it) }
+    }
+
     chosen.append(chosen.filter(group => group.size < 4).map(group => group + [question]))
     chosen.retain(group => group.count(it => not it.is_heard()) <= 1)
   }
@@ -90,8 +141,18 @@ fn choices(questions: [Question]) -> List<List<Question>> {
   chosen.filter(group => group.size == 4)
 }
 
+spec fn is_choice_from(questions: [Question], group: [Question]) -> Bool {
+  are_different(group)
+    and group.count(it => not it.is_heard()) <= 1
+    and every question in group { questions.has(question) }
+}
+
 // There's an echo to find, and not every order is right.
 fn is_worth_ranking(round: Round) -> Bool {
+  claim if result {
+    any arrival in round.arrivals() { arrival.journey.delay_ms >= 50 }
+  }
+
   arrivals = round.earliest_first()
   arrivals.any(it => it.journey.is_echo()) and not ranking.is_accepted(delays(arrivals).reversed())
 }

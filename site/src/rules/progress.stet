@@ -27,7 +27,11 @@ pub Progress is Json
 pub fn Progress.aim(self) -> Aim { @coach.aim(@rounds_played) }
 
 pub fn Progress.next_round(self) -> Round {
-  claim if @last_seating is not none and @aim() is :challenge(habit) {
+  claim if @last_seating is some(previous) {
+    planner.are_two_metres_apart(previous, result.seating) and planner.is_worth_asking(result)
+  }
+
+  claim if @last_seating is not none and @aim() is :challenge(habit) | :probe(habit) {
     habits.is_trap(result, habit)
   }
 

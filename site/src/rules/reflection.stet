@@ -85,6 +85,7 @@ pub spec fn is_true_of(
   speaker: Point,
   listener: Point,
 ) -> Bool {
+  opaque
   edge = surface.edge
   match outcome {
     :heard(path) =>

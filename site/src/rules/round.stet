@@ -13,10 +13,38 @@ pub table Letter | label: Str {
   d              | "D"
 }
 
-pub data Round { seating: Seating, questions: List<Question> } where questions.size == 4
+pub type Round { pub readonly seating: Seating, pub readonly questions: List<Question> }
+  where questions.size == 4
+  // Each question is about the people who are drawn, and no surface is asked about twice.
+  claim every question in @questions { question.seating == @seating }
+  claim are_different(@questions)
+
+pub spec fn are_different(questions: [Question]) -> Bool {
+  every later in 0..questions.size {
+    every earlier in 0..later { questions[earlier].surface != questions[later].surface }
+  }
+}
 
 pub fn Round.new(seating: Seating, surfaces: [hall.Surface]) -> Round {
-  Round { seating, questions: surfaces.map(surface => Question(surface, seating)) }
+  require hall.has_no_repeats(surfaces)
+
+  var questions = List<Question>()
+  for done, surface in surfaces {
+    invariant questions.size == done
+    invariant every at, it in questions { it.seating == seating and it.surface == surfaces[at] }
+
+    questions.push(Question(surface, seating))
+  }
+
+  Round { seating, questions }
+}
+
+// This is for questions that have already been worked out.
+pub fn Round.asking(seating: Seating, take questions: List<Question>) -> Round {
+  proved require are_different(questions)
+  proved require every question in questions { question.seating == seating }
+
+  Round { seating, questions }
 }
 
 // Everyone starts here. It has an echo from the dome, an obstacle, and well-spaced arrivals.
