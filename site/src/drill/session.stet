@@ -57,7 +57,7 @@ pub fn check_marks() {
   if @attempt.unanswered().is_empty() { go_to(:ordering) }
 }
 
-pub fn reorder(move: sortable.Move<Letter>) { move.apply(edit @attempt.order, it => it.letter) }
+pub fn reorder(move: sortable.Move<Letter>) { @attempt.reorder(move) }
 
 pub fn check_order() {
   if @step != :ordering { return }

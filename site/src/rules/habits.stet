@@ -173,7 +173,6 @@ pub proof fn ignoring_obstacles_fails(round: Round, spot: Int) {
 
 pub proof fn half_the_journey_fails(attempt: Attempt) {
   require is_trap(attempt.round, :half_journey), counted_half(attempt.order) is not none
-  require every arrival in attempt.round.arrivals() { attempt.order.has(arrival) }
   claim not attempt.is_ranked_right()
 
   // Her order has the same arrivals as the round, so each half misleads in it too.

@@ -1,4 +1,5 @@
 import ./hall
+import ./helpers { rank_by }
 import ./planner
 import ./question { Answer }
 import ./seating { Place, Seating }
@@ -27,7 +28,9 @@ fn rightly(question: Question) -> Answer {
 }
 
 fn ranked(letters: [Letter]) -> Attempt {
-  Attempt { round: sample(), order: letters.filter_map(letter => sample().arrival(letter)) }
+  var attempt = Attempt(sample())
+  rank_by(edit attempt, it => letters.find(it.letter) else panic("that letter isn't ranked"))
+  attempt
 }
 
 test "the midpoint is halfway between the people, or the middle of the surface" {

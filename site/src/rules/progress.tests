@@ -1,4 +1,5 @@
 // Imaginary trainees, each with one habit or none, play through the drill.
+import ./helpers { rank_by }
 import ./question { Answer, Question, spot_of }
 import ./round { Arrival, Letter }
 
@@ -29,7 +30,7 @@ fn play(edit progress: Progress, trainee: Trainee, seed: Int) -> Attempt {
     attempt.give(letter, mark(trainee, attempt.round.question(letter)))
   }
 
-  attempt.order.sort_by(arrival => counted(trainee, arrival))
+  rank_by(edit attempt, arrival => counted(trainee, arrival))
   progress.record(attempt, seed + progress.rounds_played)
   attempt
 }
@@ -87,7 +88,7 @@ test "picking the midpoint of every surface, blocked or not, is noticed within f
       attempt.give(letter, :spot(habits.midpoints(attempt.round.question(letter))[0]))
     }
 
-    attempt.order = attempt.round.earliest_first()
+    rank_by(edit attempt, arrival => arrival.journey.full())
     progress.record(attempt, 21 + turn)
   }
 
@@ -114,7 +115,7 @@ test "always picking a midpoint is noticed and challenged, whatever else she doe
       )
     }
 
-    attempt.order.sort_by(arrival => counted(whims.ranks_as, arrival))
+    rank_by(edit attempt, arrival => counted(whims.ranks_as, arrival))
     progress.record(attempt, seed + turn)
     expect turn < 3 or progress.coach.midpoint == :noticed
   }

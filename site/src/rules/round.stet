@@ -1,4 +1,5 @@
 // A round asks about four surfaces, with the speaker and the listener in one pair of places.
+import extra/sortable/moves { Move }
 import ./hall
 import ./question { Answer, Question, Verdict }
 import ./ranking
@@ -68,12 +69,28 @@ pub fn Round.arrival(self, letter: Letter) -> Arrival? {
 }
 
 // The reflections that reach the listener, by letter.
-pub fn Round.arrivals(self) -> List<Arrival> { Letter.all.filter_map(letter => @arrival(letter)) }
+pub fn Round.arrivals(self) -> List<Arrival> {
+  claim every it in result {
+    @questions[Int(it.letter)].outcome == :heard(it.path)
+      and timing.is_timing_of(it.journey, it.path)
+  }
+
+  claim result.map(it => it.letter)
+    == Letter.all.filter(it => @questions[Int(it)].outcome is :heard(_))
+
+  Letter.all.filter_map(letter => @arrival(letter))
+}
 
 // The surfaces that send the listener nothing.
 pub fn Round.silent(self) -> List<Letter> { Letter.all.filter(it => not @question(it).is_heard()) }
 
 pub fn Round.earliest_first(self) -> List<Arrival> {
+  claim is_permutation(result, @arrivals())
+  claim every i in 1..result.size {
+    result[i - 1].journey.outward + result[i - 1].journey.back
+      <= result[i].journey.outward + result[i].journey.back
+  }
+
   @arrivals().sorted_by(arrival => arrival.journey.full())
 }
 
@@ -81,13 +98,37 @@ pub fn delays(arrivals: [Arrival]) -> List<Int> { arrivals.map(it => it.journey.
 
 // What the trainee has made of a round so far. `order` has the arrival that she thinks is first at
 // its front.
-pub data Attempt { round: Round, answers: [Answer?; 4] = [none; 4], order: List<Arrival> }
+pub type Attempt {
+  pub readonly round: Round,
+  answers: [Answer?; 4] = [none; 4],
+  pub readonly order: List<Arrival>,
+}
+  // She ranks each of the round's arrivals once, and nothing else.
+  claim is_permutation(@order, @round.arrivals())
 
-pub fn Attempt.new(round: Round) -> Attempt { Attempt { round, order: round.arrivals() } }
+pub fn Attempt.new(round: Round) -> Attempt {
+  claim result.round == round and every letter: Letter { result.answer(letter) is none }
+
+  Attempt { round, order: round.arrivals() }
+}
 
 pub fn Attempt.answer(self, letter: Letter) -> Answer? { @answers[Int(letter)] }
 
-pub fn Attempt.give(edit self, letter: Letter, answer: Answer?) { @answers[Int(letter)] = answer }
+pub fn Attempt.give(edit self, letter: Letter, answer: Answer?) {
+  claim every it: Letter {
+    @answer(it) == if it == letter { answer } else { (old self).answer(it) }
+  }
+
+  claim @round == old @round and @order == old @order
+
+  @answers[Int(letter)] = answer
+}
+
+pub fn Attempt.reorder(edit self, move: Move<Letter>) {
+  claim @round == old @round and @answers == old @answers
+
+  move.apply(edit @order, it => it.letter)
+}
 
 pub fn Attempt.unanswered(self) -> List<Letter> { Letter.all.filter(it => @answer(it) is none) }
 
@@ -99,4 +140,12 @@ pub fn Attempt.right_marks(self) -> Int {
   Letter.all.count(letter => @verdict(letter) is some(verdict) and verdict.is_right())
 }
 
-pub fn Attempt.is_ranked_right(self) -> Bool { ranking.is_accepted(delays(@order)) }
+pub fn Attempt.is_ranked_right(self) -> Bool {
+  claim result == every later in 0..@order.size {
+    every earlier in 0..later {
+      @order[earlier].journey.delay_ms - @order[later].journey.delay_ms <= 5
+    }
+  }
+
+  ranking.is_accepted(delays(@order))
+}

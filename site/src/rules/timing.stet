@@ -23,15 +23,19 @@ pub type Journey {
     <= micrometres_per_ms
 
 pub fn Journey.new(path: Path) -> Journey {
-  claim is_length_of(Leg { start: path.speaker, end: path.bounce }, result.outward)
-  claim is_length_of(Leg { start: path.listener, end: path.bounce }, result.back)
-  claim is_length_of(Leg { start: path.speaker, end: path.listener.exact() }, result.direct)
+  claim is_timing_of(result, path)
 
   outward = length_of(Leg { start: path.speaker, end: path.bounce })
   back = length_of(Leg { start: path.listener, end: path.bounce })
   direct = length_of(Leg { start: path.speaker, end: path.listener.exact() })
   delay_ms = (outward + back - direct + micrometres_per_ms / 2).floor_div(micrometres_per_ms)
   Journey { outward, back, direct, delay_ms }
+}
+
+pub spec fn is_timing_of(journey: Journey, path: Path) -> Bool {
+  is_length_of(Leg { start: path.speaker, end: path.bounce }, journey.outward)
+    and is_length_of(Leg { start: path.listener, end: path.bounce }, journey.back)
+    and is_length_of(Leg { start: path.speaker, end: path.listener.exact() }, journey.direct)
 }
 
 pub fn Journey.full(self) -> Int { @outward + @back }
