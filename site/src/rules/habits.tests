@@ -109,3 +109,7 @@ test "a round is only a trap for the habits that it defeats" {
   expect Habit.all.map(habit => is_trap(sample(), habit)) == [true, false, true]
   expect Habit.all.map(habit => is_trap(round.opening(), habit)) == [false, true, false]
 }
+
+test "leaving a blocked surface blank doesn't count as having seen the obstacle" {
+  expect sign_of(Attempt(round.opening()), :obstacles) is none
+}
