@@ -28,6 +28,14 @@ claim every standing in [Standing.untested, :clear, :overcome] {
   not after(standing, :shown).is_challenged()
 }
 
+// And nothing else starts or ends the challenges: only the second of two like signs does.
+claim every standing: Standing {
+  (shown, avoided) = (after(standing, :shown), after(standing, :avoided))
+  after(avoided, :shown).is_challenged() == avoided.is_challenged()
+    and after(shown, :avoided).is_challenged() == shown.is_challenged()
+    and (if standing.is_challenged() { shown.is_challenged() } else { not avoided.is_challenged() })
+}
+
 pub type Aim =
   | challenge(Habit)  // The round is set against a habit, and says so.
   | probe(Habit)      // It's set against a habit, to see whether she has it.
@@ -78,6 +86,11 @@ pub fn Coach.aim(self, turn: Size) -> Aim {
     every habit: Habit { not @standing(habit).is_challenged() }
   }
 
+  // Failing that, a habit that's been seen once is put to the test.
+  claim if any habit: Habit { @standing(habit) == :suspected } {
+    result is :challenge(_) or (result is :probe(habit) and @standing(habit) == :suspected)
+  }
+
   if in_turn(Habit.all.filter(it => @standing(it).is_challenged()), turn) is some(habit) {
     return :challenge(habit)
   }
@@ -88,6 +101,12 @@ pub fn Coach.aim(self, turn: Size) -> Aim {
 
   routine = [Aim.probe(:obstacles), :probe(:midpoint), :probe(:half_journey), :practice]
   routine[turn % routine.size]
+}
+
+// However many habits are being challenged, each has its turn within three rounds.
+pub proof fn every_habit_has_its_turn(coach: Coach, habit: Habit, turn: u32) {
+  require coach.standing(habit).is_challenged()
+  claim any later in 0..3 { coach.aim(turn + later) == :challenge(habit) }
 }
 
 fn in_turn(habits: [Habit], turn: Size) -> Habit? {

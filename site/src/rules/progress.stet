@@ -1,7 +1,7 @@
 // All that's remembered between visits: the coach's beliefs, this set's scores, and enough to
 // rebuild the round that comes next.
 import json { Json }
-import ./coach { Aim, Coach }
+import ./coach { Aim, Coach, Standing }
 import ./habits { Habit }
 import ./planner
 import ./round { Attempt, Round, opening }
@@ -51,7 +51,29 @@ pub fn Progress.is_set_over(self) -> Bool { @scores.size == rounds_per_set }
 
 // `seed` decides which round comes next, of those that would suit.
 pub fn Progress.record(edit self, attempt: Attempt, seed: Int) {
-  for habit in Habit.all {
+  // Each habit moves on by what this attempt says about it, and by nothing else.
+  claim every habit: Habit {
+    @coach.standing(habit) == standing_after((old self).coach, attempt, habit)
+  }
+
+  // The round is scored once. The set's earlier scores are kept, unless that set was over.
+  claim @scores.size >= 1 and is_score_for(@scores[@scores.size - 1], attempt)
+  claim @scores[..@scores.size - 1] == if (old @scores).size == 8 { [] } else { old @scores }
+  claim @rounds_played == old @rounds_played + 1
+
+  // The next round will move away from this one.
+  claim @last_seating == attempt.round.seating and @seed == seed
+
+  for done, habit in Habit.all {
+    invariant every it: Habit {
+      @coach.standing(it)
+        == if Int(it) < done {
+          standing_after((old self).coach, attempt, it)
+        } else {
+          (old self).coach.standing(it)
+        }
+    }
+
     if habits.sign_of(attempt, habit) is some(sign) { @coach.observe(habit, sign) }
   }
 
@@ -68,8 +90,27 @@ pub fn Progress.record(edit self, attempt: Attempt, seed: Int) {
   @seed = seed
 }
 
+spec fn standing_after(before: Coach, attempt: Attempt, habit: Habit) -> Standing {
+  match habits.sign_of(attempt, habit) {
+    some(sign) => coach.after(before.standing(habit), sign)
+    none => before.standing(habit)
+  }
+}
+
+spec fn is_score_for(score: Score, attempt: Attempt) -> Bool {
+  score.right_marks == attempt.right_marks()
+    and score.is_ranked_right == attempt.is_ranked_right()
+    and score.echo_sources == attempt.round.arrivals()
+      .filter(it => it.journey.delay_ms >= 50)
+      .map(it => it.path.surface.name)
+}
+
 // How many of this set's echoes came from each surface, by its name.
 pub fn Progress.echo_counts(self) -> Map<Text, Int> {
+  claim every name: Text {
+    (result.get(name) else 0) == @scores.flat_map(it => it.echo_sources).count_of(name)
+  }
+
   var counts = Map<Text, Int>()
   for name in @scores.flat_map(score => score.echo_sources) { counts.get_or_insert(name, 0) += 1 }
 

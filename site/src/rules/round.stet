@@ -136,7 +136,14 @@ pub fn Attempt.verdict(self, letter: Letter) -> Verdict? {
   @round.question(letter).judge(try @answer(letter))
 }
 
+// She has rightly answered the question that has this letter. A blank is never right.
+spec fn Attempt.scores_on(self, letter: Letter) -> Bool {
+  @answers[Int(letter)] is some(answer) and @round.questions[Int(letter)].judge(answer).is_right()
+}
+
 pub fn Attempt.right_marks(self) -> Int {
+  claim result == Letter.all.count(letter => @scores_on(letter))
+
   Letter.all.count(letter => @verdict(letter) is some(verdict) and verdict.is_right())
 }
 
