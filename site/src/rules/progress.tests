@@ -1,6 +1,7 @@
 // Imaginary trainees, each with one habit or none, play through the drill.
+import random { Rng }
 import ./helpers { rank_by }
-import ./question { Answer, Question, spot_of }
+import ./question { Answer, Question, last_spot, spot_of }
 import ./round { Arrival, Letter }
 
 type Trainee = careful | halfway | surface_middle | sees_through | outward_only | back_only
@@ -121,4 +122,65 @@ test "always picking a midpoint is noticed and challenged, whatever else she doe
   }
 
   expect was_challenged
+}
+
+// She plays as `trainee` does, but each mark strays by up to `stray` decimetres, and she misjudges
+// each length by up to as much. She can't mark past the end of a surface.
+fn play_unsteadily(
+  edit progress: Progress,
+  trainee: Trainee,
+  stray: Int,
+  edit rng: Rng,
+) -> Attempt {
+  var attempt = Attempt(progress.next_round())
+  for letter in Letter.all {
+    question = attempt.round.question(letter)
+    attempt.give(letter, match mark(trainee, question) {
+      :spot(aim) =>
+        :spot((aim + strayed(stray, edit rng)).clamp(0, last_spot(question.surface.edge)))
+      :no_path => :no_path
+    })
+  }
+
+  var errors = List<Int>()
+  for _ in Letter.all { errors.push(strayed(stray, edit rng) * 100_000) }
+
+  rank_by(edit attempt, arrival => counted(trainee, arrival) + errors[Int(arrival.letter)])
+  progress.record(attempt, rng.below(1_000_000))
+  attempt
+}
+
+fn strayed(stray: Int, edit rng: Rng) -> Int { rng.below(2 * stray + 1) - stray }
+
+// The round in which her habit is first noticed, if that's within a set. No other may be suspected.
+fn round_of_noticing(trainee: Trainee, habit: Habit, stray: Int, seed: Int) -> Int? {
+  var progress = Progress {}, rng = random.new(seed)
+  for number in 1..=rounds_per_set {
+    _ = play_unsteadily(edit progress, trainee, stray, edit rng)
+    expect Habit.all.all(it => it == habit or progress.coach.standing(it) is :clear | :untested)
+    if progress.coach.standing(habit) == :noticed { return number }
+  }
+
+  none
+}
+
+// An unlucky run of strays can hide any habit, so this is about a hundred trainees and not each
+// one.
+test "a habit is still noticed in trainees whose aim is off by up to half a metre" {
+  set_time_limit(120s)
+  (trainee, habit) = shortcuts[each(0..5)]
+  rounds = List.filled_by(100, seed => round_of_noticing(trainee, habit, 5, seed))
+  expect rounds.all(it => it is not none)
+  expect rounds.count(it => it is some(number) and number <= 4) >= 95
+}
+
+test "a careful trainee whose aim is off by up to 80 cm gets full marks, and no blame" (seed: u16) {
+  var progress = Progress {}, rng = random.new(seed)
+  for _ in 0..rounds_per_set {
+    attempt = play_unsteadily(edit progress, :careful, 8, edit rng)
+    expect Habit.all.all(habit => habits.sign_of(attempt, habit) != some(:shown))
+  }
+
+  expect progress.scores.all(it => it.right_marks == 4 and it.is_ranked_right)
+  expect progress.coach == Coach { midpoint: :clear, obstacles: :clear, half_journey: :clear }
 }
