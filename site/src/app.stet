@@ -1,7 +1,11 @@
 import widgets/dialog
 import widgets/tabs
 import ./drill/drill { Drill }
+import ./drill/session
 import ./explore/explore { Explore }
+
+// Her progress can't be got back, so it's only forgotten once she has said yes.
+claim before session.forget() { dialog.confirm returned true }
 
 table Mode | label: Str {
   drill    | "Drill"

@@ -26,6 +26,13 @@ pub var has_missed = false
 pub var selected: Letter? = none
 pub live mirrored = Letter.all.filter(it => @step == :explaining and (@selected else it) == it)
 
+// The page tests check these after every event. The true paths are only shown once she has answered
+// everything, and a round goes on her record once, when she hands in her order.
+tested claim if @step is :ordering | :explaining { @attempt.unanswered().is_empty() }
+
+tested claim @progress.rounds_played
+  == @start.rounds_played + if @step == :explaining { 1 } else { 0 }
+
 pub fn mark(letter: Letter, spot: Int) {
   @attempt.give(letter, :spot(spot))
   @guide = Target { letter, spot }
