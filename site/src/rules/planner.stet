@@ -1,5 +1,6 @@
 // Moves the speaker and the listener, and picks the surfaces, to make a round that suits an aim.
 import random { Rng }
+import ./clearance { Leg, never_meet }
 import ./reflection
 import ./geometry
 import ./habits { Habit }
@@ -41,8 +42,25 @@ pub fn plan(targets: [Habit], previous: Seating, seed: Int) -> Round? {
   none
 }
 
-// Its questions are fair, and it has three or more reflections, of which one or more is an echo.
+// The direct sound gets through, the questions are fair, and there are three or more reflections.
+// One of those is an echo, and some two are far enough apart to be put in the wrong order.
 pub spec fn is_worth_asking(round: Round) -> Bool {
+  has_clear_view(round.seating) and has_wrong_order(round) and asks_fairly(round)
+}
+
+spec fn has_clear_view(people: Seating) -> Bool {
+  direct = Leg { start: people.mouth(), end: people.ear().exact() }
+  (people.mouth().x - people.ear().x).abs() >= 60
+    and every surface in hall.surfaces { never_meet(direct, surface.edge) }
+}
+
+spec fn has_wrong_order(round: Round) -> Bool {
+  any a in round.arrivals() {
+    any b in round.arrivals() { a.journey.delay_ms - b.journey.delay_ms > 5 }
+  }
+}
+
+spec fn asks_fairly(round: Round) -> Bool {
   (every question in round.questions { question.is_fair() and hall.surfaces.has(question.surface) })
     and round.questions.count(it => it.is_heard()) >= 3
     and any arrival in round.arrivals() { arrival.journey.delay_ms >= 50 }
@@ -77,6 +95,7 @@ fn can_see_each_other(people: Seating) -> Bool {
 }
 
 fn round_for(people: Seating, targets: [Habit], edit rng: Rng) -> Round? {
+  proved require has_clear_view(people)
   claim if result is some(round) {
     every habit in targets { habits.is_trap(round, habit) }
   }
@@ -149,12 +168,18 @@ spec fn is_choice_from(questions: [Question], group: [Question]) -> Bool {
 
 // There's an echo to find, and not every order is right.
 fn is_worth_ranking(round: Round) -> Bool {
+  claim if result { has_wrong_order(round) }
   claim if result {
     any arrival in round.arrivals() { arrival.journey.delay_ms >= 50 }
   }
 
   arrivals = round.earliest_first()
-  arrivals.any(it => it.journey.is_echo()) and not ranking.is_accepted(delays(arrivals).reversed())
+  backwards = delays(arrivals).reversed()
+  prove every delay in backwards {
+    any it in round.arrivals() { it.journey.delay_ms == delay }
+  }
+
+  arrivals.any(it => it.journey.is_echo()) and not ranking.is_accepted(backwards)
 }
 
 fn shuffled<T: Copy>(items: [T], edit rng: Rng) -> List<T> { rng.sample(items, items.size) }

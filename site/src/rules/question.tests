@@ -44,3 +44,45 @@ test "a spot is the nearest decimetre, with a half going away from the start" {
   points = hundredths.map(it => ExactPoint { x: 3000 + 3 * it, y: 6500 + 4 * it, scale: 500 })
   expect points.map(it => spot_of(edge, it)) == [0, 0, 1, 12, 13, 60, 0, -1, -13]
 }
+
+// Both are on the floor, so the mouth is at (x, 16) and the ear at (to_x, 11).
+fn on_floor(name: Str, x: Int, to_x: Int) -> Question {
+  (speaker, listener) = (Place { level: :floor, x }, Place { level: :floor, x: to_x })
+  Question(hall.surface_named(name), Seating { speaker, listener })
+}
+
+test "sound that only skims a surface isn't asked about" {
+  // The heights come to 27, so a slope of one in eight is a gap of 216.
+  expect on_floor("Floor", 45, 260).is_fair()
+  expect on_floor("Floor", 45, 265).is_heard() and not on_floor("Floor", 45, 265).is_fair()
+}
+
+test "a path that's only just blocked isn't asked about" {
+  // The way back is at a height of 26.2 where the platform begins, and its underside is at 26.
+  close = from_minbar("Qibla wall", 255)
+  expect close.is_blocked() and not close.is_fair()
+}
+
+test "a blocked bounce has to be 30 cm from the end of its surface" {
+  // The facet runs from 161 to 199, and these would bounce at 196.9 and 163.5.
+  (near, further) = (on_floor("Dome facet 4", 140, 255), from_minbar("Dome facet 4", 345))
+  expect near.is_blocked() and not near.is_fair() and further.is_blocked() and further.is_fair()
+}
+
+test "a bounce that's past the end of a surface has to miss it by 3 to 9 m" {
+  // The underside starts at 140, and the first two would bounce at 111 and 50. The facet starts at
+  // 161, and the others would bounce at 131.4 and 69.6.
+  expect not on_floor("Platform, underside", 45, 210).is_fair()
+  expect on_floor("Platform, underside", 50, 50).is_fair()
+  expect from_minbar("Dome facet 4", 275).is_fair()
+  expect not from_minbar("Dome facet 4", 140).is_fair()
+}
+
+test "wherever people are, a surface that's under 3 m long isn't asked about" {
+  short = hall.surfaces.filter(it => it.edge.squared_length() < 30 * 30)
+  for speaker in seating.places {
+    for listener in seating.places {
+      expect short.all(surface => not Question(surface, Seating { speaker, listener }).is_fair())
+    }
+  }
+}

@@ -3,7 +3,11 @@
 // Arrivals that are this close, or closer, are too close to tell apart.
 pub const tie_ms = 5
 
-pub fn are_tied(a: Int, b: Int) -> Bool { (a - b).abs() <= tie_ms }
+pub fn are_tied(a: Int, b: Int) -> Bool {
+  claim result == (-5 <= a - b <= 5)
+
+  (a - b).abs() <= tie_ms
+}
 
 // `delays` are in the order that was given, with the supposed first arrival first. Every pair is
 // judged, and not just neighbours, or a chain of ties could carry a late arrival to the front.

@@ -82,7 +82,13 @@ pub fn Round.arrivals(self) -> List<Arrival> {
 }
 
 // The surfaces that send the listener nothing.
-pub fn Round.silent(self) -> List<Letter> { Letter.all.filter(it => not @question(it).is_heard()) }
+pub fn Round.silent(self) -> List<Letter> {
+  claim every letter: Letter {
+    result.has(letter) == (@questions[Int(letter)].outcome is not :heard(_))
+  }
+
+  Letter.all.filter(it => not @question(it).is_heard())
+}
 
 pub fn Round.earliest_first(self) -> List<Arrival> {
   claim is_permutation(result, @arrivals())
