@@ -1,5 +1,7 @@
 import test_tabs { css, open_tab, wait }
 import ../helpers { tap }
+import ../picture/plane { Face }
+import ../rules/hall
 
 with test_tabs
 
@@ -27,6 +29,14 @@ test "a slider moves the mark from left to right, even on the ceiling" {
   tab.type("Mark on A", "44")
   expect tab.attribute(css(".tone-a .mark"), "transform") == some("translate(90,-155)")
   expect tab.is_visible("4.4 m from its left end")
+}
+
+test "on every surface, a slider goes to the right, or else straight up" {
+  for surface in hall.surfaces {
+    (edge, face) = (surface.edge, Face(surface.edge))
+    (first, last) = (face.spot(as_seen(edge, 0)), face.spot(as_seen(edge, last_spot(edge))))
+    expect last.x > first.x or (last.x == first.x and last.y < first.y)
+  }
 }
 
 test "No path replaces a mark, and can be taken back" {

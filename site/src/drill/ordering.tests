@@ -3,7 +3,7 @@
 import json
 import test_tabs { BrowserTab, css, open_tab, wait }
 import ../rules/progress { Progress }
-import ../rules/round { delays, opening }
+import ../rules/round { Round, delays, opening }
 import ../helpers { mark_opening, order, rank }
 
 with test_tabs
@@ -92,18 +92,45 @@ test "the next round moves both people and starts clean, and a reload comes back
   expect tab.screen() == before
 }
 
-// Sets the page up with the first planned round whose last two arrivals are 1 to 5 ms apart.
-fn open_round_with_tie() -> BrowserTab {
+test "people who answer alike don't all get the same next round" {
+  var screens = Set<Text>()
+  for browser in ["one", "two", "three", "four"] {
+    tab = open_tab("/", browser: browser)
+    helpers.finish_opening(tab)
+    tab.click("Next round")
+    screens.add(tab.screen())
+  }
+
+  expect screens.size > 1
+}
+
+// Sets the page up with the first planned round that suits.
+fn open_round_where(suits: fn(Round) -> Bool) -> BrowserTab {
   for seed in 0..100 {
     saved = Progress { rounds_played: 3, last_seating: opening().seating, seed }
-    [.., a, b] = delays(saved.next_round().earliest_first()) else continue
-    if not 1 <= b - a <= 5 { continue }
+    if not suits(saved.next_round()) { continue }
     tab = open_tab("/")
     tab.store(:local, "progress", json.encode(saved))
     return tab
   }
 
-  panic("no round has a tie")
+  panic("no round suits")
+}
+
+// Its last two arrivals are 1 to 5 ms apart.
+fn open_round_with_tie() -> BrowserTab {
+  open_round_where(round => delays(round.earliest_first()) is [.., a, b] and 1 <= b - a <= 5)
+}
+
+test "a surface whose bounce would be past its end is ruled out for that reason" {
+  tab = open_round_where(round => round.questions.any(it => it.outcome is :beyond_end(_)))
+  letters = helpers.mark_truly(tab)
+  tab.click("Check my marks")
+  expect tab.texts(css(".silent .verdict")) == ["You were right that there's no path"]
+  expect tab.texts(css(".why")) == ["The angles would only be equal past the end of this surface."]
+  rank(tab, letters)
+  tab.click("Check my order")
+  expect tab.is_visible("The bounce would be past its end") and not tab.is_visible("Blocked")
 }
 
 test "two arrivals that are too close to tell apart are accepted either way" {
