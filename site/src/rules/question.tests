@@ -78,11 +78,16 @@ test "a bounce that's past the end of a surface has to miss it by 3 to 9 m" {
   expect not from_minbar("Dome facet 4", 140).is_fair()
 }
 
-test "wherever people are, a surface that's under 3 m long isn't asked about" {
-  short = hall.surfaces.filter(it => it.edge.squared_length() < 30 * 30)
+test "wherever people are, a fair question has 3 m of surface, and 30 cm each side of its bounce" {
+  set_time_limit(120s)
   for speaker in seating.places {
     for listener in seating.places {
-      expect short.all(surface => not Question(surface, Seating { speaker, listener }).is_fair())
+      for surface in hall.surfaces {
+        question = Question(surface, Seating { speaker, listener })
+        if not question.is_fair() { continue }
+        expect surface.edge.squared_length() >= 30 * 30
+        if question.true_spot() is some(spot) { expect 3 <= spot <= last_spot(surface.edge) - 3 }
+      }
     }
   }
 }
