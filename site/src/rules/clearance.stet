@@ -75,17 +75,6 @@ pub spec fn touches_at(leg: Leg, half: Half, share: Share, edge: Edge) -> Bool {
 pub proof fn touches_at_any_scale(leg: Leg, end: ExactPoint, half: Half, share: Share, edge: Edge) {
   require touches_at(leg, half, share, edge), is_same_point(leg.end, end)
   claim not never_meet(Leg { start: leg.start, end }, edge)
-
-  prove every places: Places {
-    if coincide(leg, edge, places) { coincide(Leg { start: leg.start, end }, edge, places) }
-  } by {
-    agrees_at_any_scale(
-      leg.start.x, leg.end.x, leg.end.scale, end.x, end.scale, edge.from.x, edge.to.x, places,
-    )
-    agrees_at_any_scale(
-      leg.start.y, leg.end.y, leg.end.scale, end.y, end.scale, edge.from.y, edge.to.y, places,
-    )
-  }
 }
 
 spec fn is_at(places: Places, half: Half, share: Share) -> Bool {

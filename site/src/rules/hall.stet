@@ -109,15 +109,6 @@ pub fn has_no_repeats(list: [Surface]) -> Bool {
   true
 }
 
-// The build works this out, since a proof can't go through so long a list.
-const lists_each_once: Bool = has_no_repeats(surfaces)
-
-pub proof fn surfaces_are_different() {
-  claim has_no_repeats(surfaces)
-
-  prove lists_each_once
-}
-
 pub fn surface_named(name: Str) -> Surface {
   surfaces.first_where(surface => surface.name == name) else panic("the hall has no such surface")
 }

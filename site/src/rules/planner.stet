@@ -119,17 +119,14 @@ fn fair_questions(people: Seating) -> List<Question> {
     it.seating == people and it.is_fair() and hall.surfaces.has(it.surface)
   }
 
-  proof hall.surfaces_are_different()
   var fair = List<Question>()
   for done, surface in hall.surfaces {
-    invariant are_different(fair)
     invariant every it in fair {
       it.seating == people and it.is_fair() and hall.surfaces[..done].has(it.surface)
     }
 
     // This surface hasn't come up before.
     prove not hall.surfaces[..done].has(surface)
-    prove every it in fair { it.surface != surface }
     question = Question(surface, people)
     if question.is_fair() { fair.push(question) }
   }

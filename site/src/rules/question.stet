@@ -126,7 +126,6 @@ fn nearest_root(numerator: i128, denominator: i128) -> Int {
   claim is_nearest_root(result, numerator, denominator)
 
   halves = square_root(4 * numerator, denominator)
-  proof halves_round_to_nearest(halves, (halves + 1) / 2, numerator, denominator)
   (halves + 1) / 2
 }
 

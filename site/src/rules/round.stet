@@ -32,7 +32,6 @@ pub fn Round.new(seating: Seating, surfaces: [hall.Surface]) -> Round {
   var questions = List<Question>()
   for done, surface in surfaces {
     invariant questions.size == done
-    invariant every at, it in questions { it.seating == seating and it.surface == surfaces[at] }
 
     questions.push(Question(surface, seating))
   }

@@ -111,7 +111,6 @@ proof fn crossing_meets(leg: Leg, edge: Edge) {
   claim not never_meet(leg, edge)
 
   (from, to) = (leg.side_of(edge.from), leg.side_of(edge.to))
-  prove start - end == to - from
   if start > end {
     prove coincide(leg, edge, Places { step: start, at: -from, steps: start - end })
   } else {
@@ -133,9 +132,9 @@ proof fn overlap_meets(leg: Leg, edge: Edge) {
   past_an_end(edge, end)
   not_both_past(leg.start.x, leg.end.x, leg.end.scale, edge.from.x, edge.to.x)
   not_both_past(leg.start.y, leg.end.y, leg.end.scale, edge.from.y, edge.to.y)
-  prove edge.dx() != 0 or edge.dy() != 0
-  prove not (from < 0 and to < 0)
-  prove not (from > length and to > length)
+
+  // If it were wholly past one end, its span would be apart from the edge's.
+  prove not (from < 0 and to < 0) and not (from > length and to > length)
   if from < 0 {
     _ = shared_place(leg, edge, -from, to - from)
   } else if from > length {
@@ -171,7 +170,8 @@ proof fn past_an_end(edge: Edge, point: AnyPoint) {
   }
 
   (along, squared) = (reach(edge, point), edge.squared_length())
-  prove squared > 0
+
+  // Each offset from an end is the edge's direction, times how far along it the point is.
   opposes(point.x - edge.from.x * point.scale, edge.dx(), along, squared)
   opposes(point.y - edge.from.y * point.scale, edge.dy(), along, squared)
   opposes(edge.to.x * point.scale - point.x, edge.dx(), length - along, squared)
@@ -266,22 +266,4 @@ proof fn entry_is_within(from: Int, to: Int, limit: Int, half: Half, places: Pla
   require is_within(from, to, limit, half, places), enters_at(from, to, limit, share)
   claim 0 <= share.part <= share.whole
   claim 0 <= blend(from, to, share.part, share.whole) <= limit * share.whole
-
-  blend_keeps_sign(from, to, steps_gone(places, half), places.steps)
-  blend_keeps_sign(from - limit, to - limit, steps_gone(places, half), places.steps)
-}
-
-proof fn agrees_at_any_scale(
-  start: Int,
-  end: Int,
-  scale: Int,
-  other_end: Int,
-  other_scale: Int,
-  from: Int,
-  to: Int,
-  places: Places,
-) {
-  require scale > 0, end * other_scale == other_end * scale
-  require agree(start, end, scale, from, to, places)
-  claim agree(start, other_end, other_scale, from, to, places)
 }

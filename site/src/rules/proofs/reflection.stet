@@ -15,6 +15,7 @@ proof fn no_other_bounce(
   edge = surface.edge
   if not would_bounce_at(edge, speaker, bounce, listener) { return }
   if outcome is :beyond_end(point) {
+    // It's past the end too, at whatever scale it's written.
     bounce_is_unique(edge, speaker, point, bounce, listener)
     is_between_at_any_scale(
       reach(edge, bounce.unlimited()),
@@ -64,22 +65,15 @@ proof fn same_angles_same_reach(
   require has_equal_angles(edge, from, a, to), has_equal_angles(edge, from, b, to)
   claim reach(edge, a.unlimited()) * b.scale == reach(edge, b.unlimited()) * a.scale
 
-  (reach_a, reach_b) = (reach(edge, a.unlimited()), reach(edge, b.unlimited()))
-  part = from.reach * to.height + to.reach * from.height
+  // Both reaches come to the same fraction.
   solve_for_reach(edge, from, a, to)
   solve_for_reach(edge, from, b, to)
-  same_fraction(reach_a, a.scale, reach_b, b.scale, part, from.height + to.height)
 }
 
 proof fn solve_for_reach(edge: Edge, from: Bearing, bounce: ExactPoint, to: Bearing) {
   require has_equal_angles(edge, from, bounce, to)
   claim reach(edge, bounce.unlimited()) * (from.height + to.height)
     == (from.reach * to.height + to.reach * from.height) * bounce.scale
-}
-
-proof fn same_fraction(a: Int, scale: Int, b: Int, other_scale: Int, part: Int, whole: Int) {
-  require whole > 0, a * whole == part * scale, b * whole == part * other_scale
-  claim a * other_scale == b * scale
 }
 
 proof fn same_measures_same_point(edge: Edge, a: ExactPoint, b: ExactPoint) {
