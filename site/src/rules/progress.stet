@@ -24,7 +24,11 @@ pub data Progress {
 
 pub Progress is Json
 
-pub fn Progress.aim(self) -> Aim { @coach.aim(@rounds_played) }
+pub fn Progress.aim(self) -> Aim {
+  claim result == @coach.aim(@rounds_played)
+
+  @coach.aim(@rounds_played)
+}
 
 pub fn Progress.next_round(self) -> Round {
   claim if @last_seating is some(previous) {
@@ -33,6 +37,13 @@ pub fn Progress.next_round(self) -> Round {
 
   claim if @last_seating is not none and @aim() is :challenge(habit) | :probe(habit) {
     habits.is_trap(result, habit)
+  }
+
+  // A habit that's been noticed is never left alone, except for another that has been.
+  claim if @last_seating is not none and any it: Habit { @coach.standing(it).is_challenged() } {
+    any it: Habit {
+      @coach.standing(it).is_challenged() and habits.is_trap(result, it)
+    }
   }
 
   // Once she's been seen to pick the midpoint, no other habit can put off finding out.

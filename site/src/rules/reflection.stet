@@ -29,6 +29,9 @@ pub type Path {
 data Bearing { reach: Int, height: Int }
 
 fn bearing(edge: Edge, person: Point) -> Bearing {
+  claim result.reach == reach(edge, person.exact().unlimited())
+  claim result.height == height(edge, person.exact().unlimited())
+
   Bearing { reach: edge.reach_of(person), height: edge.height_of(person) }
 }
 
