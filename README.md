@@ -53,7 +53,11 @@ The brief leaves these open, so they were decided here.
     distances from the true bounces. Exactly half isn't enough.
 - A round avoids that habit when no mark at a midpoint is wrong, and a mark is right on a surface
   whose midpoints are both more than 1.2 m from the bounce. Any other round says nothing about it.
-- "Half the journey" is either the way out or the way back.
+- A round shows ignoring obstacles when a blocked surface is marked. It avoids that habit when it
+  has a blocked surface, and each such surface is ruled out.
+- "Half the journey" is either the way out or the way back. A round shows that habit when the order
+  is wrong, but would be accepted if one half were timed alone. It avoids the habit when the order
+  is right, and each half alone would put some two arrivals more than 5 ms the wrong way round.
 - Answers can't settle what someone meant. A poor aim can still be taken for picking the midpoint,
   and a guessed order for counting half the journey.
 - A habit is noticed when it shows twice running, and overcome when it's then avoided twice running.
@@ -61,7 +65,8 @@ The brief leaves these open, so they were decided here.
 - While picking the midpoint stands at "Seen once", each round makes the midpoint fail, even if it's
   aimed at another habit.
 - Rounds avoid borderline questions, such as a path that only just clears an obstacle. Each has at
-  least three reflections, of which one or more is an echo.
+  least three reflections, of which one or more is an echo, and not every order is right. The two
+  people are 6 m or more apart, with nothing between them.
 - Lengths are shown to 10 cm. The way back and the extra distance are differences of rounded
   lengths, so that the figures add up.
 - The hall is two-dimensional, and sound doesn't bend round edges or bounce twice. Whatever is drawn
@@ -69,42 +74,89 @@ The brief leaves these open, so they were decided here.
 
 ## What's proved
 
-The geometry is worked in whole numbers and exact fractions. The proofs hold for calls that return:
-they don't rule out an overflow, which would stop the action and not give a wrong answer.
+The geometry and the marking are worked in whole numbers and exact fractions. The proofs hold for
+calls that return: they don't rule out an overflow, which would stop the action and not give a wrong
+answer. They take the hall's outline and the heights of mouths and ears as given, and they stop at
+the values that the page is handed. None says what's drawn or written.
+
+**Paths and delays**
 
 - Every `Path` bounces once, within its surface, on the side that faces the air, and at equal
   angles. Neither half of it touches any other surface of the hall.
-- On a blocked path, the sound touches no other surface before the point where it's said to stop.
-  That this point is on the named obstacle, and that the cross is drawn there, is only tested.
+- No path is missed. A surface is silent only if no point on it would make such a path, and the open
+  hall has a path for every surface that isn't silent.
+- The reason for a silence is true. A blocked path meets the named obstacle just where it's said to
+  stop, and touches no other surface before that. A bounce that's said to be past the end is.
 - The two halves of a path and the direct distance are right to the micrometre, and the delay is the
   nearest millisecond to the halves' sum less the direct distance.
-- A list of delays is accepted exactly when none comes before one that's more than 5 ms earlier. So
+
+**Marking**
+
+- The true spot is the bounce's distance from the start of its surface, to the nearest 10 cm. A mark
+  is right exactly when it's within 1 m of that, and "No path" exactly when there's none.
+- A round's four questions are about different surfaces, and about the round's own speaker and
+  listener. Her order always has each of its arrivals once, and nothing else. That relies on the
+  claim of extra/sortable that a move keeps every row.
+- An order is accepted exactly when no arrival comes before one that's more than 5 ms earlier. So
   the true order is accepted, and so is that order with two close arrivals swapped.
-- An answer is right exactly when it's within 1 m of the true spot, or says "No path" where none was
-  found. Turning the bounce into a spot along the surface is only tested.
-- Someone who gets a round entirely right is never said to have shown a habit in it.
-- A round never shows picking the midpoint if its marks, in total, are as near to the true bounces
-  as to the midpoints. Finding the midpoints, and the stricter limit of half, are only tested.
-- A habit that shows twice running is challenged, and one that's avoided twice running isn't. While
-  any habit is being challenged, the next round is aimed at such a habit.
-- A planned round moves both people by at least 2 m. If it's aimed at a habit, that habit gets
-  something wrong in it: a mark at either midpoint of one surface, any mark on a blocked surface, or
-  an order that fits either half of the journey. The midpoint also fails in any round that's planned
-  while it stands at "Seen once".
+- Recording a round adds one score, with her right marks, whether her order was right, and the
+  surfaces that sent an echo. The set's other scores are kept, unless it already had eight. The
+  map's counts of echoes are those of the scores.
+
+**Habits**
+
+- Each habit is shown or avoided exactly as the rules above say, and the midpoints are where they
+  say, to 10 cm.
+- In a round that's set against a habit, following it is always seen, and getting everything right
+  always counts as avoiding it. To follow one is to mark exactly a midpoint of each surface that has
+  a path, to mark each blocked surface anywhere, or to give an order that fits one half.
+- Someone who gets a round entirely right is never said to have shown a habit in it. Nor is she said
+  to pick the midpoint if her marks, in total, are as near to the true bounces as to the midpoints.
+- She's never said to have avoided the midpoint if she marks within 20 cm of one on each surface
+  that has a path, or to have avoided half the journey if her order fits one half.
+- Recording a round moves each habit on by what that round says about it, and by nothing else.
+- Challenges start when a habit shows twice running and stop when it's avoided twice running, and a
+  recorded round starts or stops them in no other way. While any habit is being challenged, the next
+  round is aimed at such a habit. If their standings stay the same, each has a turn within three.
+
+**Every round after the opening one**
+
+- It moves both people by at least 2 m. They're 6 m or more apart, with nothing between them.
+- It has at least three reflections, an echo, and two arrivals that are more than 5 ms apart.
+- Each of its questions passes `Question.is_fair`. What that lets through is only tested.
+- If it's aimed at a habit, that habit gets something wrong in it: a mark at either midpoint of one
+  surface, any mark on a blocked surface, or an order that fits either half of the journey. The
+  midpoint also fails in any round that's planned while it stands at "Seen once".
+
+The page only calls `session.forget` once she has said yes in a dialog. That proof relies on Stet's
+experimental model of a page.
+
+## What's checked as it runs
+
+- That a round was found. If the planner ran out of places, the action would stop.
+- That the opening round names four different surfaces.
+- That saved progress is within its limits, such as eight scores and places that are in the hall. If
+  it isn't, the drill starts afresh.
 
 ## What's only tested
 
-- That no path is missed. For every pair of places, the paths and the delays are compared with a
-  second method, which mirrors the speaker and works in floats.
-- That the cross is on the named obstacle. That's checked in floats for every blocked path between
-  every pair of places, along with the way to the cross being open.
 - That the hall's outline is sound, and that people are always in the air.
-- That a round can always be found for each habit, alone or with the midpoint, and that its
-  questions are fair.
-- That a habit is recognised from someone's answers. Imaginary trainees who each have one are
-  noticed within four rounds. So is one who always picks a midpoint, whatever else she does.
-- All that the page draws, says and saves. Page tests read back the paths, mirrors, lengths, delays,
-  verdicts and totals, against figures that were worked out separately.
+- That nothing overflows. For every pair of places, the paths and the delays are worked out, and
+  compared with a second method, which mirrors the speaker and works in floats.
+- That the cross is drawn where the sound stops. That's checked in floats for every blocked path
+  between every pair of places.
+- That a tap or a slider gives the spot that she meant.
+- That a round can always be found for each habit, alone or with the midpoint, that a fair question
+  isn't borderline, and that the opening round is fair and has its echo.
+- How soon a habit is noticed. Imaginary trainees who each have one, and a perfect aim, are noticed
+  within four rounds. So is one who always picks a midpoint, whatever else she does. With marks and
+  lengths that are off by up to 50 cm, a hundred of each kind are all noticed within a set, and at
+  least 95 within four rounds. A careful trainee who's off by up to 80 cm is never blamed.
+- That the page hands a round in once, and only with all four answers. The page tests check that
+  after every event.
+- All that the page draws, says and saves, including the set's totals. Page tests read back the
+  paths, mirrors, lengths, delays, verdicts and totals, against figures that were worked out
+  separately. That the lengths add up is checked for every pair of places.
 - The timing and volume of the knock's reflections. Nobody has yet listened to it.
 
 ## Where things are
@@ -112,10 +164,13 @@ they don't rule out an overflow, which would stop the action and not give a wron
 | In site/src | What it has |
 |-|-|
 | rules/ | The hall, the acoustics, the marking and the coach, with their claims. It has no vars or views |
+| rules/proofs/ | The lemmas behind those claims |
 | picture/ | The drawing of the hall, its paths and its mirrors |
 | drill/ | The drill's state, in session.stet, and each of its steps |
 | explore/ | The open hall |
 | playback/ | The slow-motion pulse, and the sound |
+
+The proofs that took a long search are saved in proofs/found, at the top of the project.
 
 The page uses Stet's look, tabs, dialog, icons, extra/sortable, extra/zoomable and extra/data_table.
 It leaves extra/zoomable out of the open hall, where a drag moves a person and not the picture, and
