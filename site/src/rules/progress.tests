@@ -96,6 +96,21 @@ test "picking the midpoint of every surface, blocked or not, is noticed within f
   expect progress.coach.midpoint == :noticed
 }
 
+test "counting half the journey is noticed within a set in someone who also ignores obstacles" {
+  var progress = Progress {}
+  for turn in 0..rounds_per_set {
+    var attempt = Attempt(progress.next_round())
+    for letter in Letter.all {
+      attempt.give(letter, mark(:sees_through, attempt.round.question(letter)))
+    }
+
+    rank_by(edit attempt, arrival => counted(:back_only, arrival))
+    progress.record(attempt, 1 + turn)
+  }
+
+  expect progress.coach.obstacles == :noticed and progress.coach.half_journey == :noticed
+}
+
 // Which midpoint she picks on each surface, and what she does about everything else.
 data Whims { midpoints: [Bool; 4], marks_silent: Bool, ranks_as: Trainee }
 
