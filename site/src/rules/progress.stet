@@ -58,6 +58,20 @@ pub fn Progress.next_round(self) -> Round {
   planner.plan(targets, previous, @seed) else panic("every aim has a round to move to")
 }
 
+// However her standings come and go, each habit is put to the test in any four rounds running. It
+// only has to wait if a round is already set against both a suspected midpoint and another habit.
+pub proof fn no_habit_goes_untested(run: [Progress; 4], habit: Habit) {
+  require every at, it in run {
+    it.rounds_played == run[0].rounds_played + at and it.last_seating is not none
+  }
+
+  require every it in run {
+    it.coach.midpoint != :suspected or it.aim() == :probe(:midpoint)
+  }
+
+  claim any it in run { habits.is_trap(it.next_round(), habit) }
+}
+
 pub fn Progress.is_set_over(self) -> Bool { @scores.size == rounds_per_set }
 
 // `seed` decides which round comes next, of those that would suit.

@@ -96,19 +96,51 @@ test "picking the midpoint of every surface, blocked or not, is noticed within f
   expect progress.coach.midpoint == :noticed
 }
 
-test "counting half the journey is noticed within a set in someone who also ignores obstacles" {
+// She takes one trainee's way with the surfaces that have a path, another's with those that
+// haven't, and a third's with the order.
+data Blend { heard: Trainee, silent: Trainee, order: Trainee }
+
+fn after_a_set(blend: Blend, seed: Int) -> Coach {
   var progress = Progress {}
   for turn in 0..rounds_per_set {
     var attempt = Attempt(progress.next_round())
     for letter in Letter.all {
-      attempt.give(letter, mark(:sees_through, attempt.round.question(letter)))
+      question = attempt.round.question(letter)
+      attempt.give(
+        letter,
+        mark(if question.is_heard() { blend.heard } else { blend.silent }, question),
+      )
     }
 
-    rank_by(edit attempt, arrival => counted(:back_only, arrival))
-    progress.record(attempt, 1 + turn)
+    rank_by(edit attempt, arrival => counted(blend.order, arrival))
+    progress.record(attempt, seed + turn)
   }
 
-  expect progress.coach.obstacles == :noticed and progress.coach.half_journey == :noticed
+  progress.coach
+}
+
+test "counting half the journey is noticed within a set in someone who also ignores obstacles" {
+  coach = after_a_set(Blend { heard: :careful, silent: :sees_through, order: :back_only }, 1)
+  expect coach.obstacles == :noticed and coach.half_journey == :noticed
+}
+
+test "whichever habits she has together, just those are noticed within a set" {
+  set_time_limit(120s)
+  blend = Blend {
+    heard: each(Trainee.careful, :halfway, :surface_middle),
+    silent: each(Trainee.careful, :sees_through),
+    order: each(Trainee.careful, :outward_only, :back_only),
+  }
+
+  for seed in 0..100 by 10 {
+    coach = after_a_set(blend, seed)
+    expect [coach.midpoint, coach.obstacles, coach.half_journey]
+      == [blend.heard, blend.silent, blend.order].map(it => if it == :careful {
+        Standing.clear
+      } else {
+        :noticed
+      })
+  }
 }
 
 // Which midpoint she picks on each surface, and what she does about everything else.
