@@ -64,6 +64,9 @@ The brief leaves these open, so they were decided here.
   Rounds that say nothing about it don't count. Several noticed habits take turns.
 - While picking the midpoint stands at "Seen once", each round makes the midpoint fail, even if it's
   aimed at another habit.
+- Each habit is put to the test once in four rounds, even while another is being challenged. A round
+  is set against two habits at most, so that test is missed if the midpoint is at "Seen once" and
+  the round is aimed at the third habit.
 - Rounds avoid borderline questions, such as a path that only just clears an obstacle. Each has at
   least three reflections, of which one or more is an echo, and not every order is right. The two
   people are 6 m or more apart, with nothing between them.
@@ -127,6 +130,8 @@ the values that the page is handed. None says what's drawn or written.
 - If it's aimed at a habit, that habit gets something wrong in it: a mark at either midpoint of one
   surface, any mark on a blocked surface, or an order that fits either half of the journey. The
   midpoint also fails in any round that's planned while it stands at "Seen once".
+- In any four such rounds running, each habit gets something wrong in at least one. That leaves out
+  a run in which some round is aimed at another habit while the midpoint is at "Seen once".
 
 The page only calls `session.forget` once she has said yes in a dialog. That proof relies on Stet's
 experimental model of a page.
@@ -146,12 +151,13 @@ experimental model of a page.
 - That the cross is drawn where the sound stops. That's checked in floats for every blocked path
   between every pair of places.
 - That a tap or a slider gives the spot that she meant.
-- That a round can always be found for each habit, alone or with the midpoint, that a fair question
+- That a round can always be found for any one or two habits, that a fair question
   isn't borderline, and that the opening round is fair and has its echo.
 - How soon a habit is noticed. Imaginary trainees who each have one, and a perfect aim, are noticed
   within four rounds. So is one who always picks a midpoint, whatever else she does. With marks and
   lengths that are off by up to 50 cm, a hundred of each kind are all noticed within a set, and at
-  least 95 within four rounds. A careful trainee who's off by up to 80 cm is never blamed.
+  least 95 within four rounds. A careful trainee who's off by up to 80 cm is never blamed. With a
+  perfect aim and any blend of habits, just those habits are noticed within a set.
 - That the page hands a round in once, and only with all four answers. The page tests check that
   after every event.
 - All that the page draws, says and saves, including the set's totals. Page tests read back the

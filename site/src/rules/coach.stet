@@ -99,8 +99,13 @@ pub fn Coach.aim(self, turn: Size) -> Aim {
     return :probe(habit)
   }
 
-  routine = [Aim.probe(:obstacles), :probe(:midpoint), :probe(:half_journey), :practice]
-  routine[turn % routine.size]
+  routine(turn)
+}
+
+// Each habit is looked for once in four rounds.
+pub fn routine(turn: Size) -> Aim {
+  aims = [Aim.probe(:obstacles), :probe(:midpoint), :probe(:half_journey), :practice]
+  aims[turn % aims.size]
 }
 
 // However many habits are being challenged, each has its turn within three rounds.

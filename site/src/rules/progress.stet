@@ -51,11 +51,28 @@ pub fn Progress.next_round(self) -> Round {
     habits.is_trap(result, :midpoint)
   }
 
+  // Nor does one habit put off the routine search for the others.
+  claim if @last_seating is not none and @has_room_for_routine() {
+    every habit: Habit {
+      if coach.routine(@rounds_played) == :probe(habit) { habits.is_trap(result, habit) }
+    }
+  }
+
   previous = @last_seating else return opening()
-  targets = Habit.all.filter(
-    it => @aim().habit() == it or (it == :midpoint and @coach.midpoint == :suspected)
-  )
-  planner.plan(targets, previous, @seed) else panic("every aim has a round to move to")
+  planner.plan(@targets(), previous, @seed) else panic("any two habits have a round to move to")
+}
+
+// The routine goes on beneath a round's own aim, or one habit would hide the others. There's only
+// room for two, since the places that defeat all three are too close together to move between.
+fn Progress.targets(self) -> List<Habit> {
+  first = @aim().habit()
+  second = if @coach.midpoint == :suspected and first != :midpoint {
+    some(Habit.midpoint)
+  } else {
+    coach.routine(@rounds_played).habit()
+  }
+
+  Habit.all.filter(it => first == it or second == it)
 }
 
 // However her standings come and go, each habit is put to the test in any four rounds running. It
@@ -65,11 +82,18 @@ pub proof fn no_habit_goes_untested(run: [Progress; 4], habit: Habit) {
     it.rounds_played == run[0].rounds_played + at and it.last_seating is not none
   }
 
-  require every it in run {
-    it.coach.midpoint != :suspected or it.aim() == :probe(:midpoint)
+  require every it in run { it.has_room_for_routine() }
+
+  claim if every it in run { it.next_round() returns _ } {
+    any it in run { habits.is_trap(it.next_round(), habit) }
   }
 
-  claim any it in run { habits.is_trap(it.next_round(), habit) }
+  // The routine comes round to it in one of the four.
+  prove any it in run { coach.routine(it.rounds_played) == :probe(habit) }
+}
+
+spec fn Progress.has_room_for_routine(self) -> Bool {
+  @coach.midpoint != :suspected or @aim() == :probe(:midpoint)
 }
 
 pub fn Progress.is_set_over(self) -> Bool { @scores.size == rounds_per_set }
