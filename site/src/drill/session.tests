@@ -1,5 +1,8 @@
-import test_tabs { BrowserTab, css, open_tab }
+import json
+import test_tabs { BrowserTab, css, open_blank_tab, open_tab }
 import ../helpers { mark_opening }
+import ../rules/progress { Score }
+import ../rules/round { opening }
 
 with test_tabs
 
@@ -19,4 +22,32 @@ test "a tab that slept while its round was finished elsewhere can't hand it in a
   asleep.click("Check my order")
   expect asleep.texts(css(".standings dd"))[1] == "Seen once"
   expect asleep.is_visible("Round 2 of 8") and asleep.count(css(".ray")) == 0
+}
+
+fn scores(count: Size) -> List<Score> {
+  List.filled(count, Score { right_marks: 2, is_ranked_right: true, echo_sources: [] })
+}
+
+fn open_with(saved: Progress, browser: Str) -> BrowserTab {
+  tab = open_blank_tab(browser: browser)
+  tab.store(:local, "progress", json.encode(saved))
+  tab.visit("/")
+  tab
+}
+
+test "at any step, a tab that has missed a save leaves it alone, and catches up" {
+  tab = open_with(Progress { scores: scores(7), rounds_played: 7 }, "asleep")
+  mark_opening(tab)
+  for _ in 0..each(1..4) { tab.click(css(".panel .primary")) }
+
+  // Meanwhile she has finished that set, got into the next, or had everything forgotten.
+  newer = each(
+    Progress { scores: scores(8), rounds_played: 8, last_seating: opening().seating },
+    Progress { scores: scores(3), rounds_played: 11, last_seating: opening().seating },
+    Progress {},
+  )
+  tab.store(:local, "progress", json.encode(newer), is_heard: false)
+  tab.click(css(".panel .primary"))
+  expect tab.stored(:local, "progress") == json.encode(newer)
+  expect tab.screen() == open_with(newer, "awake").screen()
 }
