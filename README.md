@@ -133,13 +133,15 @@ the values that the page is handed. None says what's drawn or written.
 - In any four such rounds running, each habit gets something wrong in at least one. That leaves out
   a run in which some round is aimed at another habit while the midpoint is at "Seen once".
 
-The page only calls `session.forget` once she has said yes in a dialog. That proof relies on Stet's
-experimental model of a page.
+The page only calls `session.forget` once she has said yes in a dialog. Every other save goes through
+`session.save`. Those two claims rely on Stet's experimental model of a page.
 
 ## What's checked as it runs
 
 - That a round was found. If the planner ran out of places, the action would stop.
 - That the opening round names four different surfaces.
+- That no other tab has saved something that this one missed. If one has, this tab changes nothing,
+  and catches up.
 - That saved progress is within its limits, such as eight scores and places that are in the hall. If
   it isn't, the drill starts afresh.
 

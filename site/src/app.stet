@@ -7,6 +7,9 @@ import ./explore/explore { Explore }
 // Her progress can't be got back, so it's only forgotten once she has said yes.
 claim before session.forget() { dialog.confirm returned true }
 
+// Every other change to it is checked against the latest save.
+claim never uses Storage.set except [session.save, session.forget]
+
 table Mode | label: Str {
   drill    | "Drill"
   explore  | "Explore the hall"

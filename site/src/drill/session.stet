@@ -69,7 +69,7 @@ pub fn reorder(move: sortable.Move<Letter>) { @attempt.reorder(move) }
 pub fn check_order() {
   if @step != :ordering { return }
   (finished, seed) = (@attempt, Random.below(1_000_000))
-  @saved.change(it => it.record(finished, seed))
+  if not save(it => it.record(finished, seed)) { return }
   @selected = @attempt.round.earliest_first().last()?.letter
   go_to(:explaining)
 }
@@ -79,18 +79,30 @@ pub fn toggle_mirror(letter: Letter) {
 }
 
 pub fn next_round() {
+  @saved.read_again()
   begin_round()
   go_to(@step)
 }
 
 pub fn next_set() {
-  @saved.change(it => it.scores.clear())
+  _ = save(it => it.scores.clear())
   next_round()
 }
 
 pub fn forget() {
   @saved.set(Progress {})
   next_round()
+}
+
+// A tab that's asleep doesn't hear of other tabs' saves. What she does in it is then about a round
+// that has gone, so the change isn't made, and the slot has the tab catch up.
+fn save(make_change: pure fn(edit Progress)) -> Bool {
+  known = @saved.value
+  @saved.change(it => {
+    if it != known { return false }
+    make_change(edit it)
+    true
+  })
 }
 
 fn first_step(so_far: Progress) -> Step {
