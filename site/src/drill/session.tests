@@ -13,6 +13,15 @@ fn mark_through_the_gallery(tab: BrowserTab) {
   tab.click("Check my marks")
 }
 
+test "a reload doesn't take back marks that have been checked" {
+  tab = open_tab("/")
+  mark_through_the_gallery(tab)
+  tab.reload()
+  expect tab.texts(css("h2")) == ["Which arrives first?"] and tab.is_visible("3 of 4")
+  tab.click("Check my order")
+  expect tab.texts(css(".standings dd"))[1] == "Seen once"
+}
+
 test "a tab that slept while its round was finished elsewhere can't hand it in again" {
   (asleep, awake) = (open_tab("/"), open_tab("/", browser: "another"))
   mark_through_the_gallery(asleep)
