@@ -1,6 +1,6 @@
 import json
 import test_tabs { BrowserTab, css, open_blank_tab, open_tab }
-import ../helpers { mark_opening }
+import ../helpers { mark_opening, order, rank }
 import ../rules/progress { Score }
 import ../rules/round { opening }
 
@@ -20,6 +20,45 @@ test "a reload doesn't take back marks that have been checked" {
   expect tab.texts(css("h2")) == ["Which arrives first?"] and tab.is_visible("3 of 4")
   tab.click("Check my order")
   expect tab.texts(css(".standings dd"))[1] == "Seen once"
+}
+
+type Deed = slide(Letter, u8) | rule_out(Letter)
+
+// Her marks or their verdicts, her order, and the step that she's at.
+fn work(tab: BrowserTab) -> List<Text> { tab.texts(css("h2, .title")) }
+
+fn expect_work_is_kept(tab: BrowserTab) {
+  before = work(tab)
+  tab.reload()
+  expect work(tab) == before
+}
+
+test "whatever she has done in a round is still there after a reload" (
+  seed: u8,
+  deeds: [Deed; 4],
+  ranks: [u8; 4],
+) {
+  set_time_limit(120s)
+  tab = open_with(Progress { rounds_played: seed, last_seating: opening().seating, seed }, "tab")
+  for deed in deeds {
+    match deed {
+      :slide(letter, spot) => tab.type("Mark on {letter.label}", "{spot % 30 + 1}")
+      :rule_out(letter) => tab.click("No path for {letter.label}")
+    }
+
+    expect_work_is_kept(tab)
+  }
+
+  for letter in Letter.all {
+    if tab.has_text(css(".surface-card.tone-{letter.name}"), "Not marked") {
+      tab.click("No path for {letter.label}")
+    }
+  }
+
+  tab.click("Check my marks")
+  expect_work_is_kept(tab)
+  rank(tab, order(tab).bytes.sorted_by(it => ranks[it - 'A']).utf8_lossy())
+  expect_work_is_kept(tab)
 }
 
 test "a tab that slept while its round was finished elsewhere can't hand it in again" {
