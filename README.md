@@ -23,7 +23,8 @@ The drill watches for three habits: picking the midpoint, ignoring obstacles, an
 journey. When it notices one, it moves the speaker and the listener to places where that habit
 fails. In **Explore the hall**, you can drag either person and see every reflection between them.
 
-Progress is kept in the browser. A reload starts the unfinished round again.
+Progress is kept in the browser, along with the marks and the order of an unfinished round. A reload
+at "See why" goes on to the next round.
 
 ## The rules that it keeps
 
@@ -143,7 +144,7 @@ The page only calls `session.forget` once she has said yes in a dialog. Every ot
 - That no other tab has saved something that this one missed. If one has, this tab changes nothing,
   and catches up.
 - That saved progress is within its limits, such as eight scores and places that are in the hall. If
-  it isn't, the drill starts afresh.
+  it isn't, the drill starts afresh. Saved marks are dropped if they don't fit the round.
 
 ## What's only tested
 
@@ -160,8 +161,8 @@ The page only calls `session.forget` once she has said yes in a dialog. Every ot
   lengths that are off by up to 50 cm, a hundred of each kind are all noticed within a set, and at
   least 95 within four rounds. A careful trainee who's off by up to 80 cm is never blamed. With a
   perfect aim and any blend of habits, just those habits are noticed within a set.
-- That the page hands a round in once, and only with all four answers. The page tests check that
-  after every event.
+- That the page hands a round in once, and only with all four answers, and that a reload would bring
+  back her work on it. The page tests check those after every event.
 - All that the page draws, says and saves, including the set's totals. Page tests read back the
   paths, mirrors, lengths, delays, verdicts and totals, against figures that were worked out
   separately. That the lengths add up is checked for every pair of places.

@@ -93,7 +93,7 @@ test "a round that's finished in one tab can't be handed in again from another" 
   (first, second) = (open_tab("/"), open_tab("/"))
   helpers.mark_opening(second)
   second.click("Check my marks")
-  helpers.finish_opening(first)
+  first.click("Check my order")
   first.click("Next round")
   expect second.screen() == first.screen()
 }

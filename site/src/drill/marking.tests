@@ -58,8 +58,11 @@ test "a tap still lands on its place when the picture is zoomed in, and a drag m
   tab.pointer_up()
   wait(1s)
   expect tab.count(css(".mark")) == 0 and tab.is_visible("Still to answer: A, B, C and D.")
+  zoomed = tab.bounding_box(css(".stage"))
   tap(tab, 188, 6)
   expect tab.attribute(css(".tone-d .mark"), "transform") == some("translate(188,0)")
+  wait(1s)
+  expect tab.bounding_box(css(".stage")) == zoomed
 }
 
 test "a mark gets a line that's square to its surface, and points into the hall" {

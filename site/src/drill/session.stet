@@ -2,21 +2,35 @@
 import storage
 import extra/sortable
 import ../picture/plane { Vector }
+import ../rules/draft { Draft }
 import ../rules/progress { Progress }
-import ../rules/round { Attempt, Letter }
+import ../rules/round { Attempt, Letter, Round }
 import ./tapping { Target }
 
 pub type Step = marking | ordering | explaining | summary
 
-// If another tab finishes a round, the one here is out of date.
+// Where she has got to in a round.
+data Work { step: Step, attempt: Attempt }
+
+fn saved_work(so_far: Progress, round: Round) -> Work {
+  if so_far.draft is some(draft) and draft.resume(round) is some(resumed) {
+    is_checked = draft.are_marks_checked
+    return Work { step: if is_checked { :ordering } else { :marking }, attempt: resumed }
+  }
+
+  Work { step: if so_far.is_set_over() { :summary } else { :marking }, attempt: Attempt(round) }
+}
+
+// If another tab saves, the round here is out of date.
 live saved = storage.slot("progress", Progress {}, on.outside_change: begin_round())
 pub live progress = @saved.value
 
 // Her progress as it was when this round began.
 pub var start = @saved.value
 
-pub var step = first_step(@saved.value)
-pub var attempt = Attempt(@saved.value.next_round())
+var work = saved_work(@saved.value, @saved.value.next_round())
+pub live step = @work.step
+pub live attempt = @work.attempt
 
 // The mark that was last placed or moved, or the one that a click would make.
 pub var guide: Target? = none
@@ -33,10 +47,14 @@ tested claim if @step is :ordering | :explaining { @attempt.unanswered().is_empt
 tested claim @progress.rounds_played
   == @start.rounds_played + if @step == :explaining { 1 } else { 0 }
 
+// Until then, a reload would bring back just what she has done.
+tested claim if @step is :marking | :ordering { saved_work(@progress, @attempt.round) == @work }
+
 pub fn mark(letter: Letter, spot: Int) {
-  @attempt.give(letter, :spot(spot))
+  @work.attempt.give(letter, :spot(spot))
   @guide = Target { letter, spot }
   @has_missed = false
+  save_draft()
 }
 
 pub fn tap(place: Vector) {
@@ -55,16 +73,23 @@ pub fn point_at(place: Vector?) {
 }
 
 pub fn toggle_no_path(letter: Letter) {
-  @attempt.give(letter, if @attempt.answer(letter) is some(:no_path) { none } else { :no_path })
+  was_ruled_out = @attempt.answer(letter) is some(:no_path)
+  @work.attempt.give(letter, if was_ruled_out { none } else { :no_path })
   @guide = none
   @has_missed = false
+  save_draft()
 }
 
 pub fn check_marks() {
-  if @attempt.unanswered().is_empty() { go_to(:ordering) }
+  if not @attempt.unanswered().is_empty() { return }
+  go_to(:ordering)
+  save_draft()
 }
 
-pub fn reorder(move: sortable.Move<Letter>) { @attempt.reorder(move) }
+pub fn reorder(move: sortable.Move<Letter>) {
+  @work.attempt.reorder(move)
+  save_draft()
+}
 
 pub fn check_order() {
   if @step != :ordering { return }
@@ -105,19 +130,20 @@ fn save(make_change: pure fn(edit Progress)) -> Bool {
   })
 }
 
-fn first_step(so_far: Progress) -> Step {
-  if so_far.is_set_over() { :summary } else { :marking }
+fn save_draft() {
+  latest = Draft(@attempt, @step == :ordering)
+  _ = save(it => it.draft = copy latest)
 }
 
 fn begin_round() {
   @start = @saved.value
-  @attempt = Attempt(@start.next_round())
-  (@step, @guide, @has_missed, @selected) = (first_step(@start), none, false, none)
+  @work = saved_work(@start, @start.next_round())
+  (@guide, @has_missed, @selected) = (none, false, none)
 }
 
 // The button that was pressed goes with its step, so the focus moves to the next one's heading.
 fn go_to(next: Step) {
-  @step = next
+  @work.step = next
   Window.focus("step")
   Window.scroll_into_view("masthead")
 }

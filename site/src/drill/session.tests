@@ -1,6 +1,7 @@
 import json
+import random
 import test_tabs { BrowserTab, css, open_blank_tab, open_tab }
-import ../helpers { mark_opening, order, rank }
+import ../helpers { mark_opening, rank }
 import ../rules/progress { Score }
 import ../rules/round { opening }
 
@@ -22,28 +23,26 @@ test "a reload doesn't take back marks that have been checked" {
   expect tab.texts(css(".standings dd"))[1] == "Seen once"
 }
 
-type Deed = slide(Letter, u8) | rule_out(Letter)
-
 // Her marks or their verdicts, her order, and the step that she's at.
-fn work(tab: BrowserTab) -> List<Text> { tab.texts(css("h2, .title")) }
+fn work_shown(tab: BrowserTab) -> List<Text> { tab.texts(css("h2, .title")) }
 
 fn expect_work_is_kept(tab: BrowserTab) {
-  before = work(tab)
+  before = work_shown(tab)
   tab.reload()
-  expect work(tab) == before
+  expect work_shown(tab) == before
 }
 
-test "whatever she has done in a round is still there after a reload" (
-  seed: u8,
-  deeds: [Deed; 4],
-  ranks: [u8; 4],
-) {
+test "whatever marks she has made are still there after a reload" {
   set_time_limit(120s)
+  seed = each(0..12)
   tab = open_with(Progress { rounds_played: seed, last_seating: opening().seating, seed }, "tab")
-  for deed in deeds {
-    match deed {
-      :slide(letter, spot) => tab.type("Mark on {letter.label}", "{spot % 30 + 1}")
-      :rule_out(letter) => tab.click("No path for {letter.label}")
+  var rng = random.new(seed)
+  for _ in 0..6 {
+    letter = Letter.all[rng.below(4)]
+    if rng.below(2) == 0 {
+      tab.type("Mark on {letter.label}", "{rng.below(30) + 1}")
+    } else {
+      tab.click("No path for {letter.label}")
     }
 
     expect_work_is_kept(tab)
@@ -57,8 +56,31 @@ test "whatever she has done in a round is still there after a reload" (
 
   tab.click("Check my marks")
   expect_work_is_kept(tab)
-  rank(tab, order(tab).bytes.sorted_by(it => ranks[it - 'A']).utf8_lossy())
+}
+
+test "whatever order she has made is still there after a reload" {
+  set_time_limit(120s)
+  tab = open_tab("/")
+  mark_through_the_gallery(tab)
+  rank(tab, each("ABD", "ADB", "BAD", "BDA", "DAB", "DBA"))
   expect_work_is_kept(tab)
+}
+
+test "two tabs share the work on a round" {
+  (first, second) = (open_tab("/"), open_tab("/"))
+  first.type("Mark on A", "40")
+  second.click("No path for C")
+  expect first.is_visible("Still to answer: B and D.") and work_shown(first) == work_shown(second)
+}
+
+test "a round can be played when nothing can be saved" {
+  tab = open_tab("/")
+  tab.set_storage_full(true)
+  mark_through_the_gallery(tab)
+  expect tab.is_visible("3 of 4")
+  tab.click("Check my order")
+  tab.click("Next round")
+  expect tab.is_visible("Round 2 of 8")
 }
 
 test "a tab that slept while its round was finished elsewhere can't hand it in again" {
@@ -86,7 +108,7 @@ fn open_with(saved: Progress, browser: Str) -> BrowserTab {
 test "at any step, a tab that has missed a save leaves it alone, and catches up" {
   tab = open_with(Progress { scores: scores(7), rounds_played: 7 }, "asleep")
   mark_opening(tab)
-  for _ in 0..each(1..4) { tab.click(css(".panel .primary")) }
+  for _ in 0..each(0..4) { tab.click(css(".panel .primary")) }
 
   // Meanwhile she has finished that set, got into the next, or had everything forgotten.
   newer = each(

@@ -1,7 +1,8 @@
-// All that's remembered between visits: the coach's beliefs, this set's scores, and enough to
-// rebuild the round that comes next.
+// All that's remembered between visits: the coach's beliefs, this set's scores, enough to rebuild
+// the round that comes next, and her work on it so far.
 import json { Json }
 import ./coach { Aim, Coach, Standing }
+import ./draft { Draft }
 import ./habits { Habit }
 import ./planner
 import ./round { Attempt, Round, opening }
@@ -20,6 +21,7 @@ pub data Progress {
   rounds_played: Size = 0,
   last_seating: Seating? = none,
   seed: Int = 0,
+  draft: Draft? = none,
 } where scores.size <= rounds_per_set
 
 pub Progress is Json
@@ -111,7 +113,7 @@ pub fn Progress.record(edit self, attempt: Attempt, seed: Int) {
   claim @rounds_played == old @rounds_played + 1
 
   // The next round will move away from this one.
-  claim @last_seating == attempt.round.seating and @seed == seed
+  claim @last_seating == attempt.round.seating and @seed == seed and @draft is none
 
   for done, habit in Habit.all {
     invariant every it: Habit {
@@ -137,6 +139,7 @@ pub fn Progress.record(edit self, attempt: Attempt, seed: Int) {
   @rounds_played += 1
   @last_seating = attempt.round.seating
   @seed = seed
+  @draft = none
 }
 
 spec fn standing_after(before: Coach, attempt: Attempt, habit: Habit) -> Standing {

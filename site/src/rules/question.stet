@@ -1,5 +1,6 @@
 // One surface that the trainee is asked about, and how her answer is marked. A spot on a surface is
 // a whole number of decimetres from its start.
+import json { Json }
 import ./geometry { Edge, ExactPoint, Point, height, reach, square_root }
 import ./hall { Surface }
 import ./reflection { Outcome, has_path }
@@ -11,6 +12,7 @@ part proofs/question
 pub const tolerance = 10
 
 pub type Answer = spot(Int) | no_path
+pub Answer is Json
 
 pub type Verdict =
   | on_target

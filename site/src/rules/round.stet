@@ -1,4 +1,5 @@
 // A round asks about four surfaces, with the speaker and the listener in one pair of places.
+import json { Json }
 import extra/sortable/moves { Move }
 import ./hall
 import ./question { Answer, Question, Verdict }
@@ -13,6 +14,8 @@ pub table Letter | label: Str {
   c              | "C"
   d              | "D"
 }
+
+pub Letter is Json
 
 pub type Round { pub readonly seating: Seating, pub readonly questions: List<Question> }
   where questions.size == 4
@@ -133,6 +136,11 @@ pub fn Attempt.reorder(edit self, move: Move<Letter>) {
   claim @round == old @round and @answers == old @answers
 
   move.apply(edit @order, it => it.letter)
+}
+
+// Puts her arrivals in the order of these letters.
+pub fn Attempt.arrange(edit self, letters: [Letter]) {
+  @order.sort_by(it => letters.find(it.letter) else letters.size)
 }
 
 pub fn Attempt.unanswered(self) -> List<Letter> { Letter.all.filter(it => @answer(it) is none) }
