@@ -70,6 +70,19 @@ test "a wrong order is told which pair was the wrong way round" {
   expect tab.has_text(css(".finding"), "You put B before A, but it arrives 47 ms later.")
 }
 
+test "a row that's still lifted is handed in where it's shown" {
+  tab = open_tab("/")
+  mark_opening(tab)
+  tab.click("Check my marks")
+  tab.press_in("Move D", "space")
+  tab.press("up")
+  tab.press("up")
+  wait(1s)
+  expect tab.bounding_box("Move D").y < tab.bounding_box("Move A").y
+  tab.click("Check my order")
+  expect tab.texts(css("h2")) == ["That's the right order"]
+}
+
 test "a double click on one step's button doesn't finish the next step too" {
   tab = open_tab("/")
   mark_opening(tab)
