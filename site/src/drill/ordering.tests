@@ -83,6 +83,38 @@ test "a row that's still lifted is handed in where it's shown" {
   expect tab.texts(css("h2")) == ["That's the right order"]
 }
 
+// The letters from the top of the screen down, which a lifted row can make differ from the markup.
+fn order_on_screen(tab: BrowserTab) -> Text {
+  wait(1s)
+  tab.texts(css(".ranked .letter")).sorted_by(it => tab.bounding_box("Move {it}").y).join("")
+}
+
+table finding(letters: Str) -> Str {
+  "DAB" => "B is late enough"
+  "ABD" => "You put A before D"
+  "BAD" => "You put B before A"
+  else  => panic("these moves don't give that order")
+}
+
+test "however a row is moved and left, the order that's marked is the one on the screen" {
+  set_time_limit(120s)
+  tab = open_tab("/")
+  mark_opening(tab)
+  tab.click("Check my marks")
+  letter = each("D", "B")
+  if each(true, false) {
+    tab.press_in("Move {letter}", "space")
+  } else {
+    tab.click("Move {letter}")
+  }
+
+  for _ in 0..2 { tab.press("up") }
+  if each(some("space"), some("escape"), some("tab"), none) is some(last) { tab.press(last) }
+  shown = order_on_screen(tab)
+  tab.click("Check my order")
+  expect tab.texts(css(".finding"))[0].starts_with(finding(shown))
+}
+
 test "a double click on one step's button doesn't finish the next step too" {
   tab = open_tab("/")
   mark_opening(tab)
