@@ -1,7 +1,7 @@
 // The button that ends a step. The next step's button appears in about the same place, so the
 // second half of a double click is ignored.
-pub view Advance(label: Str, on.press, disabled: Bool = false) {
-  <button class="primary" disabled={disabled} on.click={if event.click_count < 2 { on.press() }}>
+pub view Advance(label: Str, on.press, ...button) {
+  <button class="primary" on.click={if event.click_count < 2 { on.press() }} ...>
     {label}
   </button>
 }

@@ -1,5 +1,5 @@
 // The second step of a round, in which she ranks the true paths by when they arrive.
-import extra/sortable { Sortable }
+import extra/sortable
 import ../rules/ranking
 import ./advance { Advance }
 import ./coaching { Challenge }
@@ -9,6 +9,18 @@ import ./verdicts { Judged }
 
 pub view OrderingPanel() {
   live round = session.attempt.round
+  live board = sortable.board(
+    [session.attempt.order],
+    arrival => arrival.letter,
+    arrival => Text(arrival.letter.label),
+    on.move: session.reorder(value),
+  )
+
+  // A lifted row goes back when it loses the focus, and a click on the button leaves no time to see
+  // that. So the row is put down where it's shown, as the press begins.
+  fn put_down() {
+    if @board.planned is some(move) { session.reorder(move) }
+  }
 
   <h2 id="step" tabindex="-1">"Which arrives first?"</h2>
   <p>
@@ -18,18 +30,11 @@ pub view OrderingPanel() {
   if session.start.aim() == :challenge(:half_journey) { <Challenge/> }
   <div class="ordering">
     <p class="end-label">"First to arrive"</p>
-    <Sortable
-      class="cards"
-      items={session.attempt.order}
-      id={arrival => arrival.letter}
-      name={arrival => Text(arrival.letter.label)}
-      label="Reflections, earliest first"
-      on.move={session.reorder(value)}
-    >
+    <sortable.Column class="cards" board={@board} index={0} label="Reflections, earliest first">
       view row(arrival) {
         <div class="ranked tone-{arrival.letter.name}"><Judged letter={arrival.letter}/></div>
       }
-    </Sortable>
+    </sortable.Column>
     <p class="end-label">"Last to arrive"</p>
   </div>
   for letter in @round.silent() {
@@ -39,5 +44,5 @@ pub view OrderingPanel() {
     </div>
   }
   <p class="hint">"Arrivals within {ranking.tie_ms} ms of each other can go in either order."</p>
-  <Advance label="Check my order" on.press={session.check_order()}/>
+  <Advance label="Check my order" on.pointerdown={put_down()} on.press={session.check_order()}/>
 }
