@@ -24,6 +24,17 @@ test "the pulses arrive in the order of their delays, and then the picture is st
 
 expect clock(274.9) == "80 ms after the direct sound"
 
+test "a direct sound that's blocked isn't said to be on its way" {
+  tab = open_tab("/")
+  tab.click("Explore the hall")
+  tab.type("Listener", "60")
+  tab.click("Slow motion")
+  wait(1s)
+  expect tab.texts(css(".clock")) == ["The direct sound is blocked"]
+  wait(1500ms)
+  expect tab.has_text(css(".clock"), "ms after the direct sound would have come")
+}
+
 test "a pulse doesn't carry over into the next round" {
   tab = open_tab("/")
   finish_opening(tab)

@@ -1,7 +1,20 @@
+import ../rules/reflection
 import ../rules/round
+import ../rules/seating { Place, Seating }
 
 test "the knock is heard alone, and then with each reflection at its delay, fainter for a longer path" {
   heard = knocks(round.opening().arrivals().map(it => it.journey))
   expect heard.map(it => it.seconds.to_fixed(3)) == ["0.000", "0.800", "0.833", "0.880", "0.801"]
   expect heard.map(it => it.volume.to_fixed(2)) == ["1.00", "1.00", "0.60", "0.40", "0.88"]
+}
+
+test "the knock doesn't come through the platform" {
+  people = Seating {
+    speaker: Place { level: :minbar, x: 10 },
+    listener: Place { level: :floor, x: 340 },
+  }
+
+  paths = reflection.paths_between(people.mouth(), people.ear())
+  expect not paths.is_empty()
+  expect knocks(paths.map(it => Journey(it))).count(it => it.seconds >= pause) == paths.size
 }
