@@ -18,3 +18,18 @@ test "the knock doesn't come through the platform" {
   expect not paths.is_empty()
   expect knocks(paths.map(it => Journey(it))).count(it => it.seconds >= pause) == paths.size
 }
+
+test "wherever people are, there's one knock for each way that sound can take" {
+  set_time_limit(120s)
+  for speaker in seating.places {
+    for listener in seating.places {
+      people = Seating { speaker, listener }
+      paths = reflection.paths_between(people.mouth(), people.ear())
+
+      // Listen is disabled where there are no reflections.
+      if paths.is_empty() { continue }
+      ways = paths.size + if reflection.is_in_sight(people.mouth(), people.ear()) { 1 } else { 0 }
+      expect knocks(paths.map(it => Journey(it))).count(it => it.seconds >= pause) == ways
+    }
+  }
+}
