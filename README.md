@@ -166,7 +166,8 @@ The page only calls `session.forget` once she has said yes in a dialog. Every ot
 - All that the page draws, says and saves, including the set's totals. Page tests read back the
   paths, mirrors, lengths, delays, verdicts and totals, against figures that were worked out
   separately. That the lengths add up is checked for every pair of places.
-- The timing and volume of the knock's reflections. Nobody has yet listened to it.
+- The timing and volume of the knock's reflections, and that a blocked direct sound isn't played.
+  Nobody has yet listened to it.
 
 ## Where things are
 

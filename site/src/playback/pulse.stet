@@ -34,6 +34,7 @@ action watch(journeys: List<Journey>) {
 // A pulse is only ever shown for the paths that it set out on, so new ones stop it.
 pub view Controls(paths: List<Path>) {
   live journeys = paths.map(path => Journey(path))
+  live has_direct = sound.has_direct_sound(paths)
 
   task reset {
     restart on paths
@@ -49,22 +50,27 @@ pub view Controls(paths: List<Path>) {
     <button
       class="small"
       disabled={paths.is_empty() or sound.listen.running}
-      on.click={sound.listen(@journeys)}
+      on.click={sound.listen(paths)}
     >
       <Icon name={icons.volume_2}/>"Listen"
     </button>
     if sound.listen.running {
-      <span class="clock">"A knock alone, then with its reflections"</span>
+      <span class="clock">
+        "A knock alone, then {if @has_direct { "with" } else { "just" }} its reflections"
+      </span>
     } else if @travelled is some(distance) and @journeys.first() is some(journey) {
-      <span class="clock">{clock(distance - decimetres(journey.direct))}</span>
+      <span class="clock">{clock(distance - decimetres(journey.direct), @has_direct)}</span>
     }
   </div>
 }
 
-fn clock(past_direct: F64) -> Text {
-  if past_direct < 0.0 { return "The direct sound is on its way" }
+fn clock(past_direct: F64, has_direct: Bool) -> Text {
+  if past_direct < 0.0 {
+    return if has_direct { "The direct sound is on its way" } else { "The direct sound is blocked" }
+  }
+
   ms = past_direct * 100.0 / F64(timing.metres_per_second)
-  "{ms.to_fixed(0)} ms after the direct sound"
+  "{ms.to_fixed(0)} ms after the direct sound{if has_direct { "" } else { " would have come" }}"
 }
 
 // With `has_twin`, a second pulse sets out from the mirrored speaker, and meets the first at the

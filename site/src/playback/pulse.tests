@@ -22,7 +22,7 @@ test "the pulses arrive in the order of their delays, and then the picture is st
   expect tab.count(css(".ripple, .clock")) == 0
 }
 
-expect clock(274.9) == "80 ms after the direct sound"
+expect clock(274.9, true) == "80 ms after the direct sound"
 
 test "a direct sound that's blocked isn't said to be on its way" {
   tab = open_tab("/")

@@ -1,5 +1,6 @@
 // A knock as the listener would hear it, at its true speed.
 import browser
+import ../rules/reflection { Path }
 import ../rules/timing { Journey }
 
 // The share of the sound's pressure that a hard surface gives back.
@@ -10,25 +11,35 @@ const pause = 0.8
 
 data Knock { seconds: F64, volume: F64 }
 
-fn knocks(journeys: [Journey]) -> List<Knock> {
-  reflections = journeys.map(journey => Knock {
-    seconds: pause + F64(journey.delay_ms) / 1000.0,
-    volume: reflectance * F64(journey.direct) / F64(journey.full()),
-  })
+// The paths are all between the same two people. In the open hall, something may be between them.
+pub fn has_direct_sound(paths: [Path]) -> Bool {
+  paths.first() is some(path) and reflection.is_in_sight(path.speaker, path.listener)
+}
 
-  [Knock { seconds: 0.0, volume: 1.0 }, Knock { seconds: pause, volume: 1.0 }] + reflections
+fn knocks(paths: [Path]) -> List<Knock> {
+  var played: List<Knock> = [Knock { seconds: 0.0, volume: 1.0 }]
+  if has_direct_sound(paths) { played.push(Knock { seconds: pause, volume: 1.0 }) }
+  for path in paths {
+    journey = Journey(path)
+    played.push(Knock {
+      seconds: pause + F64(journey.delay_ms) / 1000.0,
+      volume: reflectance * F64(journey.direct) / F64(journey.full()),
+    })
+  }
+
+  played
 }
 
 // A browser allows sound only after a click or a key press, so this is made when it's first needed.
 var audio: AudioContext? = none
 
-pub action listen(journeys: List<Journey>) {
+pub action listen(paths: List<Path>) {
   skip if running
 
   if @audio is none and window.supports("AudioContext") { @audio = AudioContext() }
   context = @audio else return
   start = context.current_time + 0.1
-  for knock in knocks(journeys) { sound(context, start + knock.seconds, 0.25 * knock.volume) }
+  for knock in knocks(paths) { sound(context, start + knock.seconds, 0.25 * knock.volume) }
 
   await sleep(1.4s)
 }
