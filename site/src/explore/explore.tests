@@ -48,6 +48,14 @@ test "a drag that's interrupted is over" {
   expect listener(tab) == "translate(250,-11)"
 }
 
+test "a thumb that brushes the picture doesn't move whoever is being dragged" {
+  tab = open_hall()
+  tab.finger_down(css(".stage"), 215.0, -8.0)
+  tab.finger_down(css(".stage"), 60.0, -100.0, finger: 2)
+  tab.finger_move(css(".stage"), 70.0, -100.0, finger: 2)
+  expect listener(tab) == "translate(215,-11)"
+}
+
 test "a chosen mirror goes on to explain why its path has gone" {
   tab = open_hall()
   tab.click("Qibla wall")
