@@ -56,6 +56,34 @@ test "a thumb that brushes the picture doesn't move whoever is being dragged" {
   expect listener(tab) == "translate(215,-11)"
 }
 
+test "a drag follows its own finger to the end, wherever another lands, moves and lifts" {
+  set_time_limit(120s)
+  tab = open_hall()
+  tab.finger_down(css(".stage"), 215.0, -8.0)
+
+  // These are in the air, on the speaker, and on the listener.
+  (x, y) = each((60.0, -100.0), (10.0, -38.0), (222.0, -12.0))
+  tab.finger_down(css(".stage"), x, y, finger: 2)
+  tab.finger_move(css(".stage"), 100.0, -8.0, finger: 2)
+  expect listener(tab) == "translate(215,-11)"
+  if each(true, false) { tab.finger_up(finger: 2) }
+  tab.finger_move(css(".stage"), 250.0, -8.0)
+  expect listener(tab) == "translate(250,-11)"
+  expect tab.attribute(css(".speaker"), "transform") == some("translate(10,-46)")
+}
+
+test "a drag that's cut short by leaving the hall doesn't hold up the next one" {
+  tab = open_hall()
+  tab.finger_down(css(".stage"), 215.0, -8.0)
+  tab.press_in("Explore the hall", "left")
+  tab.finger_up()
+  tab.click("Explore the hall")
+  point_to(tab, 215, 8)
+  tab.pointer_down()
+  point_to(tab, 250, 8)
+  expect listener(tab) == "translate(250,-11)"
+}
+
 test "a chosen mirror goes on to explain why its path has gone" {
   tab = open_hall()
   tab.click("Qibla wall")
