@@ -73,7 +73,7 @@ view Picture() {
       frame={frame.around(@images)}
       label="A section through the hall. {@round.seating.text()}"
       on.tap={session.tap(value)}
-      on.point={session.point_at(value)}
+      on.point={session.point_at(value.place)}
     >
       <Mirrors/>
       if session.step == :marking { <MarkingOverlay/> } else { <TruePaths/> }

@@ -66,10 +66,8 @@ pub fn tap(place: Vector) {
   }
 }
 
-pub fn point_at(place: Vector?) {
-  if place is some(here) and tapping.target_at(@attempt.round, here) is some(target) {
-    @guide = target
-  }
+pub fn point_at(place: Vector) {
+  if tapping.target_at(@attempt.round, place) is some(target) { @guide = target }
 }
 
 pub fn toggle_no_path(letter: Letter) {

@@ -35,10 +35,13 @@ pub view Explore() {
 }
 
 view Picture() {
+  // If the hall was left in the middle of a drag, the end of that was never heard.
+  task start_afresh { survey.forget_drag() }
+
   <Stage
     frame={survey.framing}
     label="A section through the hall. {survey.people.text()}"
-    on.point={if value is some(pointer) { survey.drag_to(pointer) }}
+    on.point={survey.drag_to(value.id, value.place)}
   >
     if survey.mirror is some(question) {
       <g class="tone-mirror">
@@ -68,10 +71,10 @@ view Grip(person: Person) {
     <circle
       class="grip grip-{person.name}"
       r="13"
-      on.pointerdown={if event.button == 0 { survey.grab(person) }}
+      on.pointerdown={if event.button == 0 { survey.grab(event.id, person) }}
       on.pointermove={}
-      on.pointerup={survey.let_go()}
-      on.pointercancel={survey.let_go()}
+      on.pointerup={survey.let_go(event.id)}
+      on.pointercancel={survey.let_go(event.id)}
     />
   </Pin>
 }

@@ -31,7 +31,7 @@ pub live mirror = if @question is some(it) and it.outcome is not :faces_away {
 }
 
 // The picture holds still during a drag, or the hall would slide about under the pointer.
-data Drag { person: Person, still: Frame }
+data Drag { pointer: Int, person: Person, still: Frame }
 
 var drag: Drag? = none
 
@@ -49,13 +49,21 @@ pub fn put(person: Person, place: Place) {
   }
 }
 
-pub fn grab(person: Person) { @drag = Drag { person, still: @framing } }
+// A drag belongs to the pointer that began it, and other fingers are ignored until it's over.
+pub fn grab(pointer: Int, person: Person) {
+  if @drag is none { @drag = Drag { pointer, person, still: @framing } }
+}
 
-pub fn let_go() { @drag = none }
+pub fn let_go(pointer: Int) {
+  if @drag?.pointer == pointer { forget_drag() }
+}
 
-pub fn drag_to(pointer: Vector) {
+pub fn forget_drag() { @drag = none }
+
+pub fn drag_to(pointer: Int, target: Vector) {
   held = @drag else return
-  if seating.places.min_by(place => (waist(place) - pointer).length()) is some(nearest) {
+  if held.pointer != pointer { return }
+  if seating.places.min_by(place => (waist(place) - target).length()) is some(nearest) {
     put(held.person, nearest)
   }
 }

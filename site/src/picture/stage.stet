@@ -5,7 +5,10 @@ import ./scenery { Scenery }
 
 const glide_ms = 700.0
 
-pub view Stage(frame: Frame, label: Str, children: view(), on.tap: Vector, on.point: Vector?) {
+// A mouse, or one of several fingers.
+pub data Pointer { id: Int, place: Vector }
+
+pub view Stage(frame: Frame, label: Str, children: view(), on.tap: Vector, on.point: Pointer) {
   var shown = frame
 
   task glide {
@@ -32,8 +35,7 @@ pub view Stage(frame: Frame, label: Str, children: view(), on.tap: Vector, on.po
       style.--zoom={@shown.width / whole_hall.width}
       role="presentation"
       on.click={on.tap(@shown.under(event))}
-      on.pointermove={on.point(@shown.under(event))}
-      on.pointerleave={on.point(none)}
+      on.pointermove={on.point(Pointer { id: event.id, place: @shown.under(event) })}
     >
       <Scenery/>
       children()
