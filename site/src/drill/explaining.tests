@@ -1,5 +1,5 @@
 // The figures here were worked out separately, by mirroring the speaker in each surface.
-import test_tabs { css, open_tab, wait }
+import test_tabs { BrowserTab, css, open_tab, wait }
 import ../helpers { finish_opening }
 
 with test_tabs
@@ -61,4 +61,21 @@ test "choosing a row again shows all four mirrored speakers, and the next round 
   wait(1s)
   expect tab.count(css(".image")) == 0
   expect tab.attribute(css(".stage"), "viewBox") == some("-30,-274 420,300")
+}
+
+fn expect_labels_in_picture(tab: BrowserTab) {
+  wait(1s)
+  stage = tab.bounding_box(css(".stage"))
+  for label in tab.bounding_boxes(css(".image text")) {
+    expect stage.x <= label.x and label.x + label.width <= stage.x + stage.width
+    expect stage.y <= label.y and label.y + label.height <= stage.y + stage.height
+  }
+}
+
+test "on a phone, the speaker who's mirrored in the floor has a label that can be read" {
+  tab = open_tab("/")
+  tab.resize(360, 700)
+  finish_opening(tab)
+  tab.click(css("button.tone-b"))
+  expect_labels_in_picture(tab)
 }
