@@ -1,6 +1,9 @@
 // The figures here were worked out separately, by mirroring the speaker in each surface.
+import json
 import test_tabs { BrowserTab, css, open_tab, wait }
 import ../helpers { finish_opening }
+import ../rules/progress { Progress }
+import ../rules/round { opening }
 
 with test_tabs
 
@@ -78,4 +81,22 @@ test "on a phone, the speaker who's mirrored in the floor has a label that can b
   finish_opening(tab)
   tab.click(css("button.tone-b"))
   expect_labels_in_picture(tab)
+}
+
+test "on a phone, every mirrored speaker's label is in the picture, alone or with the others" {
+  set_time_limit(120s)
+  seed = each(0..8)
+  tab = open_tab("/")
+  tab.resize(360, 700)
+  tab.set_reduced_motion(true)
+  saved = Progress { rounds_played: seed, last_seating: opening().seating, seed }
+  tab.store(:local, "progress", json.encode(saved))
+  for letter in Letter.all { tab.click("No path for {letter.label}") }
+
+  tab.click("Check my marks")
+  tab.click("Check my order")
+  for letter in [Letter.a, :b, :c, :d, :d] {
+    tab.click(css("button.tone-{letter.name}"))
+    expect_labels_in_picture(tab)
+  }
 }
