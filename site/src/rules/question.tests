@@ -63,6 +63,14 @@ test "a path that's only just blocked isn't asked about" {
   expect close.is_blocked() and not close.is_fair()
 }
 
+test "a path that skims the edge of the platform on its way to the floor isn't asked about" {
+  // From (165, 46), the way out is at a height of 31.8 where the platform ends, and its top is
+  // at 30.
+  (speaker, listener) = (Place { level: :platform, x: 165 }, Place { level: :floor, x: 265 })
+  close = Question(hall.surface_named("Floor"), Seating { speaker, listener })
+  expect close.is_heard() and not close.is_fair()
+}
+
 test "a blocked bounce has to be 30 cm from the end of its surface" {
   // The facet runs from 161 to 199, and these would bounce at 196.9 and 163.5.
   (near, further) = (on_floor("Dome facet 4", 140, 255), from_minbar("Dome facet 4", 345))
