@@ -99,3 +99,29 @@ test "wherever people are, a fair question has 3 m of surface, and 30 cm each si
     }
   }
 }
+
+// How near a corner comes to the straight way between a person and a bounce, in decimetres.
+fn gap(corner: Point, person: Point, bounce: ExactPoint) -> F64 {
+  dx = F64(bounce.x) / F64(bounce.scale) - F64(person.x)
+  dy = F64(bounce.y) / F64(bounce.scale) - F64(person.y)
+  (x, y) = (F64(corner.x - person.x), F64(corner.y - person.y))
+  share = ((x * dx + y * dy) / (dx * dx + dy * dy)).clamp(0.0, 1.0)
+  (x - share * dx).hypot(y - share * dy)
+}
+
+test "wherever people are, a path that's fair to ask about clears every corner by over 18 cm" {
+  set_time_limit(120s)
+  for speaker in seating.places {
+    for listener in seating.places {
+      people = Seating { speaker, listener }
+      for path in reflection.paths_between(people.mouth(), people.ear()) {
+        if not Question(path.surface, people).is_fair() { continue }
+        for corner in hall.surfaces.map(it => it.edge.from) {
+          if corner == path.surface.edge.from or corner == path.surface.edge.to { continue }
+          expect gap(corner, path.speaker, path.bounce) > 1.8
+          expect gap(corner, path.listener, path.bounce) > 1.8
+        }
+      }
+    }
+  }
+}
