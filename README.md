@@ -154,8 +154,10 @@ The page only calls `session.forget` once she has said yes in a dialog. Every ot
 - That the cross is drawn where the sound stops. That's checked in floats for every blocked path
   between every pair of places.
 - That a tap or a slider gives the spot that she meant.
-- That a round can always be found for any one or two habits, that a fair question
-  isn't borderline, and that the opening round is fair and has its echo.
+- That a round can always be found for any one or two habits, and that the opening round is fair and
+  has its echo.
+- That a fair question isn't borderline. For every pair of places, its path clears every corner by
+  more than 18 cm. How far a blocked path is from getting through is only tried in examples.
 - How soon a habit is noticed. Imaginary trainees who each have one, and a perfect aim, are noticed
   within four rounds. So is one who always picks a midpoint, whatever else she does. With marks and
   lengths that are off by up to 50 cm, a hundred of each kind are all noticed within a set, and at

@@ -162,14 +162,15 @@ fn Question.is_skimming(self) -> Bool {
     > 8 * (edge.height_of(mouth) + edge.height_of(ear))
 }
 
+// Moving both people can swing a path about the very corner that it grazes, so each moves alone
+// too.
 fn Question.is_steady(self) -> Bool {
+  (mouth, ear) = (@seating.mouth(), @seating.ear())
   [(margin, 0), (-margin, 0), (0, margin), (0, -margin)].all(((dx, dy)) => {
-    (mouth, ear) = (@seating.mouth(), @seating.ear())
-    nudged = reflection.reflect(
-      @surface,
-      Point { x: mouth.x + dx, y: mouth.y + dy },
-      Point { x: ear.x + dx, y: ear.y + dy },
+    moved_mouth = Point { x: mouth.x + dx, y: mouth.y + dy }
+    moved_ear = Point { x: ear.x + dx, y: ear.y + dy }
+    [(moved_mouth, moved_ear), (moved_mouth, ear), (mouth, moved_ear)].all(
+      ((from, to)) => (reflection.reflect(@surface, from, to) is :heard(_)) == @is_heard()
     )
-    (nudged is :heard(_)) == @is_heard()
   })
 }
