@@ -134,8 +134,10 @@ fn save_draft() {
 }
 
 fn begin_round() {
+  // Planning can take a noticeable time, so it isn't done again for each mark in another tab.
+  is_same_round = Progress { ..@saved.value, draft: @start.draft } == @start
   @start = @saved.value
-  @work = saved_work(@start, @start.next_round())
+  @work = saved_work(@start, if is_same_round { @attempt.round } else { @start.next_round() })
   (@guide, @has_missed, @selected) = (none, false, none)
 }
 
