@@ -9,6 +9,19 @@ Chromium.
     stet prove          # proves the claims
     stet release        # writes the site to site/dist
 
+## Questions for the owner
+
+- **Should a guessed order count as counting half the journey?** With three or four arrivals, many
+  wrong orders happen to fit one half. In a simulation, about two in three trainees who rank at
+  random are told within a set that they have the habit. The alternative is to ask for the same half
+  each time, and to let any other wrong order break the run, which could notice it later.
+- **Should ruling out everything count as avoiding obstacles?** Today, two rounds of "No path" on all
+  four surfaces overcome that habit. The alternative is to give credit only if she also marks the
+  surfaces that have a path.
+- **Should a double tap zoom while she's marking?** Two quick taps that are close together move the
+  mark, and also zoom in, since that's extra/zoomable's gesture. The alternative is a zoom of the
+  page's own, without it.
+
 ## How to use it
 
 A set has eight rounds, and each round has three steps.
@@ -65,9 +78,9 @@ The brief leaves these open, so they were decided here.
   Rounds that say nothing about it don't count. Several noticed habits take turns.
 - While picking the midpoint stands at "Seen once", each round makes the midpoint fail, even if it's
   aimed at another habit.
-- Each habit is put to the test once in four rounds, even while another is being challenged. A round
-  is set against two habits at most, so that test is missed if the midpoint is at "Seen once" and
-  the round is aimed at the third habit.
+- Each habit is put to the test at least once in four rounds, even while another is being
+  challenged. A round is set against two habits at most, so that test is missed if the midpoint is
+  at "Seen once" and the round is aimed at the third habit.
 - Rounds avoid borderline questions, such as a path that only just clears an obstacle. Each has at
   least three reflections, of which one or more is an echo, and not every order is right. The two
   people are 6 m or more apart, with nothing between them.
@@ -134,8 +147,8 @@ the values that the page is handed. None says what's drawn or written.
 - In any four such rounds running, each habit gets something wrong in at least one. That leaves out
   a run in which some round is aimed at another habit while the midpoint is at "Seen once".
 
-The page only calls `session.forget` once she has said yes in a dialog. Every other save goes through
-`session.save`. Those two claims rely on Stet's experimental model of a page.
+The page only calls `session.forget` once she has said yes in a dialog. Every other save goes
+through `session.save`. Those two claims rely on Stet's experimental model of a page.
 
 ## What's checked as it runs
 
@@ -149,8 +162,9 @@ The page only calls `session.forget` once she has said yes in a dialog. Every ot
 ## What's only tested
 
 - That the hall's outline is sound, and that people are always in the air.
-- That nothing overflows. For every pair of places, the paths and the delays are worked out, and
-  compared with a second method, which mirrors the speaker and works in floats.
+- That nothing overflows, short of a saved count of rounds that's been edited to 2^56. For every
+  pair of places, the paths and the delays are worked out, and compared with a second method, which
+  mirrors the speaker and works in floats.
 - That the cross is drawn where the sound stops. That's checked in floats for every blocked path
   between every pair of places.
 - That a tap or a slider gives the spot that she meant.
