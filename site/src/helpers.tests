@@ -1,9 +1,16 @@
 // Steps that the page tests share.
 import json
-import test_tabs { BrowserTab, css }
+import test_tabs { BrowserTab, css, open_blank_tab }
 import ./drill/marking { as_seen }
 import ./rules/progress { Progress }
-import ./rules/round { Letter, Round, opening }
+import ./rules/round { Letter, Round }
+
+pub fn open_with(saved: Progress, browser: Str = "tab") -> BrowserTab {
+  tab = open_blank_tab(browser: browser)
+  tab.store(:local, "progress", json.encode(saved))
+  tab.visit("/")
+  tab
+}
 
 // Moves the pointer to a place in the hall, given in decimetres from the foot of the qibla wall.
 pub fn point_to(tab: BrowserTab, x: Int, y: Int) { tab.point_at(css(".stage"), F64(x), F64(-y)) }
@@ -44,10 +51,16 @@ pub fn finish_opening(tab: BrowserTab) {
   tab.click("Check my order")
 }
 
+pub fn saved_progress(tab: BrowserTab) -> Progress {
+  saved = tab.stored(:local, "progress") else return Progress {}
+  json.try_decode<Progress>(saved) else panic("the progress can't be read")
+}
+
 // The round that the page is showing, rebuilt from what it has saved.
-pub fn current_round(tab: BrowserTab) -> Round {
-  saved = tab.stored(:local, "progress") else return opening()
-  (json.try_decode<Progress>(saved) else panic("the progress can't be read")).next_round()
+pub fn current_round(tab: BrowserTab) -> Round { saved_progress(tab).next_round() }
+
+pub fn true_order(tab: BrowserTab) -> Text {
+  current_round(tab).earliest_first().map(it => Text(it.letter.label)).join("")
 }
 
 // Marks the round truly, and returns its letters in their true order.
@@ -62,7 +75,7 @@ pub fn mark_truly(tab: BrowserTab) -> Text {
     }
   }
 
-  round.earliest_first().map(it => Text(it.letter.label)).join("")
+  true_order(tab)
 }
 
 pub fn play_perfectly(tab: BrowserTab) {

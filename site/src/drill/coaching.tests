@@ -1,6 +1,8 @@
 import test_tabs { BrowserTab, css, open_tab }
-import ../helpers { current_round, mark_truly, play_perfectly, rank }
-import ../rules/round { Letter }
+import ../helpers { current_round, mark_truly, open_with, play_perfectly, rank, true_order }
+import ../rules/coach { Coach }
+import ../rules/progress { Progress }
+import ../rules/round { Letter, opening }
 
 with test_tabs
 
@@ -41,6 +43,60 @@ test "ignoring obstacles is noticed the second time, challenged, and then overco
   }
 
   tab.click("Next round")
+  expect tab.count(css(".challenge")) == 0
+}
+
+// Gives each surface a mark, or "No path" for none, and hands the round in with its true order.
+fn play_with(tab: BrowserTab, marks: [Int?; 4]) {
+  for letter in Letter.all {
+    match marks[Int(letter)] {
+      some(mark) => tab.type("Mark on {letter.label}", "{mark}")
+      none => tab.click("No path for {letter.label}")
+    }
+  }
+
+  tab.click("Check my marks")
+  rank(tab, true_order(tab))
+  tab.click("Check my order")
+}
+
+// In the opening round, C is blocked and the others have paths.
+test "ruling out a path that exists earns no credit for seeing an obstacle" {
+  tab = open_tab("/")
+  play_with(tab, each([none; 4], [some(40), some(16), none, none]))
+  expect standings(tab)[1] == "Not tested yet"
+}
+
+test "ruling out just the blocked surface earns that credit, even if every mark is wrong" {
+  tab = open_tab("/")
+  play_with(tab, [some(1), some(1), none, some(1)])
+  expect standings(tab)[1] == "No sign of it"
+  expect helpers.saved_progress(tab).scores.map(it => it.right_marks) == [1]
+}
+
+test "marking the blocked surface shows the habit, even if every path is ruled out" {
+  tab = open_tab("/")
+  play_with(tab, [none, none, some(10), none])
+  expect standings(tab)[1] == "Seen once"
+}
+
+test "ruling out everything neither overcomes ignoring obstacles nor sets her back" {
+  set_time_limit(120s)
+  coach = Coach { obstacles: :noticed }
+  tab = open_with(Progress { coach, rounds_played: 2, last_seating: opening().seating })
+  rounds = [
+    (false, "A habit"), (false, "A habit"), (true, "Improving"), (false, "Improving"),
+    (true, "Overcome"),
+  ]
+
+  for (is_right, expected) in rounds {
+    expect tab.has_text(css(".challenge"), "Challenge: ignoring obstacles.")
+    if is_right { play_perfectly(tab) } else { play_with(tab, [none; 4]) }
+    expect standings(tab)[1] == expected
+    expect tab.texts(css(".remark b")).has("Ignoring obstacles.") == is_right
+    tab.click("Next round")
+  }
+
   expect tab.count(css(".challenge")) == 0
 }
 

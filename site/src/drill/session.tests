@@ -1,7 +1,7 @@
 import json
 import random
-import test_tabs { BrowserTab, css, open_blank_tab, open_tab }
-import ../helpers { mark_opening, rank }
+import test_tabs { BrowserTab, css, open_tab }
+import ../helpers { mark_opening, open_with, rank }
 import ../rules/progress { Score }
 import ../rules/round { opening }
 
@@ -35,7 +35,7 @@ fn expect_work_is_kept(tab: BrowserTab) {
 test "whatever marks she has made are still there after a reload" {
   set_time_limit(120s)
   seed = each(0..12)
-  tab = open_with(Progress { rounds_played: seed, last_seating: opening().seating, seed }, "tab")
+  tab = open_with(Progress { rounds_played: seed, last_seating: opening().seating, seed })
   var rng = random.new(seed)
   for _ in 0..6 {
     letter = Letter.all[rng.below(4)]
@@ -98,15 +98,8 @@ fn scores(count: Size) -> List<Score> {
   List.filled(count, Score { right_marks: 2, is_ranked_right: true, echo_sources: [] })
 }
 
-fn open_with(saved: Progress, browser: Str) -> BrowserTab {
-  tab = open_blank_tab(browser: browser)
-  tab.store(:local, "progress", json.encode(saved))
-  tab.visit("/")
-  tab
-}
-
 test "at any step, a tab that has missed a save leaves it alone, and catches up" {
-  tab = open_with(Progress { scores: scores(7), rounds_played: 7 }, "asleep")
+  tab = open_with(Progress { scores: scores(7), rounds_played: 7 }, browser: "asleep")
   mark_opening(tab)
   for _ in 0..each(0..4) { tab.click(css(".panel .primary")) }
 
@@ -119,5 +112,5 @@ test "at any step, a tab that has missed a save leaves it alone, and catches up"
   tab.store(:local, "progress", json.encode(newer), is_heard: false)
   tab.click(css(".panel .primary"))
   expect tab.stored(:local, "progress") == json.encode(newer)
-  expect tab.screen() == open_with(newer, "awake").screen()
+  expect tab.screen() == open_with(newer, browser: "awake").screen()
 }
