@@ -103,6 +103,12 @@ pub proof fn never_credits_the_midpoint(attempt: Attempt) {
   claim sign_of(attempt, :midpoint) != some(:avoided)
 }
 
+// Someone who rules out a path that exists is never said to have avoided ignoring obstacles.
+pub proof fn never_credits_ruling_out_a_path(attempt: Attempt, letter: Letter) {
+  require attempt.verdict(letter) == some(:overlooked)
+  claim sign_of(attempt, :obstacles) != some(:avoided)
+}
+
 // In a round that's set against a habit, someone who follows that habit gets something wrong.
 pub proof fn midpoint_fails(round: Round) {
   require is_trap(round, :midpoint)
