@@ -15,9 +15,6 @@ Chromium.
   wrong orders happen to fit one half. In a simulation, about two in three trainees who rank at
   random are told within a set that they have the habit. The alternative is to ask for the same half
   each time, and to let any other wrong order break the run, which could notice it later.
-- **Should ruling out everything count as avoiding obstacles?** Today, two rounds of "No path" on all
-  four surfaces overcome that habit. The alternative is to give credit only if she also marks the
-  surfaces that have a path.
 - **Should a double tap zoom while she's marking?** Two quick taps that are close together move the
   mark, and also zoom in, since that's extra/zoomable's gesture. The alternative is a zoom of the
   page's own, without it.
@@ -68,7 +65,9 @@ The brief leaves these open, so they were decided here.
 - A round avoids that habit when no mark at a midpoint is wrong, and a mark is right on a surface
   whose midpoints are both more than 1.2 m from the bounce. Any other round says nothing about it.
 - A round shows ignoring obstacles when a blocked surface is marked. It avoids that habit when it
-  has a blocked surface, and each such surface is ruled out.
+  has a blocked surface, each such surface is ruled out, and each surface that has a path is marked,
+  rightly or not. Her answer for a surface whose bounce would be past its end doesn't matter. Any
+  other round says nothing about it, such as one with a blocked surface left blank.
 - "Half the journey" is either the way out or the way back. A round shows that habit when the order
   is wrong, but would be accepted if one half were timed alone. It avoids the habit when the order
   is right, and each half alone would put some two arrivals more than 5 ms the wrong way round.
@@ -130,7 +129,8 @@ the values that the page is handed. None says what's drawn or written.
 - Someone who gets a round entirely right is never said to have shown a habit in it. Nor is she said
   to pick the midpoint if her marks, in total, are as near to the true bounces as to the midpoints.
 - She's never said to have avoided the midpoint if she marks within 20 cm of one on each surface
-  that has a path, or to have avoided half the journey if her order fits one half.
+  that has a path, to have avoided ignoring obstacles if she rules out a path that exists, or to
+  have avoided half the journey if her order fits one half.
 - Recording a round moves each habit on by what that round says about it, and by nothing else.
 - Challenges start when a habit shows twice running and stop when it's avoided twice running, and a
   recorded round starts or stops them in no other way. While any habit is being challenged, the next

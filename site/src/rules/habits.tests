@@ -113,3 +113,15 @@ test "a round is only a trap for the habits that it defeats" {
 test "leaving a blocked surface blank doesn't count as having seen the obstacle" {
   expect sign_of(Attempt(round.opening()), :obstacles) is none
 }
+
+test "each path needs a mark for her to have seen the obstacle, but a bounce past the end doesn't" {
+  names = ["Floor", "Rear half-dome, low", "Dome facet 5", "Dome facet 4"]
+  mixed = Round(round.opening().seating, names.map(name => hall.surface_named(name)))
+  expect mixed.question(:b).is_blocked() and mixed.question(:d).outcome is :beyond_end(_)
+
+  var attempt = marked(mixed, rightly)
+  attempt.give(:d, each(none, some(Answer.no_path), some(Answer.spot(5))))
+  expect sign_of(attempt, :obstacles) == some(:avoided)
+  attempt.give(each(Letter.a, :c), each(none, some(Answer.no_path)))
+  expect sign_of(attempt, :obstacles) is none
+}
