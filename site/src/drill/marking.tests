@@ -1,4 +1,4 @@
-import test_tabs { css, open_tab, wait }
+import test_tabs { BrowserTab, css, open_blank_tab, open_tab, wait }
 import ../helpers { tap }
 import ../picture/plane { Face }
 import ../rules/hall
@@ -69,4 +69,62 @@ test "a mark gets a line that's square to its surface, and points into the hall"
   tab = open_tab("/")
   tab.type("Mark on D", "62")
   expect tab.attribute(css(".normal"), "points") == some("100,0 100,-400")
+}
+
+type Tool = mouse | finger
+
+fn open_for(tool: Tool, width: Int, height: Int) -> BrowserTab {
+  tab = open_blank_tab()
+  if tool == :finger { tab.add_touch_screen() }
+  tab.resize(width, height)
+  tab.visit("/")
+  tab
+}
+
+// Presses at the first of these places in the hall, moves through the others, and lets go.
+fn stroke(tab: BrowserTab, tool: Tool, places: [(Int, Int)]) {
+  for at, (x, y) in places {
+    if tool == :mouse {
+      helpers.point_to(tab, x, y)
+      if at == 0 { tab.pointer_down() }
+    } else if at == 0 {
+      tab.finger_down(css(".stage"), F64(x), F64(-y))
+    } else {
+      tab.finger_move(css(".stage"), F64(x), F64(-y))
+    }
+  }
+
+  if tool == :mouse { tab.pointer_up() } else { tab.finger_up() }
+}
+
+fn zoom_in_on_the_floor(tab: BrowserTab, tool: Tool) {
+  tab.click("Zoom in")
+  wait(1s)
+  stroke(tab, tool, [(180, 100), (180, 180)])
+  wait(2s)
+}
+
+test "correcting a mark at once doesn't move the picture" {
+  set_time_limit(120s)
+  tool = each(Tool.mouse, :finger)
+  tab = open_for(tool, each(390, 1280), 800)
+  if each(false, true) { zoom_in_on_the_floor(tab, tool) }
+  before = tab.bounding_box(css(".stage"))
+  stroke(tab, tool, [(183, 0)])
+  stroke(tab, tool, [(188, 0)])
+  expect tab.texts(css(".tone-d small")) == ["15.0 m from its left end"]
+  wait(1s)
+  expect tab.bounding_box(css(".stage")) == before
+}
+
+test "a double tap in mid-air marks nothing, and doesn't move the picture" {
+  tool = each(Tool.mouse, :finger)
+  tab = open_for(tool, each(390, 1280), 800)
+  before = tab.bounding_box(css(".stage"))
+  for _ in 0..2 { stroke(tab, tool, [(180, 100)]) }
+
+  wait(1s)
+  expect tab.count(css(".mark")) == 0
+  expect tab.has_text(css(".hint"), "That wasn't near a lettered surface.")
+  expect tab.bounding_box(css(".stage")) == before
 }
