@@ -1,4 +1,5 @@
-import test_tabs { BrowserTab, css, open_blank_tab, open_tab, wait }
+import random
+import test_tabs { BrowserTab, css, open_blank_tab, open_tab, role, wait }
 import ../helpers { tap }
 import ../picture/plane { Face }
 import ../rules/hall
@@ -127,4 +128,45 @@ test "a double tap in mid-air marks nothing, and doesn't move the picture" {
   expect tab.count(css(".mark")) == 0
   expect tab.has_text(css(".hint"), "That wasn't near a lettered surface.")
   expect tab.bounding_box(css(".stage")) == before
+}
+
+test "in a short window, a mark that clears the hint about a miss doesn't move the picture" {
+  tab = open_for(:mouse, 1280, 740)
+  tap(tab, 180, 100)
+  tab.scroll_by(css(".hint"), 0.0, 1000.0)
+  wait(1s)
+  before = tab.bounding_box(css(".stage"))
+  tap(tab, 188, 0)
+  wait(1s)
+  expect tab.count(css(".mark")) == 1 and tab.bounding_box(css(".stage")) == before
+}
+
+test "no run of taps moves the picture while she's marking, however it's zoomed or scrolled" {
+  set_time_limit(180s)
+  (tool, window) = (each(Tool.mouse, :finger), each((360, 700), (1280, 740)))
+  tab = open_for(tool, window.0, window.1)
+  var rng = random.new(window.0 + Int(tool))
+  for _ in 0..3 {
+    for _ in 0..4 {
+      // On a phone, the test's own pointer would scroll the page back to the picture.
+      is_scrolled = window.0 > 600 and rng.below(3) > 0
+      tab.scroll_by(css(".stage"), 0.0, if is_scrolled { 1000.0 } else { -1000.0 })
+      wait(1s)
+      before = tab.bounding_box(css(".stage"))
+
+      // These are in view at any zoom. One is on the floor, and the other is in mid-air.
+      (x, y) = (170 + rng.below(20), [0, 40][rng.below(2)])
+      for _ in 0..=rng.below(4) {
+        stroke(tab, tool, [(x + rng.below(3), y + rng.below(3))])
+        expect tab.bounding_box(css(".stage")) == before
+        wait([0ms, 0ms, 100ms, 400ms][rng.below(4)])
+      }
+
+      wait(1s)
+      expect tab.bounding_box(css(".stage")) == before
+    }
+
+    tab.press_in(role(:group, "The hall"), "+")
+    for _ in 0..8 { tab.press("down") }
+  }
 }
