@@ -15,16 +15,14 @@ Chromium.
   wrong orders happen to fit one half. In a simulation, about two in three trainees who rank at
   random are told within a set that they have the habit. The alternative is to ask for the same half
   each time, and to let any other wrong order break the run, which could notice it later.
-- **Should a double tap zoom while she's marking?** Two quick taps that are close together move the
-  mark, and also zoom in, since that's extra/zoomable's gesture. The alternative is a zoom of the
-  page's own, without it.
 
 ## How to use it
 
 A set has eight rounds, and each round has three steps.
 
 1. **Mark.** Tap where the voice bounces off each of four lettered surfaces, or choose "No path".
-   Each surface also has a slider, and the picture zooms.
+   Each surface also has a slider. The picture zooms by its buttons, the keys or a pinch. In this
+   step a tap never zooms or shifts it, though in the others a double tap does.
 2. **Rank.** The true paths appear. Put them in the order that they reach the listener.
 3. **See why.** Choose a surface to see the speaker mirrored in it. You can watch the sound travel in
    slow motion, or listen to a knock with those reflections.
@@ -167,7 +165,8 @@ through `session.save`. Those two claims rely on Stet's experimental model of a 
   mirrors the speaker and works in floats.
 - That the cross is drawn where the sound stops. That's checked in floats for every blocked path
   between every pair of places.
-- That a tap or a slider gives the spot that she meant.
+- That a tap or a slider gives the spot that she meant, and that no run of taps or clicks moves the
+  picture while she's marking. That relies on extra/zoomable zooming just as a second tap lifts.
 - That a round can always be found for any one or two habits, and that the opening round is fair and
   has its echo.
 - That a fair question isn't borderline. For every pair of places, its path clears every corner by

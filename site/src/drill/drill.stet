@@ -1,5 +1,4 @@
 // The drill: the hall on one side, and the step that she's on beside it.
-import extra/zoomable { Zoomable }
 import ../picture/frame
 import ../picture/mirror { image_of }
 import ../picture/people { People }
@@ -14,6 +13,7 @@ import ./ordering { OrderingPanel }
 import ./session
 import ./summary { EchoMap, SummaryPanel }
 import ./verdicts { TruePaths }
+import ./viewer { Viewer }
 
 pub view Drill() {
   <div class="workbench">
@@ -57,18 +57,10 @@ view Whereabouts() {
 }
 
 view Picture() {
-  var zoom = zoomable.Zoom.new()
   live round = session.attempt.round
   live images = session.mirrored.map(letter => image_of(@round.question(letter)))
 
-  // Whatever she had zoomed in on, there's now something else to see.
-  task show_all {
-    restart on session.step, session.selected
-
-    @zoom = zoomable.Zoom.new()
-  }
-
-  <Zoomable label="The hall" most={4.0} zoom={edit @zoom}>
+  <Viewer>
     <Stage
       frame={frame.around(@images)}
       label="A section through the hall. {@round.seating.text()}"
@@ -80,7 +72,7 @@ view Picture() {
       <People people={@round.seating}/>
       if session.step == :explaining { <Pulses/> }
     </Stage>
-  </Zoomable>
+  </Viewer>
 }
 
 view Caption() {

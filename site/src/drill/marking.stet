@@ -36,7 +36,7 @@ pub view MarkingPanel() {
   <ul class="cards">
     for letter in Letter.all { <SurfaceCard letter={letter}/> }
   </ul>
-  <p class="hint" role="status">
+  <p class="hint marking-hint" role="status">
     if session.has_missed {
       "That wasn't near a lettered surface. Tap on one of the coloured lines."
     } else if @unanswered.is_empty() {

@@ -150,7 +150,7 @@ test "no run of taps moves the picture while she's marking, however it's zoomed 
     for _ in 0..4 {
       // On a phone, the test's own pointer would scroll the page back to the picture.
       is_scrolled = window.0 > 600 and rng.below(3) > 0
-      tab.scroll_by(css(".stage"), 0.0, if is_scrolled { 1000.0 } else { -1000.0 })
+      tab.scroll_by(css(".hint"), 0.0, if is_scrolled { 1000.0 } else { -1000.0 })
       wait(1s)
       before = tab.bounding_box(css(".stage"))
 
@@ -169,4 +169,43 @@ test "no run of taps moves the picture while she's marking, however it's zoomed 
     tab.press_in(role(:group, "The hall"), "+")
     for _ in 0..8 { tab.press("down") }
   }
+}
+
+fn stage_width(tab: BrowserTab) -> F64 {
+  wait(1s)
+  tab.bounding_box(css(".stage")).width.round()
+}
+
+test "between her taps, the buttons, the keys, a pinch and a drag still move the picture" {
+  set_time_limit(120s)
+  tab = open_for(:finger, 390, 800)
+  stroke(tab, :finger, [(180, 100)])
+  tab.tap("Zoom in")
+  expect stage_width(tab) == 780.0
+
+  stroke(tab, :finger, [(180, 100)])
+  before = tab.bounding_box(css(".stage"))
+  stroke(tab, :finger, [(180, 100), (180, 120)])
+  wait(1s)
+  expect tab.bounding_box(css(".stage")).y < before.y - 30.0
+
+  tab.press_in(role(:group, "The hall"), "0")
+  expect stage_width(tab) == 390.0
+
+  tab.finger_down(css(".stage"), 140.0, -100.0)
+  tab.finger_down(css(".stage"), 220.0, -100.0, finger: 2)
+  tab.finger_move(css(".stage"), 300.0, -100.0, finger: 2)
+  tab.finger_up(finger: 2)
+  tab.finger_up()
+  expect stage_width(tab) == 780.0 and tab.count(css(".mark")) == 0
+}
+
+test "once her marks are checked, a double tap zooms" {
+  tool = each(Tool.mouse, :finger)
+  tab = open_for(tool, 390, 800)
+  helpers.mark_opening(tab)
+  tab.click("Check my marks")
+  for _ in 0..2 { stroke(tab, tool, [(180, 100)]) }
+
+  expect stage_width(tab) == 780.0
 }
