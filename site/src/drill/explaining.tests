@@ -100,3 +100,45 @@ test "on a phone, every mirrored speaker's label is in the picture, alone or wit
     expect_labels_in_picture(tab)
   }
 }
+
+// Goes to "See why" in a round that follows the opening one's places.
+fn explain_round(tab: BrowserTab, rounds_played: Size, seed: Int) {
+  tab.set_reduced_motion(true)
+  saved = Progress { rounds_played, last_seating: opening().seating, seed }
+  tab.store(:local, "progress", json.encode(saved))
+  for letter in Letter.all { tab.click("No path for {letter.label}") }
+
+  tab.click("Check my marks")
+  tab.click("Check my order")
+}
+
+// Each mirrored speaker and its label are wholly in the picture, with no button over them.
+fn expect_mirrors_in_view(tab: BrowserTab) {
+  wait(1s)
+  stage = tab.bounding_box(css(".stage"))
+  buttons = ["Zoom in", "Zoom out", "Show all"].map(label => tab.bounding_box(label))
+  parts = tab.bounding_boxes(css(".image circle, .image text, .copy"))
+  expect parts.size is 3 | 12
+  for part in parts {
+    expect stage.x <= part.x and part.x + part.width <= stage.x + stage.width
+    expect stage.y <= part.y and part.y + part.height <= stage.y + stage.height
+    expect not buttons.any(button => button.overlaps(part))
+  }
+}
+
+test "on a phone, the zoom buttons don't hide the speaker who's mirrored in dome facet 5" {
+  set_time_limit(120s)
+  (seed, listener) = each((5, "translate(275,-11)"), (3, "translate(60,-11)"))
+  tab = open_tab("/")
+  tab.resize(360, 700)
+  explain_round(tab, seed, seed)
+  expect tab.attribute(css(".speaker"), "transform") == some("translate(165,-46)")
+  expect tab.attribute(css(".listener"), "transform") == some(listener)
+
+  row = css("button.surface-card", showing: "Dome facet 5")
+  if tab.attribute(row, "aria-pressed") != some("true") { tab.click(row) }
+  expect_mirrors_in_view(tab)
+  tab.click(row)
+  expect tab.count(css(".image")) == 4
+  expect_mirrors_in_view(tab)
+}
