@@ -66,45 +66,10 @@ test "choosing a row again shows all four mirrored speakers, and the next round 
   expect tab.attribute(css(".stage"), "viewBox") == some("-30,-274 420,300")
 }
 
-fn expect_labels_in_picture(tab: BrowserTab) {
-  wait(1s)
-  stage = tab.bounding_box(css(".stage"))
-  for label in tab.bounding_boxes(css(".image text")) {
-    expect stage.x <= label.x and label.x + label.width <= stage.x + stage.width
-    expect stage.y <= label.y and label.y + label.height <= stage.y + stage.height
-  }
-}
-
-test "on a phone, the speaker who's mirrored in the floor has a label that can be read" {
-  tab = open_tab("/")
-  tab.resize(360, 700)
-  finish_opening(tab)
-  tab.click(css("button.tone-b"))
-  expect_labels_in_picture(tab)
-}
-
-test "on a phone, every mirrored speaker's label is in the picture, alone or with the others" {
-  set_time_limit(120s)
-  seed = each(0..8)
-  tab = open_tab("/")
-  tab.resize(360, 700)
+// Goes to "See why" in a round that follows the opening one's places. The picture doesn't glide.
+fn explain_round(tab: BrowserTab, seed: Size) {
   tab.set_reduced_motion(true)
   saved = Progress { rounds_played: seed, last_seating: opening().seating, seed }
-  tab.store(:local, "progress", json.encode(saved))
-  for letter in Letter.all { tab.click("No path for {letter.label}") }
-
-  tab.click("Check my marks")
-  tab.click("Check my order")
-  for letter in [Letter.a, :b, :c, :d, :d] {
-    tab.click(css("button.tone-{letter.name}"))
-    expect_labels_in_picture(tab)
-  }
-}
-
-// Goes to "See why" in a round that follows the opening one's places.
-fn explain_round(tab: BrowserTab, rounds_played: Size, seed: Int) {
-  tab.set_reduced_motion(true)
-  saved = Progress { rounds_played, last_seating: opening().seating, seed }
   tab.store(:local, "progress", json.encode(saved))
   for letter in Letter.all { tab.click("No path for {letter.label}") }
 
@@ -114,7 +79,6 @@ fn explain_round(tab: BrowserTab, rounds_played: Size, seed: Int) {
 
 // Each mirrored speaker and its label are wholly in the picture, with no button over them.
 fn expect_mirrors_in_view(tab: BrowserTab) {
-  wait(1s)
   stage = tab.bounding_box(css(".stage"))
   buttons = ["Zoom in", "Zoom out", "Show all"].map(label => tab.bounding_box(label))
   parts = tab.bounding_boxes(css(".image circle, .image text, .copy"))
@@ -126,12 +90,21 @@ fn expect_mirrors_in_view(tab: BrowserTab) {
   }
 }
 
+test "on a phone, the speaker who's mirrored in the floor has a label that can be read" {
+  tab = open_tab("/")
+  tab.resize(360, 700)
+  finish_opening(tab)
+  tab.click(css("button.tone-b"))
+  wait(1s)
+  expect_mirrors_in_view(tab)
+}
+
 test "on a phone, the zoom buttons don't hide the speaker who's mirrored in dome facet 5" {
   set_time_limit(120s)
   (seed, listener) = each((5, "translate(275,-11)"), (3, "translate(60,-11)"))
   tab = open_tab("/")
   tab.resize(360, 700)
-  explain_round(tab, seed, seed)
+  explain_round(tab, seed)
   expect tab.attribute(css(".speaker"), "transform") == some("translate(165,-46)")
   expect tab.attribute(css(".listener"), "transform") == some(listener)
 
@@ -141,4 +114,23 @@ test "on a phone, the zoom buttons don't hide the speaker who's mirrored in dome
   tab.click(row)
   expect tab.count(css(".image")) == 4
   expect_mirrors_in_view(tab)
+}
+
+// The picture is at its narrowest for each layout, or has just changed the size of its labels.
+const windows: List<(Int, Int)> = [
+  (360, 700), (360, 560), (600, 700), (601, 700), (901, 700), (1280, 800),
+]
+
+test "at any width, every mirrored speaker and label is in view, alone or with the others" {
+  set_time_limit(180s)
+  seed = each(0..8)
+  tab = open_tab("/")
+  explain_round(tab, seed)
+  for letter in [Letter.a, :b, :c, :d, :d] {
+    tab.click(css("button.tone-{letter.name}"))
+    for (width, height) in windows {
+      tab.resize(width, height)
+      expect_mirrors_in_view(tab)
+    }
+  }
 }
