@@ -25,7 +25,8 @@ A set has eight rounds, and each round has three steps.
    step a tap never zooms or shifts it, though in the others a double tap does.
 2. **Rank.** The true paths appear. Put them in the order that they reach the listener.
 3. **See why.** Choose a surface to see the speaker mirrored in it. You can watch the sound travel in
-   slow motion, or listen to a knock with those reflections.
+   slow motion, or listen to a knock with those reflections. The zoom buttons move to a bar above
+   the picture, so that they hide no mirrored speaker.
 
 The drill watches for three habits: picking the midpoint, ignoring obstacles, and counting half the
 journey. When it notices one, it moves the speaker and the listener to places where that habit
@@ -181,6 +182,8 @@ through `session.save`. Those two claims rely on Stet's experimental model of a 
 - All that the page draws, says and saves, including the set's totals. Page tests read back the
   paths, mirrors, lengths, delays, verdicts and totals, against figures that were worked out
   separately. That the lengths add up is checked for every pair of places.
+- That the mirrored speakers and their labels are in the picture and clear of the zoom buttons, in
+  eight rounds and six windows, from 360 px wide.
 - The timing and volume of the knock's reflections, and that a blocked direct sound isn't played.
   Nobody has yet listened to it.
 

@@ -5,6 +5,7 @@
 :root {
   --font-heading: "Iowan Old Style", "Palatino Linotype", Palatino, Georgia, serif;
   --radius: 10px;
+  --bar-height: calc(2rem + 16px);
   --night: #08101d;
   --panel: #101b2d;
   --raised: #18263c;
@@ -31,6 +32,8 @@ body { background: var(--night) }
 .drawing { position: relative; overflow: hidden; margin: 0 }
 /* In their own corner, the zoom buttons would cover the floor and whoever sits at the back. */
 .drawing div:has(> button[aria-label="Zoom in"]) { inset: 8px 8px auto auto }
+/* A mirrored speaker can be anywhere in the picture, so the buttons then get a bar above it. */
+.drawing .has-bar { padding-top: var(--bar-height) }
 
 .drawing figcaption { min-height: 4.4em; padding: 10px 16px; color: #c3cddd; font-size: 0.92rem; line-height: 1.45 }
 
@@ -98,6 +101,7 @@ body { background: var(--night) }
 /* On a phone, the picture stays at the top while the panel scrolls under it. */
 @media (max-width: 600px) and (min-height: 600px) {
   html { scroll-padding-top: 76vw }
+  html:has(.has-bar) { scroll-padding-top: calc(76vw + var(--bar-height)) }
   .workbench { display: flex; flex-direction: column; align-items: stretch; gap: 8px }
   .drawing { display: contents }
   .drawing > :first-child { position: sticky; top: 0; z-index: 2; margin: 0 -10px; background: var(--night) }

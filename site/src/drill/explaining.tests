@@ -134,3 +134,16 @@ test "at any width, every mirrored speaker and label is in view, alone or with t
     }
   }
 }
+
+test "the buttons are off the picture while there are mirrors, and it's as wide as ever" {
+  set_time_limit(120s)
+  (width, height) = windows[each(0..windows.size)]
+  tab = open_tab("/")
+  tab.resize(width, height)
+  marking = tab.bounding_box(css(".stage"))
+  expect width != 360 or marking.width == if height < 600 { 338.0 } else { 360.0 }
+  finish_opening(tab)
+  stage = tab.bounding_box(css(".stage"))
+  expect stage.width == marking.width and tab.count(css(".image")) == 1
+  expect not tab.bounding_boxes(css(".drawing button")).any(button => button.overlaps(stage))
+}

@@ -17,6 +17,7 @@ pub view Viewer(children: view()) {
   }
 
   <Zoomable
+    class.has-bar={not session.mirrored.is_empty()}
     label="The hall"
     most={4.0}
     zoom={edit @zoom}
