@@ -79,9 +79,11 @@ The brief leaves these open, so they were decided here.
 - Each habit is put to the test at least once in four rounds, even while another is being
   challenged. A round is set against two habits at most, so that test is missed if the midpoint is
   at "Seen once" and the round is aimed at the third habit.
-- Rounds avoid borderline questions, such as a path that only just clears an obstacle. Each has at
-  least three reflections, of which one or more is an echo, and not every order is right. The two
-  people are 6 m or more apart, with nothing between them.
+- No round asks about a path that's only just clear, or only just blocked. A clear one misses every
+  corner by more than 18 cm. In a blocked one, one half at least would have to shift sideways by
+  more than 18 cm to get past an obstacle. It may graze something else before it meets that one.
+- Each round has at least three reflections, of which one or more is an echo, and not every order is
+  right. The two people are 6 m or more apart, with nothing between them.
 - Lengths are shown to 10 cm. The way back and the extra distance are differences of rounded
   lengths, so that the figures add up.
 - The hall is two-dimensional, and sound doesn't bend round edges or bounce twice. Whatever is drawn
@@ -170,8 +172,9 @@ through `session.save`. Those two claims rely on Stet's experimental model of a 
   picture while she's marking. That relies on extra/zoomable zooming just as a second tap lifts.
 - That a round can always be found for any one or two habits, and that the opening round is fair and
   has its echo.
-- That a fair question isn't borderline. For every pair of places, its path clears every corner by
-  more than 18 cm. How far a blocked path is from getting through is only tried in examples.
+- That no question is borderline. The 18 cm is measured in floats, for every fair path that's clear,
+  and for every blocked one that a round can ask about. `Question.is_fair` passes a few that are
+  blocked by less, but only at places where no round can be set.
 - How soon a habit is noticed. Imaginary trainees who each have one, and a perfect aim, are noticed
   within four rounds. So is one who always picks a midpoint, whatever else she does. With marks and
   lengths that are off by up to 50 cm, a hundred of each kind are all noticed within a set, and at

@@ -63,6 +63,12 @@ test "a path that's only just blocked isn't asked about" {
   expect close.is_blocked() and not close.is_fair()
 }
 
+test "a path that cuts a corner of the platform by 5 mm isn't asked about" {
+  close = on_floor("Front half-dome, low", 225, 165)
+  expect close.outcome is :blocked(blockage) and blockage.obstacle.structure == :platform
+  expect not close.is_fair()
+}
+
 test "a path that skims the edge of the platform on its way to the floor isn't asked about" {
   // From (165, 46), the way out is at a height of 31.8 where the platform ends, and its top is
   // at 30.
