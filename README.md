@@ -9,13 +9,6 @@ Chromium.
     stet prove          # proves the claims
     stet release        # writes the site to site/dist
 
-## Questions for the owner
-
-- **Should a guessed order count as counting half the journey?** With three or four arrivals, many
-  wrong orders happen to fit one half. In a simulation, about two in three trainees who rank at
-  random are told within a set that they have the habit. The alternative is to ask for the same half
-  each time, and to let any other wrong order break the run, which could notice it later.
-
 ## How to use it
 
 A set has eight rounds, and each round has three steps.
@@ -70,15 +63,12 @@ The brief leaves these open, so they were decided here.
 - "Half the journey" is either the way out or the way back. A round shows that habit when the order
   is wrong, but would be accepted if one half were timed alone. It avoids the habit when the order
   is right, and each half alone would put some two arrivals more than 5 ms the wrong way round.
-- Answers can't settle what someone meant. A poor aim can still be taken for picking the midpoint,
-  and a guessed order for counting half the journey.
 - A habit is noticed when it shows twice running, and overcome when it's then avoided twice running.
   Rounds that say nothing about it don't count. Several noticed habits take turns.
 - While picking the midpoint stands at "Seen once", each round makes the midpoint fail, even if it's
   aimed at another habit.
 - Each habit is put to the test at least once in four rounds, even while another is being
-  challenged. A round is set against two habits at most, so that test is missed if the midpoint is
-  at "Seen once" and the round is aimed at the third habit.
+  challenged, apart from the limit below.
 - No round asks about a path that's only just clear, or only just blocked. A clear one misses every
   corner by more than 18 cm. In a blocked one, one half at least would have to shift sideways by
   more than 18 cm to get past an obstacle. It may graze something else before it meets that one.
@@ -88,6 +78,18 @@ The brief leaves these open, so they were decided here.
   lengths, so that the figures add up.
 - The hall is two-dimensional, and sound doesn't bend round edges or bounce twice. Whatever is drawn
   faintly, such as columns and windows, is beyond the cut and doesn't affect it.
+
+## Its limits
+
+- Answers can't settle what someone meant. An unsteady hand can be taken for picking the midpoint,
+  and a guessed order for counting half the journey. About two in three trainees who rank at random
+  are told within a set that they have that habit.
+- A round is set against two habits at most. So a habit misses its test if the midpoint is at "Seen
+  once" and the round is aimed at the third habit.
+- Standings that are already saved aren't corrected when a rule changes.
+- Tabbing away from a lifted row cancels its move.
+- A saved count of rounds that's been edited to something huge, such as 2^56, stops "Check my
+  order".
 
 ## What's proved
 
