@@ -209,3 +209,12 @@ test "once her marks are checked, a double tap zooms" {
 
   expect stage_width(tab) == 780.0
 }
+
+test "a finger that slides a little on a zoomed picture drags it, and marks nothing" {
+  tab = open_for(:finger, 390, 800)
+  zoom_in_on_the_floor(tab, :finger)
+  before = tab.bounding_box(css(".stage"))
+  stroke(tab, :finger, [(183, 0), (190, 0)])
+  wait(1s)
+  expect tab.bounding_box(css(".stage")).x > before.x and tab.count(css(".mark")) == 0
+}
