@@ -218,3 +218,19 @@ test "a finger that slides a little on a zoomed picture drags it, and marks noth
   wait(1s)
   expect tab.bounding_box(css(".stage")).x > before.x and tab.count(css(".mark")) == 0
 }
+
+test "however far a press slides, it either marks or moves a zoomed picture, and never both" {
+  set_time_limit(120s)
+  tool = each(Tool.mouse, :finger)
+  tab = open_for(tool, 390, 800)
+  zoom_in_on_the_floor(tab, tool)
+  for slide in 0..12 {
+    (before, mark) = (tab.bounding_box(css(".stage")), tab.value("Mark on D"))
+    start = 150 + 4 * slide
+    stroke(tab, tool, [(start, 0), (if slide % 2 == 0 { start + slide } else { start - slide }, 0)])
+    wait(1s)
+    has_moved = tab.bounding_box(css(".stage")) != before
+    has_marked = tab.value("Mark on D") != mark
+    expect has_moved != has_marked
+  }
+}
