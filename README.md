@@ -15,7 +15,8 @@ A set has eight rounds, and each round has three steps.
 
 1. **Mark.** Tap where the voice bounces off each of four lettered surfaces, or choose "No path".
    Each surface also has a slider. The picture zooms by its buttons, the keys or a pinch. In this
-   step a tap never zooms or shifts it, though in the others a double tap does.
+   step a tap never zooms or shifts it, though in the others a double tap does. A press that slides
+   far enough to drag a zoomed picture marks nothing.
 2. **Rank.** The true paths appear. Put them in the order that they reach the listener.
 3. **See why.** Choose a surface to see the speaker mirrored in it. You can watch the sound travel in
    slow motion, or listen to a knock with those reflections. The zoom buttons move to a bar above

@@ -57,14 +57,15 @@ view Whereabouts() {
 }
 
 view Picture() {
+  var was_dragged = false
   live round = session.attempt.round
   live images = session.mirrored.map(letter => image_of(@round.question(letter)))
 
-  <Viewer>
+  <Viewer was_dragged={edit @was_dragged}>
     <Stage
       frame={frame.around(@images)}
       label="A section through the hall. {@round.seating.text()}"
-      on.tap={session.tap(value)}
+      on.tap={if not @was_dragged { session.tap(value) }}
       on.point={session.point_at(value.place)}
     >
       <Mirrors/>

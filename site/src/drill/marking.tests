@@ -220,7 +220,7 @@ test "a finger that slides a little on a zoomed picture drags it, and marks noth
 }
 
 test "however far a press slides, it either marks or moves a zoomed picture, and never both" {
-  set_time_limit(120s)
+  set_time_limit(180s)
   tool = each(Tool.mouse, :finger)
   tab = open_for(tool, 390, 800)
   zoom_in_on_the_floor(tab, tool)

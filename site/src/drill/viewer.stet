@@ -2,8 +2,11 @@
 import extra/zoomable { Zoom, Zoomable }
 import ./session
 
-pub view Viewer(children: view()) {
+// `was_dragged` is whether her latest press moved the picture. The browser may still report a
+// short drag as a click.
+pub view Viewer(children: view(), edit was_dragged: Bool) {
   var zoom = Zoom.new()
+  var at_press = Zoom.new()
 
   // Zoomable zooms as a second tap lifts, and can't be told not to. So the zoom is held just before
   // it hears of a lift, and put back just after, before anything is drawn or marked.
@@ -21,11 +24,14 @@ pub view Viewer(children: view()) {
     label="The hall"
     most={4.0}
     zoom={edit @zoom}
-    on.pointerup={if @held.take() is some(kept) { @zoom = kept }}
+    on.pointerup={
+      if @held.take() is some(kept) { @zoom = kept }
+      @was_dragged = @zoom != @at_press
+    }
   >
-    // With the two empty handlers, this follows the pointer, and so is the first to hear it lift.
+    // With an on.pointermove, this follows the pointer, and so is the first to hear a tap lift.
     <div
-      on.pointerdown={}
+      on.pointerdown={@at_press = @zoom}
       on.pointermove={}
       on.pointerup={if session.step == :marking { @held = @zoom }}
     >
