@@ -234,3 +234,14 @@ test "however far a press slides, it either marks or moves a zoomed picture, and
     expect has_moved != has_marked
   }
 }
+
+test "quick taps don't zoom the picture while she's marking, however far each one slides" {
+  set_time_limit(180s)
+  tool = each(Tool.mouse, :finger)
+  tab = open_for(tool, 390, 800)
+  for slide in 0..12 {
+    for _ in 0..2 { stroke(tab, tool, [(183, 0), (183 + slide, 0)]) }
+
+    expect stage_width(tab) == 390.0
+  }
+}
