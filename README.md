@@ -172,7 +172,8 @@ through `session.save`. Those two claims rely on Stet's experimental model of a 
 - That the cross is drawn where the sound stops. That's checked in floats for every blocked path
   between every pair of places.
 - That a tap or a slider gives the spot that she meant, and that no run of taps or clicks moves the
-  picture while she's marking. That relies on extra/zoomable zooming just as a second tap lifts.
+  picture while she's marking. extra/zoomable has no way to turn its double tap off, so
+  drill/viewer.stet undoes that zoom before it's drawn.
 - That a round can always be found for any one or two habits, and that the opening round is fair and
   has its echo.
 - That no question is borderline. The 18 cm is measured in floats, for every fair path that's clear,

@@ -200,6 +200,15 @@ test "between her taps, the buttons, the keys, a pinch and a drag still move the
   expect stage_width(tab) == 780.0 and tab.count(css(".mark")) == 0
 }
 
+test "a key that zooms while the mouse's button is down isn't undone when it lifts" {
+  tab = open_for(:mouse, 390, 800)
+  helpers.point_to(tab, 180, 100)
+  tab.pointer_down()
+  tab.press("+")
+  tab.pointer_up()
+  expect stage_width(tab) == 780.0
+}
+
 test "once her marks are checked, a double tap zooms" {
   tool = each(Tool.mouse, :finger)
   tab = open_for(tool, 390, 800)
