@@ -20,11 +20,13 @@ A set has eight rounds, and each round has three steps.
 2. **Rank.** The true paths appear. Put them in the order that they reach the listener.
 3. **See why.** Choose a surface to see the speaker mirrored in it. You can watch the sound travel in
    slow motion, or listen to a knock with those reflections. The zoom buttons move to a bar above
-   the picture, so that they hide no mirrored speaker.
+   the picture, so that they hide no mirrored speaker. Where the rows are below the picture, as on a
+   phone, the explanation is repeated under them, and choosing a row brings it into view.
 
 The drill watches for three habits: picking the midpoint, ignoring obstacles, and counting half the
 journey. When it notices one, it moves the speaker and the listener to places where that habit
 fails. In **Explore the hall**, you can drag either person and see every reflection between them.
+In **Treat the hall**, you can line surfaces within a budget, and see who still hears an echo.
 
 Progress is kept in the browser, along with the marks and the order of an unfinished round. A reload
 at "See why" goes on to the next round.
@@ -80,8 +82,42 @@ The brief leaves these open, so they were decided here.
 - The hall is two-dimensional, and sound doesn't bend round edges or bounce twice. Whatever is drawn
   faintly, such as columns and windows, is beyond the cut and doesn't affect it.
 
+## Treating the hall
+
+This tab shares its speaker and listener with "Explore the hall", and draws the listener's paths.
+
+- Each of the 90 places other than the speaker's is marked, by shape and colour, and counted.
+  - **Echo:** some reflection arrives 50 ms late or more.
+  - **Cut off:** the direct sound is blocked, and no reflection arrives.
+  - **Clear:** any other.
+- The table lists each surface that sends some place an echo in the bare hall, and each lined one. A
+  row gives its length, how many places get its echo, and how many get it early. Both are counted in
+  the bare hall, so lining never changes them. Most echoes come first, with ties by name.
+- Choosing a row picks out the surface, and the places that get its echo in the bare hall. That
+  choice is separate from the mirror that's chosen in "Explore the hall".
+- A surface is lined or stripped whole. A lined one reflects nothing, but is still solid. Lining
+  stays when people move.
+- "Explore the hall" says how many surfaces are lined, and leaves their reflections out of its
+  picture, table, heading, slow motion and sound. A chosen surface that's lined shows no mirror. The
+  drill always uses the bare hall.
+- A surface costs its length, to the nearest 10 cm. The budget is in whole metres, from 0 to 50, and
+  starts at 12. Using exactly all of it is allowed. Lining that would exceed it is refused, and she's
+  told by how much. The budget's slider stops at the fewest whole metres that cover what's in use.
+- The best plan is the lining, within the budget, that leaves the most places clear for this speaker,
+  whatever is lined now. Among equals it costs least, and any further tie always falls the same way.
+  It's hidden until she asks for it, and hides again when the speaker or the budget changes, in any
+  tab or window. "Use this plan" replaces her lining with it.
+- The lining, the budget and the speaker's place are kept in the browser. Open windows follow each
+  other, and each change saves the whole plan as its window shows it, so the latest one wins.
+- A saved plan that's damaged or over its budget gives a bare hall and 12 m, with the speaker on the
+  minbar. One that names a surface or a place that the hall doesn't have counts as damaged.
+- The plan and the drill's progress never affect each other, even through "Forget my progress".
+
 ## Its limits
 
+- Real lining doesn't absorb everything, so a lined surface would still send back a fainter sound.
+- "Cut off" ignores sound that bends round an edge or bounces twice, so a real listener there would
+  still hear something.
 - Answers can't settle what someone meant. An unsteady hand can be taken for picking the midpoint,
   and a guessed order for counting half the journey. About two in three trainees who rank at random
   are told within a set that they have that habit.
