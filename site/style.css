@@ -12,6 +12,7 @@
   --rule: #27374f;
   --ivory: #fff6e0;
   --echo: #ff6b5a;
+  --lining: #cdb0ff;
   --right: #8fe0b0;
   --wrong: #ff9c8a;
 }

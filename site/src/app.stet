@@ -3,12 +3,13 @@ import widgets/tabs
 import ./drill/drill { Drill }
 import ./drill/session
 import ./explore/explore { Explore }
+import ./treat/treatment
 
 // Her progress can't be got back, so it's only forgotten once she has said yes.
 claim before session.forget() { dialog.confirm returned true }
 
-// Every other change to it is checked against the latest save.
-claim never uses Storage.set except [session.save, session.forget]
+// Every other change to it is checked against the latest save. Only the plan is saved besides.
+claim never uses Storage.set except [session.save, session.forget, treatment.save]
 
 table Mode | label: Str {
   drill    | "Drill"

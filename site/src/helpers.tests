@@ -4,12 +4,30 @@ import test_tabs { BrowserTab, css, open_blank_tab }
 import ./drill/marking { as_seen }
 import ./rules/progress { Progress }
 import ./rules/round { Letter, Round }
+import ./rules/seating { Place }
+import ./rules/treatment/helpers { lining_of }
+import ./rules/treatment/plan { Plan }
 
 pub fn open_with(saved: Progress, browser: Str = "tab") -> BrowserTab {
   tab = open_blank_tab(browser: browser)
   tab.store(:local, "progress", json.encode(saved))
   tab.visit("/")
   tab
+}
+
+// Opens the page with these surfaces lined, out of a budget of 50 m.
+pub fn open_lined(names: [Text]) -> BrowserTab {
+  var saved = Plan()
+  saved.set_budget(50)
+  saved.replace_lining(lining_of(names)) catch _ { panic("that's over any budget") }
+  tab = open_blank_tab()
+  tab.store(:local, "plan", json.encode(saved))
+  tab.visit("/")
+  tab
+}
+
+pub fn put(tab: BrowserTab, person: Str, place: Place) {
+  tab.type(person, "{seating.places.find(place) else panic("nobody can be there")}")
 }
 
 // Moves the pointer to a place in the hall, given in decimetres from the foot of the qibla wall.

@@ -2,6 +2,7 @@
 import ../explanation
 import ../picture/marks { Highlight, Pin }
 import ../picture/mirror { MirroredHall, MirroredSpeaker }
+import ../picture/padding { Padding }
 import ../picture/people { People }
 import ../picture/rays { Ray }
 import ../picture/stage { Stage }
@@ -9,11 +10,13 @@ import ../playback/pulse { Controls, Pulse }
 import ../rules/reflection
 import ../rules/seating
 import ../rules/timing { Journey }
+import ../treat/treatment
 import ./listing { Listing }
 import ./survey { Person }
 
 pub view Explore() {
   live echoes = survey.paths.count(path => Journey(path).is_echo())
+  live lined = treatment.lined.surfaces().size
 
   <div class="workbench">
     <figure class="drawing">
@@ -27,6 +30,11 @@ pub view Explore() {
       if not reflection.is_in_sight(survey.people.mouth(), survey.people.ear()) {
         <p class="hint">
           "The direct sound is blocked here. Delays are still measured against the straight distance."
+        </p>
+      }
+      if @lined > 0 {
+        <p class="hint lined-count">
+          "{@lined.with_noun("surface is", "surfaces are")} lined. A lined surface reflects nothing."
         </p>
       }
       <Listing/>
@@ -43,6 +51,7 @@ view Picture() {
     label="A section through the hall. {survey.people.text()}"
     on.point={survey.drag_to(value.id, value.place)}
   >
+    <Padding lined={treatment.lined}/>
     if survey.mirror is some(question) {
       <g class="tone-mirror">
         <MirroredHall question={question}/>
@@ -54,7 +63,7 @@ view Picture() {
       is_chosen = survey.chosen == path.surface.name
       <g
         class={if Journey(path).is_echo() { "tone-echo" } else { "tone-early" }}
-        class.aside={survey.chosen is not none and not is_chosen}
+        class.aside={survey.chosen is not none and not is_chosen and not survey.is_chosen_lined}
       >
         <Highlight edge={path.surface.edge}/>
         <Ray path={path}/>
@@ -82,8 +91,14 @@ view Grip(person: Person) {
 view Caption() {
   if survey.question is some(question) {
     <b>"{question.surface.name}. "</b>
-    "{explanation.of_mirror(question)} "
-    <button class="link" on.click={survey.choose(none)}>"Hide the mirror"</button>
+    if survey.is_chosen_lined {
+      "This surface is lined, so it reflects nothing and has no mirror. "
+    } else {
+      "{explanation.of_mirror(question)} "
+    }
+    <button class="link" on.click={survey.choose(none)}>
+      if survey.is_chosen_lined { "Dismiss" } else { "Hide the mirror" }
+    </button>
   } else {
     "Drag the speaker or the listener. Red paths arrive {timing.echo_ms} ms late or more, and "
     "are heard as echoes. Blue ones come soon enough to strengthen the voice. Choose a surface "

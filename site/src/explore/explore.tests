@@ -1,5 +1,5 @@
 import test_tabs { BrowserTab, css, open_tab, wait }
-import ../helpers { point_to }
+import ../helpers { open_lined, point_to, put }
 import ../rules/seating { Place }
 
 with test_tabs
@@ -96,10 +96,6 @@ test "a chosen mirror goes on to explain why its path has gone" {
   expect tab.count(css(".image")) == 0
 }
 
-fn put(tab: BrowserTab, person: Str, place: Place) {
-  tab.type(person, "{seating.places.find(place) else panic("nobody can be there")}")
-}
-
 test "sound that would go through the platform and then a gallery is stopped by the platform" {
   tab = open_hall()
   tab.click("Floor")
@@ -149,4 +145,34 @@ test "a look at the hall doesn't lose a half-marked round" {
   tab.click("Explore the hall")
   tab.click("Drill")
   expect tab.value("Mark on A") == "40" and tab.count(css(".mark")) == 1
+}
+
+test "a lined surface is drawn and counted, and its reflection is left out" {
+  expect open_hall().count(css(".lined-count, .lining")) == 0
+  tab = open_lined(["Dome facet 5"])
+  tab.click("Explore the hall")
+  expect tab.texts(css("h2")) == ["5 reflections, 2 echoes"] and tab.count(css(".ray")) == 5
+  expect tab.is_visible("1 surface is lined. A lined surface reflects nothing.")
+  expect tab.attribute(css(".lining .ribs"), "points") == some("234.93,-226.32 199.93,-240.32")
+  expect not tab.has_text(css("tbody"), "Dome facet 5")
+}
+
+test "a place whose reflections are all lined has nothing to list or play" {
+  tab = open_lined(["Dome facet 4"])
+  tab.click("Explore the hall")
+  put(tab, "Speaker", Place { level: :floor, x: 45 })
+  put(tab, "Listener", Place { level: :lower_gallery, x: 325 })
+  expect tab.texts(css("h2")) == ["0 reflections, 0 echoes"] and tab.is_disabled("Listen")
+  expect tab.has_text(css(".panel"), "The direct sound is blocked here.")
+  expect tab.has_text(css(".panel"), "or stripping a surface.")
+}
+
+test "the speaker's place survives a reload, and the listener's doesn't" {
+  tab = open_hall()
+  put(tab, "Speaker", Place { level: :platform, x: 165 })
+  put(tab, "Listener", Place { level: :floor, x: 100 })
+  tab.reload()
+  tab.click("Explore the hall")
+  expect tab.is_visible("Speaker on the platform, 16.5 m from the qibla wall")
+  expect listener(tab) == "translate(215,-11)"
 }

@@ -3,6 +3,7 @@ import fields
 import extra/data_table
 import ../rules/reflection { Path }
 import ../rules/timing { Journey }
+import ../treat/treatment
 import ../words
 import ./survey
 
@@ -32,12 +33,13 @@ pub view Listing() {
     @columns,
     default_sort: "delay_ms",
   )
+  live other_advice = if treatment.lined.names.is_empty() { "" } else { ", or stripping a surface" }
 
   <data_table.Table
     table={@table}
     label="Reflections"
     cards={false}
-    empty="No single bounce reaches the listener here. Try moving one of them into the open."
+    empty="No single bounce reaches the listener here. Try moving one of them into the open{@other_advice}."
   >
     view cell(line, field) {
       match field {

@@ -4,27 +4,29 @@ import ../picture/mirror { image_of }
 import ../picture/plane { Vector }
 import ../rules/hall
 import ../rules/question { Question }
-import ../rules/reflection
 import ../rules/seating { Place, Seating }
+import ../treat/treatment
 
 pub table Person | label: Str {
   speaker        | "Speaker"
   listener       | "Listener"
 }
 
-pub var people = Seating {
-  speaker: Place { level: :minbar, x: 10 },
-  listener: Place { level: :floor, x: 215 },
-}
+// The speaker's place is saved with the lining, but the listener's isn't.
+var listener = Place { level: :floor, x: 215 }
+pub live people = Seating { speaker: treatment.speaker, listener: @listener }
 
-pub live paths = reflection.paths_between(@people.mouth(), @people.ear())
+pub live paths = treatment.lined.paths_between(@people.mouth(), @people.ear())
 
 // The name of the surface whose mirror is shown. It stays chosen as people move, even once it has
 // no path, since that shows why.
 pub var chosen: Text? = none
 pub live question = @chosen.map(name => Question(hall.surface_named(name), @people))
+pub live is_chosen_lined = @question is some(it) and treatment.lined.has(it.surface)
 
-pub live mirror = if @question is some(it) and it.outcome is not :faces_away {
+pub live mirror = if @question is some(it)
+    and it.outcome is not :faces_away
+    and not @is_chosen_lined {
   @question
 } else {
   none
@@ -44,8 +46,8 @@ pub fn place_of(person: Person) -> Place {
 
 pub fn put(person: Person, place: Place) {
   match person {
-    :speaker => @people.speaker = place
-    :listener => @people.listener = place
+    :speaker => treatment.move_speaker(place)
+    :listener => @listener = place
   }
 }
 

@@ -1,0 +1,21 @@
+// The state of her treatment of the hall, which the open hall shows too.
+import storage
+import ../rules/seating { Place }
+import ../rules/treatment/plan { Plan, read_saved }
+
+live saved = storage.slot("plan", Plan(), from_text: text => read_saved(text))
+
+pub live speaker = @saved.value.speaker
+pub live budget = @saved.value.budget
+pub live lined = @saved.value.lining
+
+pub fn move_speaker(place: Place) { change(it => it.move_speaker(place)) }
+
+fn change<E>(make_change: fn(edit Plan) fails E) fails E {
+  var changed = copy @saved.value
+  make_change(edit changed)
+  if changed != @saved.value { save(changed) }
+}
+
+// The whole plan is saved as this window has it, so of two windows, the latest change wins.
+fn save(latest: Plan) { @saved.set(latest) }
