@@ -49,6 +49,9 @@ body { background: var(--night) }
 .panel .primary { min-height: 42px; font-size: 1rem }
 .panel .hint { color: var(--muted-foreground); font-size: 0.88rem }
 
+.slider { gap: 2px; color: var(--muted-foreground); font-size: 0.85rem; font-weight: 400 }
+.slider b { color: var(--ivory) }
+
 /* Each surface has one colour, in the picture and beside it. */
 .tone-a { --tone: #ffb84d }
 .tone-b { --tone: #ff85a8 }
@@ -102,7 +105,7 @@ body { background: var(--night) }
 /* On a phone, the picture stays at the top while the panel scrolls under it. */
 @media (max-width: 600px) and (min-height: 600px) {
   html { scroll-padding-top: 76vw }
-  html:has(.has-bar) { scroll-padding-top: calc(76vw + var(--bar-height)) }
+  html:has(.has-bar, .has-counts) { scroll-padding-top: calc(76vw + var(--bar-height)) }
   .workbench { display: flex; flex-direction: column; align-items: stretch; gap: 8px }
   .drawing { display: contents }
   .drawing > :first-child { position: sticky; top: 0; z-index: 2; margin: 0 -10px; background: var(--night) }

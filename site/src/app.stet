@@ -3,6 +3,7 @@ import widgets/tabs
 import ./drill/drill { Drill }
 import ./drill/session
 import ./explore/explore { Explore }
+import ./treat/treat { Treat }
 import ./treat/treatment
 
 // Her progress can't be got back, so it's only forgotten once she has said yes.
@@ -14,6 +15,7 @@ claim never uses Storage.set except [session.save, session.forget, treatment.sav
 table Mode | label: Str {
   drill    | "Drill"
   explore  | "Explore the hall"
+  treat    | "Treat the hall"
 }
 
 var mode = Mode.drill
@@ -40,6 +42,7 @@ view Page() {
         match @mode {
           :drill => <Drill/>
           :explore => <Explore/>
+          :treat => <Treat/>
         }
       </tabs.Panel>
     </main>

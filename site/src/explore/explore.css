@@ -1,9 +1,1 @@
-.draggable, .draggable :global(svg) { touch-action: none }
 .aside { opacity: 0.3 }
-
-.grip { fill: #fff6e010; stroke: #fff6e066; stroke-width: 0.5; stroke-dasharray: 1.5 1.5; cursor: grab }
-.grip:hover { fill: #fff6e026 }
-.grip:active { cursor: grabbing }
-
-.place { gap: 2px; color: var(--muted-foreground); font-size: 0.85rem; font-weight: 400 }
-.place b { color: var(--ivory) }

@@ -1,17 +1,15 @@
 // The open hall: every reflection for any two places, with no questions asked.
 import ../explanation
-import ../picture/marks { Highlight, Pin }
+import ../picture/marks { Highlight }
 import ../picture/mirror { MirroredHall, MirroredSpeaker }
-import ../picture/padding { Padding }
 import ../picture/people { People }
 import ../picture/rays { Ray }
-import ../picture/stage { Stage }
 import ../playback/pulse { Controls, Pulse }
 import ../rules/reflection
-import ../rules/seating
 import ../rules/timing { Journey }
 import ../treat/treatment
 import ./listing { Listing }
+import ./placing { DraggableHall, PlaceSlider }
 import ./survey { Person }
 
 pub view Explore() {
@@ -20,7 +18,7 @@ pub view Explore() {
 
   <div class="workbench">
     <figure class="drawing">
-      <div class="draggable"><Picture/></div>
+      <Picture/>
       <Controls paths={survey.paths}/>
       <figcaption><Caption/></figcaption>
     </figure>
@@ -43,15 +41,7 @@ pub view Explore() {
 }
 
 view Picture() {
-  // If the hall was left in the middle of a drag, the end of that was never heard.
-  task start_afresh { survey.forget_drag() }
-
-  <Stage
-    frame={survey.framing}
-    label="A section through the hall. {survey.people.text()}"
-    on.point={survey.drag_to(value.id, value.place)}
-  >
-    <Padding lined={treatment.lined}/>
+  <DraggableHall frame={survey.framing}>
     if survey.mirror is some(question) {
       <g class="tone-mirror">
         <MirroredHall question={question}/>
@@ -71,21 +61,7 @@ view Picture() {
       </g>
     }
     <People people={survey.people}/>
-    for person in Person.all { <Grip person={person}/> }
-  </Stage>
-}
-
-view Grip(person: Person) {
-  <Pin place={survey.waist(survey.place_of(person))}>
-    <circle
-      class="grip grip-{person.name}"
-      r="13"
-      on.pointerdown={if event.button == 0 { survey.grab(event.id, person) }}
-      on.pointermove={}
-      on.pointerup={survey.let_go(event.id)}
-      on.pointercancel={survey.let_go(event.id)}
-    />
-  </Pin>
+  </DraggableHall>
 }
 
 view Caption() {
@@ -104,21 +80,4 @@ view Caption() {
     "are heard as echoes. Blue ones come soon enough to strengthen the voice. Choose a surface "
     "in the table to see its mirror."
   }
-}
-
-view PlaceSlider(person: Person) {
-  live place = survey.place_of(person)
-
-  <label class="place">
-    <span><b>{person.label}</b> " {@place.text()}"</span>
-    <input
-      type="range"
-      aria-label={person.label}
-      aria-valuetext={@place.text()}
-      min="0"
-      max={seating.places.size - 1}
-      value={Int(seating.places.find(@place) else 0)}
-      on.input={survey.put(person, seating.places[value])}
-    />
-  </label>
 }

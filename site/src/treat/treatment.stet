@@ -1,6 +1,7 @@
 // The state of her treatment of the hall, which the open hall shows too.
 import storage
 import ../rules/seating { Place }
+import ../rules/treatment/congregation { Congregation }
 import ../rules/treatment/plan { Plan, read_saved }
 
 live saved = storage.slot("plan", Plan(), from_text: text => read_saved(text))
@@ -8,6 +9,8 @@ live saved = storage.slot("plan", Plan(), from_text: text => read_saved(text))
 pub live speaker = @saved.value.speaker
 pub live budget = @saved.value.budget
 pub live lined = @saved.value.lining
+
+pub live listeners = Congregation(@speaker)
 
 pub fn move_speaker(place: Place) { change(it => it.move_speaker(place)) }
 

@@ -1,0 +1,56 @@
+// The ways to move the two people, which exploring and treating the hall share.
+import ../picture/frame { Frame }
+import ../picture/marks { Pin }
+import ../picture/padding { Padding }
+import ../picture/stage { Stage }
+import ../rules/seating
+import ../treat/treatment
+import ./survey { Person }
+
+// The hall with its lining, in which either person can be dragged.
+pub view DraggableHall(frame: Frame, children: view()) {
+  // If the hall was left in the middle of a drag, the end of that was never heard.
+  task start_afresh { survey.forget_drag() }
+
+  <div class="draggable">
+    <Stage
+      frame={frame}
+      label="A section through the hall. {survey.people.text()}"
+      on.point={survey.drag_to(value.id, value.place)}
+    >
+      <Padding lined={treatment.lined}/>
+      children()
+      for person in Person.all { <Grip person={person}/> }
+    </Stage>
+  </div>
+}
+
+view Grip(person: Person) {
+  <Pin place={survey.waist(survey.place_of(person))}>
+    <circle
+      class="grip grip-{person.name}"
+      r="13"
+      on.pointerdown={if event.button == 0 { survey.grab(event.id, person) }}
+      on.pointermove={}
+      on.pointerup={survey.let_go(event.id)}
+      on.pointercancel={survey.let_go(event.id)}
+    />
+  </Pin>
+}
+
+pub view PlaceSlider(person: Person) {
+  live place = survey.place_of(person)
+
+  <label class="slider">
+    <span><b>{person.label}</b> " {@place.text()}"</span>
+    <input
+      type="range"
+      aria-label={person.label}
+      aria-valuetext={@place.text()}
+      min="0"
+      max={seating.places.size - 1}
+      value={Int(seating.places.find(@place) else 0)}
+      on.input={survey.put(person, seating.places[value])}
+    />
+  </label>
+}

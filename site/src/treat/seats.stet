@@ -1,0 +1,35 @@
+// The mark on each place, and how many there are of each kind.
+import ../rules/treatment/congregation { Hearing }
+import ./treatment
+
+// On a phone the places are 4 px apart, so the shapes differ most in their height. The tallest
+// stays below the paths that run along the floor.
+table shape(hearing: Hearing) -> Str {
+  :clear   => "M -1.8 -2.3 a 1.8 1.8 0 1 0 3.6 0 a 1.8 1.8 0 1 0 -3.6 0 Z"
+  :echo    => "M -2.1 -0.5 L 0 -12.5 L 2.1 -0.5 Z"
+  :cut_off => "M -1.6 -1 v -6.5 h 3.2 v 6.5 Z"
+}
+
+pub view Seats() {
+  for seat in treatment.listeners.seats {
+    hearing = seat.hearing(treatment.lined)
+    <g class="seat" transform="translate({seat.place.x},{-seat.place.level.height})">
+      <path class="sign {hearing.name}" d={shape(hearing)}/>
+    </g>
+  }
+}
+
+// The counts are also the key to the marks.
+pub view Counts() {
+  <ul class="counts" aria-label="Places">
+    for hearing in Hearing.all {
+      <li>
+        <svg viewBox="-3 -13 6 13" aria-hidden="true">
+          <path class="sign {hearing.name}" d={shape(hearing)}/>
+        </svg>
+        "{hearing.label} "
+        <b>"{treatment.listeners.count(treatment.lined, hearing)}"</b>
+      </li>
+    }
+  </ul>
+}

@@ -1,0 +1,53 @@
+import test_tabs { css }
+import ../helpers { point_to, put }
+import ../rules/seating { Place }
+import ./steps { counts, open_treatment, seat }
+
+with test_tabs
+
+test "every place but the speaker's is marked and counted, and the listener's paths are drawn" {
+  tab = open_treatment()
+  expect tab.texts(css(".counts li")) == ["Clear 31", "Echo 59", "Cut off 0"]
+  expect counts(tab) == "31, 59, 0" and tab.count(css(seat(10, 30))) == 0
+  expect tab.count(css(".tone-echo .ray")) == 3 and tab.count(css(".tone-early .ray")) == 3
+  expect tab.is_visible("The listener's place has an echo.")
+}
+
+test "the back of the lower gallery is cut off from a speaker on the floor" {
+  tab = open_treatment()
+  put(tab, "Speaker", Place { level: :floor, x: 45 })
+  put(tab, "Listener", Place { level: :lower_gallery, x: 330 })
+  expect counts(tab) == "18, 67, 5" and tab.is_visible("The listener's place is cut off.")
+  for x in 330..=350 by 5 { expect tab.count(css("{seat(x, 40)} .cut_off")) == 1 }
+  expect tab.count(css(seat(10, 30))) == 1 and tab.count(css(seat(45, 0))) == 0
+}
+
+test "the marks keep up with a drag, and the open hall has the same people" {
+  tab = open_treatment()
+  point_to(tab, 10, 38)
+  tab.pointer_down()
+  point_to(tab, 45, 8)
+  expect counts(tab) == "18, 67, 5"
+  point_to(tab, 165, 38)
+  expect counts(tab) == "0, 90, 0"
+  tab.pointer_up()
+  point_to(tab, 215, 8)
+  tab.pointer_down()
+  point_to(tab, 250, 8)
+  tab.pointer_up()
+  tab.click("Explore the hall")
+  expect tab.is_visible("Speaker on the platform, 16.5 m from the qibla wall")
+  expect tab.is_visible("Listener on the floor, 25.0 m from the qibla wall")
+}
+
+test "on a phone, the marks don't overlap, and each kind has a height of its own" {
+  tab = open_treatment()
+  tab.resize(360, 700)
+  put(tab, "Speaker", Place { level: :floor, x: 45 })
+  marks = tab.bounding_boxes(css(".seat .sign"))
+  for i, mark in marks { expect not marks[..i].any(other => other.overlaps(mark)) }
+
+  heights = ["clear", "cut_off", "echo"].map(it => tab.bounding_boxes(css(".seat .{it}"))[0].height)
+  expect heights[0] >= 3.0 and heights[1] >= 1.7 * heights[0] and heights[2] >= 1.7 * heights[1]
+  expect not tab.overflows_horizontally(css("html"))
+}

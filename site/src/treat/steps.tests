@@ -1,0 +1,18 @@
+// Steps that the tests of treating the hall share.
+import test_tabs { BrowserTab, css, open_tab }
+
+pub fn open_treatment() -> BrowserTab {
+  tab = open_tab("/")
+  tab.click("Treat the hall")
+  tab
+}
+
+// The counts of clear, echo and cut off, which the marks have to agree with.
+pub fn counts(tab: BrowserTab) -> Text {
+  shown = tab.texts(css(".counts b"))
+  expect shown == ["clear", "echo", "cut_off"].map(kind => "{tab.count(css(".seat .{kind}"))}")
+  shown.join(", ")
+}
+
+// A selector for the mark at a place, given in decimetres.
+pub fn seat(x: Int, height: Int) -> Text { ".seat[transform='translate({x},{-height})']" }

@@ -1,0 +1,2 @@
+/* The marks come first here, so the paths are fainter than in the open hall. */
+.path { opacity: 0.55 }

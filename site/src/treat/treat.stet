@@ -1,0 +1,50 @@
+// Treating the hall: who hears an echo, and what lining would cure it.
+import ../explore/placing { DraggableHall, PlaceSlider }
+import ../explore/survey { Person }
+import ../picture/frame
+import ../picture/people { People }
+import ../picture/rays { Ray }
+import ../rules/timing { Journey }
+import ./seats { Counts, Seats }
+import ./treatment
+
+pub view Treat() {
+  <div class="workbench">
+    <figure class="drawing">
+      <div class="has-counts"><Picture/><Counts/></div>
+      <figcaption><Caption/></figcaption>
+    </figure>
+    <section class="panel">
+      <h2>"Who hears an echo?"</h2>
+      for person in Person.all { <PlaceSlider person={person}/> }
+    </section>
+  </div>
+}
+
+view Picture() {
+  <DraggableHall frame={frame.whole_hall}>
+    for path in survey.paths key path.surface.name {
+      <g class="path {if Journey(path).is_echo() { "tone-echo" } else { "tone-early" }}">
+        <Ray path={path}/>
+      </g>
+    }
+    <People people={survey.people}/>
+    <Seats/>
+  </DraggableHall>
+}
+
+view Caption() {
+  live own_seat = treatment.listeners.seats.first_where(it => it.place == survey.people.listener)
+
+  if @own_seat is some(seat) {
+    <b class="own-place">
+      match seat.hearing(treatment.lined) {
+        :clear => "The listener's place is clear. "
+        :echo => "The listener's place has an echo. "
+        :cut_off => "The listener's place is cut off. "
+      }
+    </b>
+  }
+  "An echo is a reflection that's {timing.echo_ms} ms late or more. A place is cut off if the "
+  "direct sound is blocked and no reflection arrives. Drag either person to move them."
+}
