@@ -3,6 +3,10 @@
 .echo { fill: var(--echo) }
 .cut_off { fill: var(--night); stroke: var(--ivory); stroke-width: 0.9 }
 
+.aside { opacity: 0.45 }
+.backdrop { fill: #f3d58f; fill-opacity: 0.9 }
+.picked .sign { stroke-width: 0.7 }
+
 .counts { display: flex; justify-content: space-evenly; align-items: center; height: var(--bar-height); margin: 0; padding: 0; border-bottom: 1px solid var(--rule); list-style: none }
 .counts li { display: flex; align-items: baseline; gap: 6px; margin: 0; color: #c3cddd; white-space: nowrap }
 .counts svg { height: 22px }

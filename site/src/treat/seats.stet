@@ -13,7 +13,16 @@ table shape(hearing: Hearing) -> Str {
 pub view Seats() {
   for seat in treatment.listeners.seats {
     hearing = seat.hearing(treatment.lined)
-    <g class="seat" transform="translate({seat.place.x},{-seat.place.level.height})">
+    is_picked = treatment.chosen is some(source) and seat.echoes.has(source.surface)
+    <g
+      class="seat"
+      class.picked={is_picked}
+      class.aside={treatment.chosen is not none and not is_picked}
+      transform="translate({seat.place.x},{-seat.place.level.height})"
+    >
+      if is_picked {
+        <rect class="backdrop" x="-2.5" y="-15" width="5" height="15"/>
+      }
       <path class="sign {hearing.name}" d={shape(hearing)}/>
     </g>
   }

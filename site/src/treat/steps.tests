@@ -16,3 +16,7 @@ pub fn counts(tab: BrowserTab) -> Text {
 
 // A selector for the mark at a place, given in decimetres.
 pub fn seat(x: Int, height: Int) -> Text { ".seat[transform='translate({x},{-height})']" }
+
+pub fn rows(tab: BrowserTab) -> List<Text> {
+  tab.texts(css("tbody td:nth-child(-n+4)")).chunks(4).map(row => row.join(" | "))
+}

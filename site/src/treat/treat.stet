@@ -2,10 +2,12 @@
 import ../explore/placing { DraggableHall, PlaceSlider }
 import ../explore/survey { Person }
 import ../picture/frame
+import ../picture/marks { Highlight }
 import ../picture/people { People }
 import ../picture/rays { Ray }
 import ../rules/timing { Journey }
 import ./seats { Counts, Seats }
+import ./sources { Sources }
 import ./treatment
 
 pub view Treat() {
@@ -17,6 +19,7 @@ pub view Treat() {
     <section class="panel">
       <h2>"Who hears an echo?"</h2>
       for person in Person.all { <PlaceSlider person={person}/> }
+      <Sources/>
     </section>
   </div>
 }
@@ -27,6 +30,9 @@ view Picture() {
       <g class="path {if Journey(path).is_echo() { "tone-echo" } else { "tone-early" }}">
         <Ray path={path}/>
       </g>
+    }
+    if treatment.chosen is some(source) {
+      <g class="tone-mirror"><Highlight edge={source.surface.edge}/></g>
     }
     <People people={survey.people}/>
     <Seats/>
@@ -45,6 +51,12 @@ view Caption() {
       }
     </b>
   }
-  "An echo is a reflection that's {timing.echo_ms} ms late or more. A place is cut off if the "
-  "direct sound is blocked and no reflection arrives. Drag either person to move them."
+  if treatment.chosen is some(source) {
+    <b>"{source.surface.name}. "</b>
+    "In the bare hall, its echo reaches {source.echoes.with_noun("place")}"
+    if source.echoes > 0 { ", picked out in gold." } else { "." }
+  } else {
+    "An echo is a reflection that's {timing.echo_ms} ms late or more. A place is cut off if the "
+    "direct sound is blocked and no reflection arrives. Drag either person to move them."
+  }
 }

@@ -11,6 +11,15 @@ pub live budget = @saved.value.budget
 pub live lined = @saved.value.lining
 
 pub live listeners = Congregation(@speaker)
+pub live sources = @listeners.sources(@lined)
+
+// A surface is only picked out while it has a row, since that's where she can let go of it.
+var chosen_name: Text? = none
+pub live chosen = @sources.first_where(source => source.surface.name == @chosen_name)
+
+pub fn choose(name: Text) {
+  @chosen_name = if @chosen_name == name { none } else { name }
+}
 
 pub fn move_speaker(place: Place) { change(it => it.move_speaker(place)) }
 
