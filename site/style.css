@@ -38,6 +38,9 @@ body { background: var(--night) }
 
 .drawing figcaption { min-height: 4.4em; padding: 10px 16px; color: #c3cddd; font-size: 0.92rem; line-height: 1.45 }
 
+/* In their own corner, toasts would cover the rows that they're about. */
+.toasts { --toasts-inset: 10px auto auto 10px }
+
 .side { display: grid; gap: 12px }
 .panel { display: flex; flex-direction: column; gap: 12px; padding: 16px 18px 18px }
 .panel { --background: var(--panel); --muted: var(--raised); --accent: var(--raised); --border: var(--rule) }

@@ -4,8 +4,7 @@
 .cut_off { fill: var(--night); stroke: var(--ivory); stroke-width: 0.9 }
 
 .aside { opacity: 0.45 }
-.backdrop { fill: #f3d58f; fill-opacity: 0.9 }
-.picked .sign { stroke-width: 0.7 }
+.underline { fill: #ffd970; stroke: var(--night); stroke-width: 0.4 }
 
 .counts { display: flex; justify-content: space-evenly; align-items: center; height: var(--bar-height); margin: 0; padding: 0; border-bottom: 1px solid var(--rule); list-style: none }
 .counts li { display: flex; align-items: baseline; gap: 6px; margin: 0; color: #c3cddd; white-space: nowrap }

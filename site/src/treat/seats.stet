@@ -21,7 +21,7 @@ pub view Seats() {
       transform="translate({seat.place.x},{-seat.place.level.height})"
     >
       if is_picked {
-        <rect class="backdrop" x="-2.5" y="-15" width="5" height="15"/>
+        <rect class="underline" x="-2.5" y="0.5" width="5" height="5"/>
       }
       <path class="sign {hearing.name}" d={shape(hearing)}/>
     </g>

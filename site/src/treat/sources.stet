@@ -1,7 +1,8 @@
 // The table of the surfaces that send echoes or are lined.
 import fields
 import extra/data_table { Query }
-import ../rules/hall
+import widgets/toasts
+import ../rules/hall { Surface }
 import ../rules/treatment/congregation { Source }
 import ../rules/treatment/lining { cost_of }
 import ../words
@@ -25,6 +26,7 @@ pub view Sources() {
     data_table.column("length", "Length", sortable: false, numeric: true),
     data_table.column("echoes", "Echo", sortable: false),
     data_table.column("early", "Early", sortable: false),
+    data_table.column("lining", "Lining", has_data: false),
   ]
   live table = data_table.table(
     treatment.sources.map(line_for),
@@ -33,7 +35,8 @@ pub view Sources() {
     Query { page_size: hall.surfaces.size },
   )
 
-  <data_table.Table table={@table} class="sources" label="Surfaces" cards={false}>
+  // A row can go when it's stripped, and the table then takes the focus.
+  <data_table.Table table={@table} class="sources" tabindex="-1" label="Surfaces" cards={false}>
     view cell(line, field) {
       match field {
         "surface" => {
@@ -45,6 +48,7 @@ pub view Sources() {
             {line.surface}
           </button>
         }
+        "lining" => <Toggle surface={hall.surface_named(line.surface)}/>
         else => "{@table.cell_text(line, field)}"
       }
     }
@@ -53,4 +57,26 @@ pub view Sources() {
     "Echo and Early count the places that get a surface's reflection in the bare hall. Choose a "
     "surface to pick out those that get its echo."
   </p>
+}
+
+view Toggle(surface: Surface) {
+  live is_lined = treatment.lined.has(surface)
+  live verb = if @is_lined { "Strip" } else { "Line" }
+
+  <button
+    class="small toggle"
+    class.strip={@is_lined}
+    aria-label="{@verb} {surface.name}"
+    on.click={if @is_lined { treatment.strip(surface) } else { try_to_line(surface) }}
+  >
+    {@verb}
+  </button>
+}
+
+// A toast is in view however far down the table she is.
+fn try_to_line(surface: Surface) {
+  treatment.line(surface) catch refusal {
+    excess = words.metres(refusal.decimetres)
+    toasts.show("Lining {surface.name} would be {excess} over the budget.", kind: :warning)
+  }
 }

@@ -20,3 +20,16 @@ pub fn seat(x: Int, height: Int) -> Text { ".seat[transform='translate({x},{-hei
 pub fn rows(tab: BrowserTab) -> List<Text> {
   tab.texts(css("tbody td:nth-child(-n+4)")).chunks(4).map(row => row.join(" | "))
 }
+
+pub fn line(tab: BrowserTab, names: [Text]) {
+  for name in names { tab.click("Line {name}") }
+}
+
+// The lined surfaces in the table's order. The picture has to show as many.
+pub fn lined(tab: BrowserTab) -> List<Text> {
+  names = tab.texts(css("tr:has(.strip) .link"))
+  expect tab.count(css(".lining")) == names.size
+  names
+}
+
+pub fn budget(tab: BrowserTab) -> Text { tab.texts(css(".used")).join("") }

@@ -6,6 +6,7 @@ import ../picture/marks { Highlight }
 import ../picture/people { People }
 import ../picture/rays { Ray }
 import ../rules/timing { Journey }
+import ./budgeting { Budgeting }
 import ./seats { Counts, Seats }
 import ./sources { Sources }
 import ./treatment
@@ -19,6 +20,7 @@ pub view Treat() {
     <section class="panel">
       <h2>"Who hears an echo?"</h2>
       for person in Person.all { <PlaceSlider person={person}/> }
+      <Budgeting/>
       <Sources/>
     </section>
   </div>
@@ -54,7 +56,7 @@ view Caption() {
   if treatment.chosen is some(source) {
     <b>"{source.surface.name}. "</b>
     "In the bare hall, its echo reaches {source.echoes.with_noun("place")}"
-    if source.echoes > 0 { ", picked out in gold." } else { "." }
+    if source.echoes > 0 { ", underlined in gold." } else { "." }
   } else {
     "An echo is a reflection that's {timing.echo_ms} ms late or more. A place is cut off if the "
     "direct sound is blocked and no reflection arrives. Drag either person to move them."

@@ -1,8 +1,9 @@
 // The state of her treatment of the hall, which the open hall shows too.
 import storage
+import ../rules/hall { Surface }
 import ../rules/seating { Place }
 import ../rules/treatment/congregation { Congregation }
-import ../rules/treatment/plan { Plan, read_saved }
+import ../rules/treatment/plan { Budget, Plan, read_saved }
 
 live saved = storage.slot("plan", Plan(), from_text: text => read_saved(text))
 
@@ -22,6 +23,10 @@ pub fn choose(name: Text) {
 }
 
 pub fn move_speaker(place: Place) { change(it => it.move_speaker(place)) }
+pub fn set_budget(metres: Budget) { change(it => it.set_budget(metres)) }
+pub fn line(surface: Surface) { change(it => it.line(surface)) }
+pub fn strip(surface: Surface) { change(it => it.strip(surface)) }
+pub fn strip_all() { change(it => it.strip_all()) }
 
 fn change<E>(make_change: fn(edit Plan) fails E) fails E {
   var changed = copy @saved.value

@@ -1,0 +1,46 @@
+// The budget, and how much of it is used.
+import ../rules/treatment/plan { Budget, largest_budget }
+import ../words
+import ./treatment
+
+pub view Budgeting() {
+  // Whether she has just tried to go below what's in use.
+  var is_held = false
+  live used = words.metres(treatment.lined.cost())
+
+  task release {
+    restart on treatment.lined
+
+    @is_held = false
+  }
+
+  fn slide_to(metres: Budget) {
+    treatment.set_budget(metres)
+    @is_held = treatment.budget != metres
+  }
+
+  <div class="budgeting">
+    <label class="slider">
+      <span class="used"><b>"Budget"</b> " {treatment.budget} m, with {@used} used"</span>
+      <input
+        type="range"
+        aria-label="Budget"
+        aria-valuetext="{treatment.budget} m"
+        min="0"
+        max={largest_budget}
+        value={treatment.budget}
+        on.input={slide_to(value)}
+      />
+    </label>
+    <button
+      class="small"
+      disabled={treatment.lined.names.is_empty()}
+      on.click={treatment.strip_all()}
+    >
+      "Strip all"
+    </button>
+    <p class="hint" role="status">
+      if @is_held { "The budget can't go below the {@used} that's in use." }
+    </p>
+  </div>
+}
