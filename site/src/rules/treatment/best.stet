@@ -1,0 +1,40 @@
+// The lining that leaves the most places clear, within a budget.
+import ../hall { Surface }
+import ./congregation { Congregation }
+import ./lining { Lining }
+import ./plan { Budget, decimetres }
+
+// Lining a surface that sends no echo can't clear a place. That leaves 13 surfaces at the most, so
+// every choice of them is tried. A tie goes to leaving bare what comes first in the hall's outline.
+pub fn best_lining(listeners: Congregation, budget: Budget) -> Lining {
+  claim result.cost() <= 10 * budget
+  claim every other: Lining {
+    if other.cost() <= 10 * budget { not does_better(listeners, other, result) }
+  }
+
+  culprits = hall.surfaces.filter(it => listeners.seats.any(seat => seat.echoes.has(it)))
+  search(listeners, decimetres(budget), lining.bare(), culprits).lining
+}
+
+// It leaves more places clear than the other, or as many for less.
+spec fn does_better(listeners: Congregation, one: Lining, other: Lining) -> Bool {
+  (clear, other_clear) = (listeners.count(one, :clear), listeners.count(other, :clear))
+  clear > other_clear or (clear == other_clear and one.cost() < other.cost())
+}
+
+data Candidate { lining: Lining, clear: Int, cost: Int }
+
+// The best that can be had by adding any of the undecided surfaces to those that are chosen.
+fn search(listeners: Congregation, limit: Int, chosen: Lining, undecided: [Surface]) -> Candidate {
+  next = undecided.first() else return Candidate {
+    lining: copy chosen,
+    clear: listeners.count(chosen, :clear),
+    cost: chosen.cost(),
+  }
+
+  if_bare = search(listeners, limit, chosen, undecided[1..])
+  more = chosen.plus(next)
+  if more.cost() > limit { return if_bare }
+  if_lined = search(listeners, limit, more, undecided[1..])
+  if (if_lined.clear, -if_lined.cost) > (if_bare.clear, -if_bare.cost) { if_lined } else { if_bare }
+}
