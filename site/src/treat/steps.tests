@@ -18,7 +18,7 @@ pub fn counts(tab: BrowserTab) -> Text {
 pub fn seat(x: Int, height: Int) -> Text { ".seat[transform='translate({x},{-height})']" }
 
 pub fn rows(tab: BrowserTab) -> List<Text> {
-  tab.texts(css("tbody td:nth-child(-n+4)")).chunks(4).map(row => row.join(" | "))
+  tab.texts(css(".sources tbody td:nth-child(-n+4)")).chunks(4).map(row => row.join(" | "))
 }
 
 pub fn line(tab: BrowserTab, names: [Text]) {

@@ -9,6 +9,7 @@ import ../rules/timing { Journey }
 import ./budgeting { Budgeting }
 import ./seats { Counts, Seats }
 import ./sources { Sources }
+import ./suggestion { Suggestion }
 import ./treatment
 
 pub view Treat() {
@@ -22,6 +23,7 @@ pub view Treat() {
       for person in Person.all { <PlaceSlider person={person}/> }
       <Budgeting/>
       <Sources/>
+      <Suggestion/>
     </section>
   </div>
 }

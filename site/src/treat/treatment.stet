@@ -2,10 +2,17 @@
 import storage
 import ../rules/hall { Surface }
 import ../rules/seating { Place }
+import ../rules/treatment/best { best_lining }
 import ../rules/treatment/congregation { Congregation }
+import ../rules/treatment/lining { Lining }
 import ../rules/treatment/plan { Budget, Plan, read_saved }
 
-live saved = storage.slot("plan", Plan(), from_text: text => read_saved(text))
+live saved = storage.slot(
+  "plan",
+  Plan(),
+  from_text: text => read_saved(text),
+  on.outside_change: hide_stale_best(),
+)
 
 pub live speaker = @saved.value.speaker
 pub live budget = @saved.value.budget
@@ -22,6 +29,32 @@ pub fn choose(name: Text) {
   @chosen_name = if @chosen_name == name { none } else { name }
 }
 
+// The best lining, while it's shown, with the speaker and the budget that it's for.
+data Solution { speaker: Place, budget: Budget, lining: Lining }
+
+var solution: Solution? = none
+pub live best = @solution?.lining
+
+// The page tests check this after every event.
+tested claim if @solution is some(it) { it.speaker == @speaker and it.budget == @budget }
+
+pub fn show_best() {
+  @solution = Solution {
+    speaker: @speaker,
+    budget: @budget,
+    lining: best_lining(@listeners, @budget),
+  }
+}
+
+pub fn use_best() {
+  wanted = @best else return
+  change(it => it.replace_lining(wanted)) catch _ { panic("the best plan is over its budget") }
+}
+
+fn hide_stale_best() {
+  if @solution is some(it) and (it.speaker, it.budget) != (@speaker, @budget) { @solution = none }
+}
+
 pub fn move_speaker(place: Place) { change(it => it.move_speaker(place)) }
 pub fn set_budget(metres: Budget) { change(it => it.set_budget(metres)) }
 pub fn line(surface: Surface) { change(it => it.line(surface)) }
@@ -32,6 +65,7 @@ fn change<E>(make_change: fn(edit Plan) fails E) fails E {
   var changed = copy @saved.value
   make_change(edit changed)
   if changed != @saved.value { save(changed) }
+  hide_stale_best()
 }
 
 // The whole plan is saved as this window has it, so of two windows, the latest change wins.

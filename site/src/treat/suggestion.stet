@@ -1,0 +1,77 @@
+// The best plan, beside her own.
+import fields
+import extra/data_table
+import ../rules/treatment/lining { Lining }
+import ../words
+import ./treatment
+
+pub view Suggestion() {
+  // The button goes when it's pressed, so the focus moves to what it showed.
+  fn show() {
+    treatment.show_best()
+    Window.focus("best")
+    Window.scroll_into_view("best")
+  }
+
+  if treatment.best is some(best) {
+    <section class="best" id="best" tabindex="-1" aria-label="The best plan">
+      <Best best={best}/>
+    </section>
+  } else {
+    <button on.click={show()}>"Show the best plan"</button>
+  }
+}
+
+view Best(best: Lining) {
+  live sources = treatment.listeners.sources(best).filter(source => best.has(source.surface))
+
+  <h3>"The best plan"</h3>
+  if @sources.is_empty() {
+    <p>
+      "Line nothing. No lining within {treatment.budget} m leaves more places clear than the bare hall."
+    </p>
+  } else {
+    <p>"Line {@sources.size.with_noun("surface")}, for {words.metres(best.cost())}:"</p>
+    <ul>
+      for source in @sources key source.surface.name { <li>{source.surface.name}</li> }
+    </ul>
+  }
+  <Comparison best={best}/>
+
+  <button on.click={treatment.use_best()}>"Use this plan"</button>
+}
+
+data Line { plan: Text, cost: Text, clear: Int, echo: Int, cut_off: Int }
+Line is fields.Fields
+
+view Comparison(best: Lining) {
+  fn line_for(name: Str, lined: Lining) -> Line {
+    Line {
+      plan: name,
+      cost: words.metres(lined.cost()),
+      clear: treatment.listeners.count(lined, :clear),
+      echo: treatment.listeners.count(lined, :echo),
+      cut_off: treatment.listeners.count(lined, :cut_off),
+    }
+  }
+
+  live columns = [
+    data_table.column("plan", "Plan", sortable: false),
+    data_table.column("cost", "Cost", sortable: false, numeric: true),
+    data_table.column("clear", "Clear", sortable: false),
+    data_table.column("echo", "Echo", sortable: false),
+    data_table.column("cut_off", "Cut off", sortable: false),
+  ]
+  live table = data_table.table(
+    [line_for("Best", best), line_for("Yours", treatment.lined)],
+    line => line.plan,
+    @columns,
+  )
+
+  <data_table.Table
+    table={@table}
+    class="comparison"
+    label="The best plan and yours"
+    cards={false}
+  />
+}
