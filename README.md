@@ -20,8 +20,8 @@ A set has eight rounds, and each round has three steps.
 2. **Rank.** The true paths appear. Put them in the order that they reach the listener.
 3. **See why.** Choose a surface to see the speaker mirrored in it. You can watch the sound travel in
    slow motion, or listen to a knock with those reflections. The zoom buttons move to a bar above
-   the picture, so that they hide no mirrored speaker. Where the rows are below the picture, as on a
-   phone, the explanation is repeated under them, and choosing a row brings it into view.
+   the picture, so that they hide no mirrored speaker. On a phone, the explanation is repeated
+   under the rows, and choosing one brings it into view.
 
 The drill watches for three habits: picking the midpoint, ignoring obstacles, and counting half the
 journey. When it notices one, it moves the speaker and the listener to places where that habit

@@ -4,6 +4,13 @@
 
 .subject { color: var(--tone) }
 
+/* On a phone, the caption has scrolled away by the time she reaches the rows, so they repeat it. */
+.explanation { font-size: 0.88rem; scroll-margin-bottom: 6px }
+
+@media (min-width: 901px), (min-width: 601px) and (min-height: 600px) {
+  .explanation { display: none }
+}
+
 .cards li { margin: 0 }
 button.surface-card { width: 100%; border: 1px solid transparent; font-weight: 400; text-align: start; cursor: pointer }
 button.surface-card:hover { background: #1e2f4a }

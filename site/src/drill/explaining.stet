@@ -77,6 +77,9 @@ pub view ExplainingPanel() {
       </Choice>
     }
   </ol>
+
+  // A screen reader has already had this from the caption.
+  <p class="explanation" id="explanation" aria-hidden="true"><MirrorCaption/></p>
   <p class="hint">
     "Choose a row to see its mirror, and again to see all four. The white tick is the direct "
     "sound. Echoes begin at the red one, {timing.echo_ms} ms later."
@@ -88,12 +91,17 @@ pub view ExplainingPanel() {
   />
 }
 
+fn choose(letter: Letter) {
+  session.toggle_mirror(letter)
+  Window.scroll_into_view("explanation")
+}
+
 view Choice(letter: Letter, detail: Str, children: view()) {
   <li>
     <button
       class="plain surface-card tone-{letter.name}"
       aria-pressed={session.selected == letter}
-      on.click={session.toggle_mirror(letter)}
+      on.click={choose(letter)}
     >
       <span class="letter">{letter.label}</span>
       <span class="title">

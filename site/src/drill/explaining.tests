@@ -147,3 +147,54 @@ test "the buttons are off the picture while there are mirrors, and it's as wide 
   expect stage.width == marking.width and tab.count(css(".image")) == 1
   expect not tab.bounding_boxes(css(".drawing button")).any(button => button.overlaps(stage))
 }
+
+// Scrolls down just far enough to show all four rows, and chooses one.
+fn scroll_to_rows_and_choose(tab: BrowserTab, height: Int, letter: Letter) {
+  rows = tab.bounding_box(css(".cards"))
+  tab.scroll_by(css("figcaption"), 0.0, rows.y + rows.height - F64(height))
+  tab.click(css("button.tone-{letter.name}"))
+  wait(1s)
+}
+
+// The whole of the caption's text is somewhere between the picture and the foot of the window.
+fn expect_explanation_in_view(tab: BrowserTab, height: Int) {
+  stage = tab.bounding_box(css(".stage"))
+  places = tab.bounding_boxes(css("figcaption, p", text: tab.texts(css("figcaption"))[0]))
+  expect places.any(
+    it => max(stage.y + stage.height, 0.0) <= it.y and it.y + it.height <= F64(height)
+  )
+}
+
+test "on a phone, choosing a row shows its mirror and its explanation together" {
+  set_time_limit(120s)
+  tab = open_tab("/")
+  height = each(700, 600)
+  tab.resize(360, height)
+  finish_opening(tab)
+  scroll_to_rows_and_choose(tab, height, :a)
+  expect tab.has_text(css("figcaption"), "A. From the mirrored speaker")
+  for letter in [Letter.c, :d, :b, :b, :a] {
+    expect_explanation_in_view(tab, height)
+    expect_mirrors_in_view(tab)
+    expect tab.bounding_box(css(".stage")).y >= 0.0
+    tab.click(css("button.tone-{letter.name}"))
+    wait(1s)
+  }
+}
+
+test "where the picture scrolls away, a chosen row's explanation can still be read" {
+  set_time_limit(120s)
+  (width, height) = each((360, 560), (700, 360))
+  tab = open_tab("/")
+  tab.resize(width, height)
+  finish_opening(tab)
+  scroll_to_rows_and_choose(tab, height, :a)
+  expect_explanation_in_view(tab, height)
+}
+
+test "in a larger window, the explanation isn't repeated" {
+  tab = open_tab("/")
+  tab.resize(each(601, 901), 700)
+  finish_opening(tab)
+  expect tab.texts(css("figcaption, p", showing: "From the mirrored speaker")).size == 1
+}
