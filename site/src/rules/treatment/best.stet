@@ -1,8 +1,10 @@
 // The lining that leaves the most places clear, within a budget.
 import ../hall { Surface }
 import ./congregation { Congregation }
-import ./lining { Lining }
+import ./lining { Lining, is_part_of }
 import ./plan { Budget, decimetres }
+
+part proofs/best
 
 // Lining a surface that sends no echo can't clear a place. That leaves 13 surfaces at the most, so
 // every choice of them is tried. A tie goes to leaving bare what comes first in the hall's outline.
@@ -26,15 +28,63 @@ data Candidate { lining: Lining, clear: Int, cost: Int }
 
 // The best that can be had by adding any of the undecided surfaces to those that are chosen.
 fn search(listeners: Congregation, limit: Int, chosen: Lining, undecided: [Surface]) -> Candidate {
-  next = undecided.first() else return Candidate {
-    lining: copy chosen,
-    clear: listeners.count(chosen, :clear),
-    cost: chosen.cost(),
+  proved require chosen.cost() <= limit
+  claim result.clear == listeners.count(result.lining, :clear)
+  claim result.cost == result.lining.cost() and result.cost <= limit
+  claim every other: Lining {
+    if other.cost() <= limit and is_covered(listeners, other, chosen, undecided) {
+      not does_better(listeners, other, result.lining)
+    }
+  }
+
+  next = undecided.first() else {
+    prove every other: Lining {
+      if is_covered(listeners, other, chosen, undecided) {
+        not does_better(listeners, other, chosen)
+      }
+    } by {
+      lining_no_echo_is_no_better(listeners, other, chosen)
+    }
+
+    return Candidate {
+      lining: copy chosen,
+      clear: listeners.count(chosen, :clear),
+      cost: chosen.cost(),
+    }
   }
 
   if_bare = search(listeners, limit, chosen, undecided[1..])
   more = chosen.plus(next)
+  prove every other: Lining {
+    if is_covered(listeners, other, chosen, undecided) and not other.has(next) {
+      is_covered(listeners, other, chosen, undecided[1..])
+    }
+  }
+
+  prove every other: Lining {
+    if is_covered(listeners, other, chosen, undecided) and other.has(next) {
+      is_covered(listeners, other, more, undecided[1..]) and more.cost() <= other.cost()
+    }
+  } by {
+    lining.more_lining_costs_no_less(more, other)
+  }
+
   if more.cost() > limit { return if_bare }
   if_lined = search(listeners, limit, more, undecided[1..])
   if (if_lined.clear, -if_lined.cost) > (if_bare.clear, -if_bare.cost) { if_lined } else { if_bare }
+}
+
+// A lining is this search's to beat if it has all that's chosen, and whatever else it has is either
+// undecided or sends no echo.
+spec fn is_covered(
+  listeners: Congregation,
+  other: Lining,
+  chosen: Lining,
+  undecided: [Surface],
+) -> Bool {
+  is_part_of(chosen, other) and every seat in listeners.seats {
+    every surface in seat.echoes {
+      if other.has(surface) { chosen.has(surface) or undecided.has(surface) }
+    }
+  }
 }

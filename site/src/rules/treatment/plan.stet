@@ -37,6 +37,9 @@ pub fn read_saved(text: Str) -> Plan? {
 pub type OverBudget { pub decimetres: Int }
 
 pub fn Plan.line(edit self, surface: Surface) {
+  claim fails == ((old @lining).plus(surface).cost() > 10 * old @budget)
+  claim if fails { identical(self, old self) }
+  claim @budget == old @budget and @speaker == old @speaker
   claim if succeeds {
     every name: Text {
       @lining.names.has(name) == (name == surface.name or old @lining.names.has(name))
@@ -64,6 +67,7 @@ pub fn Plan.strip(edit self, surface: Surface) {
   claim @budget == old @budget and @speaker == old @speaker
 
   @lining.names.swap_remove(surface.name)
+  proof lining.more_lining_costs_no_less(@lining, old @lining)
 }
 
 pub fn Plan.strip_all(edit self) {
