@@ -55,12 +55,8 @@ fn search(listeners: Congregation, limit: Int, chosen: Lining, undecided: [Surfa
 
   if_bare = search(listeners, limit, chosen, undecided[1..])
   more = chosen.plus(next)
-  prove every other: Lining {
-    if is_covered(listeners, other, chosen, undecided) and not other.has(next) {
-      is_covered(listeners, other, chosen, undecided[1..])
-    }
-  }
 
+  // Whatever has the next surface too is the second search's to beat, or else is over the limit.
   prove every other: Lining {
     if is_covered(listeners, other, chosen, undecided) and other.has(next) {
       is_covered(listeners, other, more, undecided[1..]) and more.cost() <= other.cost()
