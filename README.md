@@ -187,8 +187,23 @@ the values that the page is handed. None says what's drawn or written.
 - In any four such rounds running, each habit gets something wrong in at least one. That leaves out
   a run in which some round is aimed at another habit while the midpoint is at "Seen once".
 
+**Treating the hall**
+
+- A surface's cost is its length to the nearest 10 cm, and a plan's lining never costs more than its
+  budget. Lining is refused exactly when it would, and the plan is then unchanged.
+- Lining or stripping a surface changes no other surface, nor the budget or the speaker. Moving the
+  speaker or setting the budget leaves the lining alone.
+- A lined hall's paths are the bare hall's, less those that bounce on a lined surface.
+- Every place but the speaker's has a mark. For any lining, it's what the rules above give for those
+  paths, which are the ones that the open hall is handed.
+- The best plan is within the budget. No lining within it, of any of the hall's surfaces, leaves more
+  places clear, or as many for less.
+- The table's rows are the surfaces that send an echo or are lined, with the most echoes first. Its
+  Early figures, and the order of its ties, are only tested.
+
 The page only calls `session.forget` once she has said yes in a dialog. Every other save goes
-through `session.save`. Those two claims rely on Stet's experimental model of a page.
+through `session.save`, or `treatment.save` for the plan. Those two claims rely on Stet's
+experimental model of a page.
 
 ## What's checked as it runs
 
@@ -198,6 +213,8 @@ through `session.save`. Those two claims rely on Stet's experimental model of a 
   and catches up.
 - That saved progress is within its limits, such as eight scores and places that are in the hall. If
   it isn't, the drill starts afresh. Saved marks are dropped if they don't fit the round.
+- That a saved plan is whole and within its budget, and names only surfaces and a place that the hall
+  has.
 
 ## What's only tested
 
@@ -227,6 +244,14 @@ through `session.save`. Those two claims rely on Stet's experimental model of a 
   separately. That the lengths add up is checked for every pair of places.
 - That the mirrored speakers and their labels are in the picture and clear of the zoom buttons, in
   eight rounds and six windows, from 360 px wide.
+- That the plan and the drill's progress leave each other alone, that two windows share a plan, and
+  that the best plan is only shown for the speaker and the budget that it was found for.
+- By how much a refused lining is over the budget.
+- That no speaker has more than 13 surfaces that send an echo, which keeps the best plan quick. Timed
+  by hand in Chromium, the slowest took under 0.1 s, and about 0.25 s with the processor slowed
+  fourfold.
+- That at 360 px wide the marks don't overlap and differ in height, and that "See why" shows a
+  chosen row's mirror and explanation together.
 - The timing and volume of the knock's reflections, and that a blocked direct sound isn't played.
   Nobody has yet listened to it.
 
@@ -236,15 +261,17 @@ through `session.save`. Those two claims rely on Stet's experimental model of a 
 |-|-|
 | rules/ | The hall, the acoustics, the marking and the coach, with their claims. It has no vars or views |
 | rules/proofs/ | The lemmas behind those claims |
+| rules/treatment/ | The lining, the budget, each place's mark and the best plan, with their claims |
 | picture/ | The drawing of the hall, its paths and its mirrors |
 | drill/ | The drill's state, in session.stet, and each of its steps |
-| explore/ | The open hall |
+| explore/ | The open hall, and the ways to move people |
+| treat/ | The plan's state, in treatment.stet, and the tab that treats the hall |
 | playback/ | The slow-motion pulse, and the sound |
 
 The proofs that took a long search are saved in proofs/found, at the top of the project.
 
-The page uses Stet's look, tabs, dialog, icons, extra/sortable, extra/zoomable and extra/data_table.
-It leaves extra/zoomable out of the open hall, where a drag moves a person and not the picture, and
-out of the summary's map, which has nothing to aim at. A round's arrivals aren't a data table, since
-they're buttons with a bar each, and sorting them would hide their order. It has no shortcuts, so it
-doesn't use widgets/shortcuts.
+The page uses Stet's look, tabs, dialog, toasts, icons, extra/sortable, extra/zoomable and
+extra/data_table. It leaves extra/zoomable out of the open hall and its treatment, where a drag moves
+a person and not the picture, and out of the summary's map, which has nothing to aim at. A round's
+arrivals aren't a data table, since they're buttons with a bar each, and sorting them would hide
+their order. It has no shortcuts, so it doesn't use widgets/shortcuts.
