@@ -153,7 +153,7 @@ test "a lined surface is drawn and counted, and its reflection is left out" {
   tab.click("Explore the hall")
   expect tab.texts(css("h2")) == ["5 reflections, 2 echoes"] and tab.count(css(".ray")) == 5
   expect tab.is_visible("1 surface is lined. A lined surface reflects nothing.")
-  expect tab.attribute(css(".lining .ribs"), "points") == some("234.93,-226.32 199.93,-240.32")
+  expect tab.attribute(css(".lining .ribs"), "points") == some("234.74,-225.86 199.74,-239.86")
   expect not tab.has_text(css("tbody"), "Dome facet 5")
 }
 

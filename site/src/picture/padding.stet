@@ -2,11 +2,11 @@
 import ../rules/treatment/lining { Lining }
 import ./plane { Face, points }
 
-// It's drawn just behind the face, which leaves the air as it is, and room for a highlight.
+// It's drawn just behind the face, which leaves room for a highlight, and is as thick as a slab.
 pub view Padding(lined: Lining) {
   for surface in lined.surfaces() {
     face = Face(surface.edge)
-    line = points([face.from - face.normal * 2.5, face.to - face.normal * 2.5])
+    line = points([face.from - face.normal * 2.0, face.to - face.normal * 2.0])
     <g class="lining">
       <polyline class="backing" points={line}/>
       <polyline class="ribs" points={line}/>
