@@ -112,6 +112,27 @@ This tab shares its speaker and listener with "Explore the hall", and draws the 
 - A saved plan that's damaged or over its budget gives a bare hall and 12 m, with the speaker on the
   minbar. One that names a surface or a place that the hall doesn't have counts as damaged.
 - The plan and the drill's progress never affect each other, even through "Forget my progress".
+- The listener is drawn in front of the marks, and hides only her own, which the caption gives.
+
+**Undo**
+
+- A step is lining a surface, stripping one, "Strip all" or "Use this plan", however many surfaces it
+  changes. A press that leaves the lining as it was isn't a step.
+- "Undo" takes back the latest step, and puts back exactly the lining that she had just before it.
+  It goes back up to 1,000 steps, and is disabled when none is left. There's no redo.
+- Moving people, setting the budget and visiting another tab of the page aren't steps, and forget
+  none. "Undo" never moves anyone, changes the budget or touches the drill's progress.
+- The lining that comes back is saved and shown like any other. A best plan that's showing stays, and
+  her figures beside it follow.
+- The steps belong to their window, and aren't saved. They're forgotten on a reload, and when another
+  window changes the lining.
+
+The ticket for "Undo" leaves these open, so they were decided here.
+
+- If she has since lowered the budget below what the earlier lining costs, "Undo" is refused, and
+  she's told by how much. The step is kept, so it works once she has raised the budget.
+- A window that slept through another's change catches up before it undoes anything. So "Undo" never
+  overwrites that change, and does nothing if it was to the lining.
 
 ## Its limits
 
