@@ -1,4 +1,5 @@
-// The budget, and how much of it is used.
+// The budget, how much of it is used, and the buttons that strip the hall or undo a step.
+import widgets/toasts
 import ../rules/treatment/plan { Budget, largest_budget }
 import ../words
 import ./treatment
@@ -32,15 +33,30 @@ pub view Budgeting() {
         on.input={slide_to(value)}
       />
     </label>
-    <button
-      class="small"
-      disabled={treatment.lined.names.is_empty()}
-      on.click={treatment.strip_all()}
-    >
-      "Strip all"
-    </button>
+    <div class="buttons">
+      <button class="small" disabled={not treatment.can_undo} on.click={try_to_undo()}>
+        "Undo"
+      </button>
+      <button
+        class="small"
+        disabled={treatment.lined.names.is_empty()}
+        on.click={treatment.strip_all()}
+      >
+        "Strip all"
+      </button>
+    </div>
     <p class="hint" role="status">
       if @is_held { "The budget can't go below the {@used} that's in use." }
     </p>
   </div>
+}
+
+fn try_to_undo() {
+  treatment.undo() catch refusal {
+    excess = words.metres(refusal.decimetres)
+    toasts.show(
+      "Undo would put the lining {excess} over the budget. Raise the budget first.",
+      kind: :warning,
+    )
+  }
 }

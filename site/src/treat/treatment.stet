@@ -4,6 +4,7 @@ import ../rules/hall { Surface }
 import ../rules/seating { Place }
 import ../rules/treatment/best { best_lining }
 import ../rules/treatment/congregation { Congregation }
+import ../rules/treatment/history { Steps }
 import ../rules/treatment/lining { Lining }
 import ../rules/treatment/plan { Budget, Plan, read_saved }
 
@@ -11,7 +12,7 @@ live saved = storage.slot(
   "plan",
   Plan(),
   from_text: text => read_saved(text),
-  on.outside_change: hide_stale_best(),
+  on.outside_change: follow_other_window(),
 )
 
 pub live speaker = @saved.value.speaker
@@ -55,6 +56,28 @@ fn hide_stale_best() {
   if @solution is some(it) and (it.speaker, it.budget) != (@speaker, @budget) { @solution = none }
 }
 
+// The steps that this window can undo. They aren't saved.
+var steps = Steps(@saved.value.lining)
+pub live can_undo = @steps.can_undo()
+
+// The page tests check this after every event.
+tested claim @steps.lining == @lined
+
+// This fails if the budget no longer covers the lining that would come back.
+pub fn undo() {
+  // It saves nothing but the plan, so it can't touch the drill's progress.
+  claim never uses Storage.set except [save]
+
+  // A window that slept through another's change would otherwise undo that too.
+  @saved.read_again()
+  change(it => @steps.undo(edit it))
+}
+
+fn follow_other_window() {
+  @steps.follow(@lined)
+  hide_stale_best()
+}
+
 pub fn move_speaker(place: Place) { change(it => it.move_speaker(place)) }
 pub fn set_budget(metres: Budget) { change(it => it.set_budget(metres)) }
 pub fn line(surface: Surface) { change(it => it.line(surface)) }
@@ -65,6 +88,7 @@ fn change<E>(make_change: fn(edit Plan) fails E) fails E {
   var changed = copy @saved.value
   make_change(edit changed)
   if changed != @saved.value { save(changed) }
+  @steps.record(@lined)
   hide_stale_best()
 }
 
