@@ -4,8 +4,11 @@ import widgets/toasts
 import ./drill/drill { Drill }
 import ./drill/session
 import ./explore/explore { Explore }
+import ./playback/sound { Loudspeaker, WebAudio }
 import ./treat/treat { Treat }
 import ./treat/treatment
+
+with Loudspeaker = WebAudio {}
 
 // Her progress can't be got back, so it's only forgotten once she has said yes.
 claim before session.forget() { dialog.confirm returned true }

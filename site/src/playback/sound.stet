@@ -9,7 +9,7 @@ const reflectance = 0.9
 // The knock is played by itself, and this many seconds later with its reflections.
 const pause = 0.8
 
-data Knock { seconds: F64, volume: F64 }
+pub data Knock { seconds: F64, volume: F64 }
 
 // The paths are all between the same two people. In the open hall, something may be between them.
 pub fn has_direct_sound(paths: [Path]) -> Bool {
@@ -30,18 +30,33 @@ fn knocks(paths: [Path]) -> List<Knock> {
   played
 }
 
-// A browser allows sound only after a click or a key press, so this is made when it's first needed.
-var audio: AudioContext? = none
-
 pub action listen(paths: List<Path>) {
   skip if running
 
-  if @audio is none and window.supports("AudioContext") { @audio = AudioContext() }
-  context = @audio else return
-  start = context.current_time + 0.1
-  for knock in knocks(paths) { sound(context, start + knock.seconds, 0.25 * knock.volume) }
+  if Loudspeaker.play(knocks(paths)) { await sleep(1.4s) }
+}
 
-  await sleep(1.4s)
+// This is a port so that a test can hear what's played. `play` is false if there's no sound.
+pub port Loudspeaker {
+  play(played: [Knock]) -> Bool
+}
+
+pub data WebAudio {}
+
+pub WebAudio is Loudspeaker {
+  fn play(self, played: [Knock]) -> Bool { schedule(played) }
+}
+
+// A browser allows sound only after a click or a key press, so this is made when it's first needed.
+var audio: AudioContext? = none
+
+fn schedule(played: [Knock]) -> Bool {
+  if @audio is none and window.supports("AudioContext") { @audio = AudioContext() }
+  context = @audio else return false
+  start = context.current_time + 0.1
+  for knock in played { sound(context, start + knock.seconds, 0.25 * knock.volume) }
+
+  true
 }
 
 // It's over in a few milliseconds, so that a late copy stands apart from it.

@@ -1,5 +1,6 @@
 import test_tabs { BrowserTab, css }
 import ../helpers { finish_opening, put }
+import ../playback/sound { Knock, Loudspeaker }
 import ../rules/seating { Place }
 import ./steps { budget, counts, line, lined, open_treatment }
 
@@ -83,6 +84,30 @@ test "Undo leaves the people, the budget and the drill alone, and a reload forge
   expect lined(tab) == ["Rear wall, low"] and tab.is_disabled("Undo")
   tab.click("Strip all")
   expect press_undo(tab) == "20, 65, 5" and tab.is_disabled("Undo")
+}
+
+data Silent {}
+
+Silent is Loudspeaker {
+  fn play(self, _played: [Knock]) -> Bool { true }
+}
+
+test "the open hall shows and plays the lining that came back" with Loudspeaker = Silent {} {
+  tab = open_treatment()
+  line(tab, ["Dome facet 5", "Rear wall, low", "Rear half-dome, low"])
+  expect press_undo(tab) == "54, 36, 0"
+  tab.click("Explore the hall")
+  expect tab.texts(css("h2")) == ["4 reflections, 1 echo"]
+  expect tab.has_text(css(".lined-count"), "2 surfaces are lined.")
+  expect tab.texts(css("tbody .link"))
+    == ["Floor", "Qibla wall", "Front half-dome, crown", "Rear half-dome, low"]
+  expect tab.texts(css("tbody .delay")) == ["1 ms", "6 ms", "34 ms", "Echo 92 ms"]
+
+  // The lone knock comes 0.8 s before the direct sound.
+  tab.click("Listen")
+  expect Loudspeaker.play.calls.size == 1
+  heard = Loudspeaker.play.calls[0].args.played.map(it => it.seconds.to_fixed(3))
+  expect heard.sorted() == ["0.000", "0.800", "0.801", "0.806", "0.834", "0.892"]
 }
 
 test "Undo is refused while the budget is too low for it, and keeps its step" {
