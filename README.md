@@ -112,7 +112,8 @@ This tab shares its speaker and listener with "Explore the hall", and draws the 
 - A saved plan that's damaged or over its budget gives a bare hall and 12 m, with the speaker on the
   minbar. One that names a surface or a place that the hall doesn't have counts as damaged.
 - The plan and the drill's progress never affect each other, even through "Forget my progress".
-- The listener is drawn in front of the marks, and hides only her own, which the caption gives.
+- The listener is outlined, and drawn larger than life so that her head is above the marks. The paths
+  still end at her true ear height. She hides only her own place's mark, which the caption gives.
 
 **Undo**
 

@@ -1,5 +1,5 @@
 // The mark on each place, and how many there are of each kind.
-import ../rules/treatment/congregation { Hearing }
+import ../rules/treatment/congregation { Hearing, Seat }
 import ./treatment
 
 // On a phone the places are 4 px apart, so the shapes differ most in their height. The tallest
@@ -10,8 +10,8 @@ table shape(hearing: Hearing) -> Str {
   :cut_off => "M -1.6 -1 v -6.5 h 3.2 v 6.5 Z"
 }
 
-pub view Seats() {
-  for seat in treatment.listeners.seats {
+pub view Seats(seats: List<Seat>) {
+  for seat in seats {
     hearing = seat.hearing(treatment.lined)
     is_picked = treatment.chosen is some(source) and seat.echoes.has(source.surface)
     <g

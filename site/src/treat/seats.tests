@@ -51,3 +51,23 @@ test "on a phone, the marks don't overlap, and each kind has a height of its own
   expect heights[0] >= 3.0 and heights[1] >= 1.7 * heights[0] and heights[2] >= 1.7 * heights[1]
   expect not tab.overflows_horizontally(css("html"))
 }
+
+test "the listener stands out from the marks, and hides none but her own" {
+  tab = open_treatment()
+  (width, height) = each((1280, 800), (360, 700))
+  tab.resize(width, height)
+  behind_her = ".seat:has(~ .among-marks)"
+  expect tab.count(css(behind_her)) == 1 and tab.count(css("{seat(215, 0)}{behind_her}")) == 1
+
+  (figure, head) =
+    (tab.bounding_box(css(".listener .figure")), tab.bounding_box(css(".listener circle")))
+  expect figure.height >= 16.0
+  for x in [210, 220] {
+    mark = tab.bounding_box(css("{seat(x, 0)} .echo"))
+    expect mark.height >= 10.0 and head.y + head.height / 2.0 < mark.y
+  }
+
+  put(tab, "Listener", Place { level: :lower_gallery, x: 330 })
+  expect tab.count(css(behind_her)) == 1 and tab.count(css("{seat(330, 40)}{behind_her}")) == 1
+  expect counts(tab) == "31, 59, 0"
+}

@@ -38,8 +38,10 @@ view Picture() {
     if treatment.chosen is some(source) {
       <g class="tone-mirror"><Highlight edge={source.surface.edge}/></g>
     }
-    <People people={survey.people}/>
-    <Seats/>
+    // The listener hides only her own mark. The rest go in front, or her knees would hide one.
+    <Seats seats={treatment.listeners.seats.filter(it => it.place == survey.people.listener)}/>
+    <g class="among-marks"><People people={survey.people}/></g>
+    <Seats seats={treatment.listeners.seats.filter(it => it.place != survey.people.listener)}/>
   </DraggableHall>
 }
 
