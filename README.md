@@ -26,7 +26,8 @@ A set has eight rounds, and each round has three steps.
 The drill watches for three habits: picking the midpoint, ignoring obstacles, and counting half the
 journey. When it notices one, it moves the speaker and the listener to places where that habit
 fails. In **Explore the hall**, you can drag either person and see every reflection between them.
-In **Treat the hall**, you can line surfaces within a budget, and see who still hears an echo.
+In **Treat the hall**, you can line surfaces within a budget, see who still hears an echo, and undo
+a change to the lining.
 
 Progress is kept in the browser, along with the marks and the order of an unfinished round. A reload
 at "See why" goes on to the next round.
@@ -223,9 +224,18 @@ the values that the page is handed. None says what's drawn or written.
 - The table's rows are the surfaces that send an echo or are lined, with the most echoes first. Its
   Early figures, and the order of its ties, are only tested.
 
+**Undo**
+
+- A change is a step exactly when it leaves a different lining. Undoing it puts back exactly the
+  lining from before it, and the step before that is then the next to be undone. That older steps
+  keep their order too relies on extra/undo's own claims, and is only tested here.
+- "Undo" is refused exactly when that lining is over the budget, and the plan and the steps are then
+  unchanged. It never changes the speaker or the budget, and saves only through `treatment.save`.
+- Another window's change forgets every step if it leaves a different lining, and otherwise none.
+
 The page only calls `session.forget` once she has said yes in a dialog. Every other save goes
-through `session.save`, or `treatment.save` for the plan. Those two claims rely on Stet's
-experimental model of a page.
+through `session.save`, or `treatment.save` for the plan. The claims about saving rely on
+Stet's experimental model of a page.
 
 ## What's checked as it runs
 
@@ -268,14 +278,17 @@ experimental model of a page.
   eight rounds and six windows, from 360 px wide.
 - That the plan and the drill's progress leave each other alone, that two windows share a plan, and
   that the best plan is only shown for the speaker and the budget that it was found for.
-- By how much a refused lining is over the budget.
+- By how much a refused lining or "Undo" is over the budget.
+- That the page tells the steps of every change to the lining, which the page tests check after every
+  event. That "Undo" leaves the listener and the drill's progress alone, and goes back 1,000 steps.
+- That the listener's head rises above the marks beside her, and only her own mark is behind her.
 - That no speaker has more than 13 surfaces that send an echo, which keeps the best plan quick. Timed
   by hand in Chromium, the slowest took under 0.1 s, and about 0.25 s with the processor slowed
   fourfold.
 - That at 360 px wide the marks don't overlap and differ in height, and that "See why" shows a
   chosen row's mirror and explanation together.
-- The timing and volume of the knock's reflections, and that a blocked direct sound isn't played.
-  Nobody has yet listened to it.
+- The timing and volume of the knock's reflections, and that neither a blocked direct sound nor a
+  lined surface's reflection is played. Nobody has yet listened to it.
 
 ## Where things are
 
@@ -283,7 +296,7 @@ experimental model of a page.
 |-|-|
 | rules/ | The hall, the acoustics, the marking and the coach, with their claims. It has no vars or views |
 | rules/proofs/ | The lemmas behind those claims |
-| rules/treatment/ | The lining, the budget, each place's mark and the best plan, with their claims |
+| rules/treatment/ | The lining, the budget, each place's mark, the best plan and the steps to undo, with their claims |
 | picture/ | The drawing of the hall, its paths and its mirrors |
 | drill/ | The drill's state, in session.stet, and each of its steps |
 | explore/ | The open hall, and the ways to move people |
@@ -292,8 +305,8 @@ experimental model of a page.
 
 The proofs that took a long search are saved in proofs/found, at the top of the project.
 
-The page uses Stet's look, tabs, dialog, toasts, icons, extra/sortable, extra/zoomable and
-extra/data_table. It leaves extra/zoomable out of the open hall and its treatment, where a drag moves
-a person and not the picture, and out of the summary's map, which has nothing to aim at. A round's
-arrivals aren't a data table, since they're buttons with a bar each, and sorting them would hide
-their order. It has no shortcuts, so it doesn't use widgets/shortcuts.
+The page uses Stet's look, tabs, dialog, toasts, icons, extra/sortable, extra/zoomable,
+extra/data_table and extra/undo. It leaves extra/zoomable out of the open hall and its treatment,
+where a drag moves a person and not the picture, and out of the summary's map, which has nothing to
+aim at. A round's arrivals aren't a data table, since they're buttons with a bar each, and sorting
+them would hide their order. It has no shortcuts, so it doesn't use widgets/shortcuts.
