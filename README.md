@@ -153,19 +153,20 @@ The ticket for "Undo" leaves these open, so they were decided here.
 
 ## What's proved
 
-The geometry and the marking are worked in whole numbers and exact fractions. The proofs hold for
-calls that return: they don't rule out an overflow, which would stop the action and not give a wrong
-answer. They take the hall's outline and the heights of mouths and ears as given, and they stop at
-the values that the page is handed. None says what's drawn or written.
+The proofs are about the rules behind the page, which are worked in whole numbers and exact
+fractions. That each button uses the right rule, and that the page draws, says and saves the answer,
+is only tested. The proofs take the hall's outline and the heights of mouths and ears as given. They
+don't rule out a number overflowing, which would stop the action and not give a wrong answer.
 
 **Paths and delays**
 
-- Every `Path` bounces once, within its surface, on the side that faces the air, and at equal
-  angles. Neither half of it touches any other surface of the hall.
-- No path is missed. A surface is silent only if no point on it would make such a path, and the open
-  hall has a path for every surface that isn't silent.
-- The reason for a silence is true. A blocked path meets the named obstacle just where it's said to
-  stop, and touches no other surface before that. A bounce that's said to be past the end is.
+- Every path bounces once, within its surface, on the side that faces the air, and at equal angles.
+  Neither half of it touches any other surface of the hall.
+- No path is missed. In the bare hall, a surface gets "No path" only if no point on it would make
+  one, and the list of reflections has every surface that has a path.
+- The reason for "No path" is true. A blocked path meets its obstacle just where it's said to stop,
+  and touches no other surface before that. A bounce that's said to be past a surface's end really
+  is past it.
 - The two halves of a path and the direct distance are right to the micrometre, and the delay is the
   nearest millisecond to the halves' sum less the direct distance.
 
@@ -180,20 +181,21 @@ the values that the page is handed. None says what's drawn or written.
   the true order is accepted, and so is that order with two close arrivals swapped.
 - Recording a round adds one score, with her right marks, whether her order was right, and the
   surfaces that sent an echo. The set's other scores are kept, unless it already had eight. The
-  map's counts of echoes are those of the scores.
+  map at the end of a set counts the echoes in those scores.
 
 **Habits**
 
-- Each habit is shown or avoided exactly as the rules above say, and the midpoints are where they
-  say, to 10 cm.
+- Each habit is shown or avoided exactly as "The rules that it keeps" says, and the midpoints are
+  where it says, to 10 cm.
 - In a round that's set against a habit, following it is always seen, and getting everything right
   always counts as avoiding it. To follow one is to mark exactly a midpoint of each surface that has
   a path, to mark each blocked surface anywhere, or to give an order that fits one half.
 - Someone who gets a round entirely right is never said to have shown a habit in it. Nor is she said
   to pick the midpoint if her marks, in total, are as near to the true bounces as to the midpoints.
-- She's never said to have avoided the midpoint if she marks within 20 cm of one on each surface
-  that has a path, to have avoided ignoring obstacles if she rules out a path that exists, or to
-  have avoided half the journey if her order fits one half.
+- She gets no credit for avoiding:
+  - the midpoint, if she marks within 20 cm of one on each surface that has a path.
+  - ignoring obstacles, if she rules out a path that exists.
+  - half the journey, if her order fits one half.
 - Recording a round moves each habit on by what that round says about it, and by nothing else.
 - Challenges start when a habit shows twice running and stop when it's avoided twice running, and a
   recorded round starts or stops them in no other way. While any habit is being challenged, the next
@@ -203,7 +205,8 @@ the values that the page is handed. None says what's drawn or written.
 
 - It moves both people by at least 2 m. They're 6 m or more apart, with nothing between them.
 - It has at least three reflections, an echo, and two arrivals that are more than 5 ms apart.
-- Each of its questions passes `Question.is_fair`. What that lets through is only tested.
+- Each of its questions passes a check for borderline paths. That the check leaves 18 cm to spare is
+  only tested.
 - If it's aimed at a habit, that habit gets something wrong in it: a mark at either midpoint of one
   surface, any mark on a blocked surface, or an order that fits either half of the journey. The
   midpoint also fails in any round that's planned while it stands at "Seen once".
@@ -212,13 +215,18 @@ the values that the page is handed. None says what's drawn or written.
 
 **Treating the hall**
 
-- A surface's cost is its length to the nearest 10 cm, and a plan's lining never costs more than its
-  budget. Lining is refused exactly when it would, and the plan is then unchanged.
+The budget and the best plan rely on two sums that are only tested: adding up a lining's cost, and
+counting the places of each kind.
+
+- A surface costs its length, to the nearest 10 cm.
+- A lining never costs more than the budget. Lining a surface is refused exactly when it would go
+  over, and nothing then changes.
 - Lining or stripping a surface changes no other surface, nor the budget or the speaker. Moving the
-  speaker or setting the budget leaves the lining alone.
+  speaker or setting the budget leaves the lining alone. But in a window that has missed another's
+  save, any such change overwrites that save, lining and all.
 - A lined hall's paths are the bare hall's, less those that bounce on a lined surface.
-- Every place but the speaker's has a mark. For any lining, it's what the rules above give for those
-  paths, which are the ones that the open hall is handed.
+- Every place but the speaker's is marked clear, echo or cut off. For any lining, the mark agrees
+  with the paths that "Explore the hall" finds for that place.
 - The best plan is within the budget. No lining within it, of any of the hall's surfaces, leaves more
   places clear, or as many for less.
 - The table's rows are the surfaces that send an echo or are lined, with the most echoes first. Its
@@ -228,14 +236,19 @@ the values that the page is handed. None says what's drawn or written.
 
 - A change is a step exactly when it leaves a different lining. Undoing it puts back exactly the
   lining from before it, and the step before that is then the next to be undone. That older steps
-  keep their order too relies on extra/undo's own claims, and is only tested here.
-- "Undo" is refused exactly when that lining is over the budget, and the plan and the steps are then
-  unchanged. It never changes the speaker or the budget, and saves only through `treatment.save`.
-- Another window's change forgets every step if it leaves a different lining, and otherwise none.
+  keep their order too is only tested.
+- Undoing is refused exactly when that lining is over the budget, and nothing then changes.
+- Undoing a step never changes the speaker or the budget.
+- A window that's told of another's change forgets every step if the lining is different, and
+  otherwise none.
 
-The page only calls `session.forget` once she has said yes in a dialog. Every other save goes
-through `session.save`, or `treatment.save` for the plan. The claims about saving rely on
-Stet's experimental model of a page.
+**Saving**
+
+These two are about the page itself, so they rely on Stet's experimental model of a page.
+
+- "Forget my progress" only acts once she has said yes in a dialog.
+- Everything else is saved by one of two functions, one for the drill and one for the plan, and
+  "Undo" uses only the plan's. That neither touches the other's data is only tested.
 
 ## What's checked as it runs
 
@@ -279,8 +292,8 @@ Stet's experimental model of a page.
 - That the plan and the drill's progress leave each other alone, that two windows share a plan, and
   that the best plan is only shown for the speaker and the budget that it was found for.
 - By how much a refused lining or "Undo" is over the budget.
-- That the page tells the steps of every change to the lining, which the page tests check after every
-  event. That "Undo" leaves the listener and the drill's progress alone, and goes back 1,000 steps.
+- That each change to the lining in this window can be undone, and that one in another window can't.
+  That "Undo" leaves the listener and the drill's progress alone, and goes back 1,000 steps.
 - That the listener's head rises above the marks beside her, and only her own mark is behind her.
 - That no speaker has more than 13 surfaces that send an echo, which keeps the best plan quick. Timed
   by hand in Chromium, the slowest took under 0.1 s, and about 0.25 s with the processor slowed
