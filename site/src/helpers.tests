@@ -1,6 +1,6 @@
 // Steps that the page tests share.
 import json
-import test_tabs { BrowserTab, css, open_blank_tab }
+import test_tabs { BrowserTab, css, open_blank_tab, wait }
 import ./drill/marking { as_seen }
 import ./rules/progress { Progress }
 import ./rules/round { Letter, Round }
@@ -26,6 +26,26 @@ pub fn open_lined(names: [Text]) -> BrowserTab {
   tab
 }
 
+pub type Tool = mouse | finger
+
+pub fn open_for(tool: Tool, width: Int, height: Int) -> BrowserTab {
+  tab = open_blank_tab()
+  if tool == :finger { tab.add_touch_screen() }
+  tab.resize(width, height)
+  tab.visit("/")
+  tab
+}
+
+// How far down the page is scrolled, in pixels.
+pub fn scrolled(tab: BrowserTab) -> F64 { -tab.bounding_box(css("html")).y }
+
+// Turns the wheel until the target is this many pixels down the window, or the page ends.
+pub fn scroll_until(tab: BrowserTab, target: Str, y: F64) {
+  tab.hover(target)
+  tab.scroll_by(target, 0.0, tab.bounding_box(target).y - y)
+  wait(1s)
+}
+
 pub fn put(tab: BrowserTab, person: Str, place: Place) {
   tab.type(person, "{seating.places.find(place) else panic("nobody can be there")}")
 }
@@ -37,6 +57,22 @@ pub fn tap(tab: BrowserTab, x: Int, y: Int) {
   point_to(tab, x, y)
   tab.pointer_down()
   tab.pointer_up()
+}
+
+// Presses at the first of these places in the hall, moves through the others, and lets go.
+pub fn stroke(tab: BrowserTab, tool: Tool, places: [(Int, Int)]) {
+  for at, (x, y) in places {
+    if tool == :mouse {
+      point_to(tab, x, y)
+      if at == 0 { tab.pointer_down() }
+    } else if at == 0 {
+      tab.finger_down(css(".stage"), F64(x), F64(-y))
+    } else {
+      tab.finger_move(css(".stage"), F64(x), F64(-y))
+    }
+  }
+
+  if tool == :mouse { tab.pointer_up() } else { tab.finger_up() }
 }
 
 // Gives the opening round's true marks.

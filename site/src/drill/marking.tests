@@ -1,6 +1,6 @@
 import random
-import test_tabs { BrowserTab, css, open_blank_tab, open_tab, role, wait }
-import ../helpers { tap }
+import test_tabs { BrowserTab, css, open_tab, role, wait }
+import ../helpers { Tool, open_for, stroke, tap }
 import ../picture/plane { Face }
 import ../rules/hall
 
@@ -70,32 +70,6 @@ test "a mark gets a line that's square to its surface, and points into the hall"
   tab = open_tab("/")
   tab.type("Mark on D", "62")
   expect tab.attribute(css(".normal"), "points") == some("100,0 100,-400")
-}
-
-type Tool = mouse | finger
-
-fn open_for(tool: Tool, width: Int, height: Int) -> BrowserTab {
-  tab = open_blank_tab()
-  if tool == :finger { tab.add_touch_screen() }
-  tab.resize(width, height)
-  tab.visit("/")
-  tab
-}
-
-// Presses at the first of these places in the hall, moves through the others, and lets go.
-fn stroke(tab: BrowserTab, tool: Tool, places: [(Int, Int)]) {
-  for at, (x, y) in places {
-    if tool == :mouse {
-      helpers.point_to(tab, x, y)
-      if at == 0 { tab.pointer_down() }
-    } else if at == 0 {
-      tab.finger_down(css(".stage"), F64(x), F64(-y))
-    } else {
-      tab.finger_move(css(".stage"), F64(x), F64(-y))
-    }
-  }
-
-  if tool == :mouse { tab.pointer_up() } else { tab.finger_up() }
 }
 
 fn zoom_in_on_the_floor(tab: BrowserTab, tool: Tool) {
