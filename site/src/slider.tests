@@ -1,3 +1,4 @@
+import random
 import test_tabs { BrowserTab, css }
 import ./helpers { mark_opening, open_for, rank, scroll_until, scrolled }
 import ./treat/steps { budget }
@@ -66,4 +67,72 @@ test "swipes that start on the plan's sliders leave it alone, but a drag or a ta
   expect budget(tab) == "Budget 50 m, with 0.0 m used"
   expect not touch(tab, "Budget", 0.01, [])
   expect budget(tab) == "Budget 0 m, with 0.0 m used"
+}
+
+const sliders: List<(Text, List<Text>)> = [
+  ("Drill", ["Mark on A", "Mark on B", "Mark on C", "Mark on D"]),
+  ("Explore the hall", ["Speaker", "Listener"]),
+  ("Treat the hall", ["Speaker", "Listener", "Budget"]),
+]
+
+// All that the page says, draws and has saved.
+fn everything(tab: BrowserTab) -> List<Text?> {
+  [some(tab.screen()), tab.stored(:local, "progress"), tab.stored(:local, "plan")]
+}
+
+// The first four set out up or down. The rest go across, diagonally, a few pixels, or nowhere.
+const strokes: List<List<(F64, F64)>> = [
+  [(0.0, -50.0)],
+  [(25.0, 45.0)],
+  [(12.0, 0.0), (12.0, 50.0)],
+  [(0.0, -30.0), (-60.0, -30.0)],
+  [(50.0, 0.0)],
+  [(-45.0, 35.0)],
+  [(30.0, 0.0), (30.0, -60.0)],
+  [(-40.0, -40.0)],
+  [(3.0, -5.0)],
+  [],
+]
+
+test "a finger on any slider either scrolls and changes nothing, or sets it as a mouse would" {
+  set_time_limit(180s)
+  (mode, names) = sliders[each(0..sliders.size)]
+  tab = open_for(:finger, 360, 700)
+  tab.click(mode)
+  expect tab.count(css("input[type=range]")) == names.size
+  if mode == "Treat the hall" { tab.click("Show the best plan") }
+  var rng = random.new(names.size)
+  for at, offsets in strokes {
+    for slider in names {
+      (share, before) = (0.3 + 0.4 * rng.float(), everything(tab))
+      if touch(tab, slider, share, offsets) {
+        expect everything(tab) == before
+        continue
+      }
+
+      expect at >= 4
+
+      // The browser takes a slide of a few pixels for a tap where it began.
+      (by_finger, box) = (tab.value(slider), tab.bounding_box(slider))
+      slide = offsets.last()?.0 else 0.0
+      tab.press_in(slider, "home")
+      expect tab.value(slider) == "0"
+      tab.point_at(slider, box.width * share + if slide.abs() > 5.0 { slide } else { 0.0 }, 9.0)
+      tab.pointer_down()
+      tab.pointer_up()
+      expect tab.value(slider) == by_finger
+    }
+  }
+}
+
+test "a second finger that lands on a slider while the page is scrolling changes nothing" {
+  tab = open_for(:finger, 360, 700)
+  scroll_until(tab, "Mark on A", 480.0)
+  (start, before) = (scrolled(tab), everything(tab))
+  tab.finger_down("Mark on A", 100.0, 9.0)
+  tab.finger_move("Mark on A", 100.0, -40.0)
+  tab.finger_down("Mark on B", 100.0, 9.0, finger: 2)
+  tab.finger_up(finger: 2)
+  tab.finger_up()
+  expect scrolled(tab) > start and everything(tab) == before
 }
