@@ -83,6 +83,12 @@ The brief leaves these open, so they were decided here.
 - The hall is two-dimensional, and sound doesn't bend round edges or bounce twice. Whatever is drawn
   faintly, such as columns and windows, is beyond the cut and doesn't affect it.
 
+## Touching and scrolling
+
+- A swipe that scrolls the page changes nothing else, whichever slider it starts on. So a slider
+  doesn't follow a finger until it has clearly gone sideways, or has lifted without scrolling. A
+  touch that only stops a flick isn't a tap.
+
 ## Treating the hall
 
 This tab shares its speaker and listener with "Explore the hall", and draws the listener's paths.
@@ -274,6 +280,8 @@ These two are about the page itself, so they rely on Stet's experimental model o
   drill/viewer.stet undoes that zoom before it's drawn.
 - That a round can always be found for any one or two habits, and that the opening round is fair and
   has its echo.
+- That a finger on any slider either scrolls and changes nothing, or sets it as a mouse would.
+  Stopping a flick was only tried by hand, since a page test has no flicks.
 - That no question is borderline. The 18 cm is measured in floats, for every fair path that's clear,
   and for every blocked one that a round can ask about. `Question.is_fair` passes a few that are
   blocked by less, but only at places where no round can be set.
@@ -307,6 +315,7 @@ These two are about the page itself, so they rely on Stet's experimental model o
 
 | In site/src | What it has |
 |-|-|
+| slider.stet | The slider that every tab uses, which tells a swipe from a tap or a drag |
 | rules/ | The hall, the acoustics, the marking and the coach, with their claims. It has no vars or views |
 | rules/proofs/ | The lemmas behind those claims |
 | rules/treatment/ | The lining, the budget, each place's mark, the best plan and the steps to undo, with their claims |

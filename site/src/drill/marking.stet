@@ -3,6 +3,7 @@ import ../picture/marks { Highlight, Mark, Normal, Tag }
 import ../rules/geometry { Edge }
 import ../rules/question { last_spot }
 import ../rules/round { Letter }
+import ../slider { Slider }
 import ../words
 import ./advance { Advance }
 import ./coaching { Challenge }
@@ -74,14 +75,13 @@ view SurfaceCard(letter: Letter) {
     >
       "No path"
     </button>
-    <input
-      type="range"
+    <Slider
+      class="spot"
       aria-label="Mark on {letter.label}"
       aria-valuetext={@status}
-      min="0"
       max={last_spot(@surface.edge)}
-      value={@slider}
-      on.input={session.mark(letter, as_seen(@surface.edge, value))}
+      position={@slider}
+      on.slide={session.mark(letter, as_seen(@surface.edge, value))}
     />
   </li>
 }

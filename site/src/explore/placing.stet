@@ -4,6 +4,7 @@ import ../picture/marks { Pin }
 import ../picture/padding { Padding }
 import ../picture/stage { Stage }
 import ../rules/seating
+import ../slider { Slider }
 import ../treat/treatment
 import ./survey { Person }
 
@@ -43,14 +44,12 @@ pub view PlaceSlider(person: Person) {
 
   <label class="slider">
     <span><b>{person.label}</b> " {@place.text()}"</span>
-    <input
-      type="range"
+    <Slider
       aria-label={person.label}
       aria-valuetext={@place.text()}
-      min="0"
       max={seating.places.size - 1}
-      value={Int(seating.places.find(@place) else 0)}
-      on.input={survey.put(person, seating.places[value])}
+      position={Int(seating.places.find(@place) else 0)}
+      on.slide={survey.put(person, seating.places[value])}
     />
   </label>
 }

@@ -1,6 +1,7 @@
 // The budget, how much of it is used, and the buttons that strip the hall or undo a step.
 import widgets/toasts
 import ../rules/treatment/plan { Budget, largest_budget }
+import ../slider { Slider }
 import ../words
 import ./treatment
 
@@ -23,14 +24,12 @@ pub view Budgeting() {
   <div class="budgeting">
     <label class="slider">
       <span class="used"><b>"Budget"</b> " {treatment.budget} m, with {@used} used"</span>
-      <input
-        type="range"
+      <Slider
         aria-label="Budget"
         aria-valuetext="{treatment.budget} m"
-        min="0"
         max={largest_budget}
-        value={treatment.budget}
-        on.input={slide_to(value)}
+        position={treatment.budget}
+        on.slide={slide_to(value)}
       />
     </label>
     <div class="buttons">
