@@ -1,5 +1,7 @@
+import random
 import test_tabs { BrowserTab, css, wait }
 import ../helpers { open_for, put, scroll_until, scrolled }
+import ../rules/hall
 import ../rules/seating { Place }
 
 with test_tabs
@@ -13,4 +15,59 @@ test "moving the listener to fewer reflections doesn't scroll a page that's near
   wait(1s)
   expect tab.count(css("tbody tr")) == 4
   expect scrolled(tab) == start and tab.bounding_box("Listener") == slider
+}
+
+// There's a surface chosen, and a best plan showing, since a move changes what those say.
+fn open_busy(mode: Str, width: Int, height: Int) -> BrowserTab {
+  tab = open_for(:mouse, width, height)
+  tab.set_reduced_motion(true)
+  tab.click(mode)
+  tab.click("Dome facet 5")
+  if mode == "Treat the hall" { tab.click("Show the best plan") }
+  tab
+}
+
+test "no move of either person scrolls the page, wherever it has been scrolled to" {
+  set_time_limit(120s)
+  (width, height) = each((360, 700), (844, 390), (915, 412), (1280, 800))
+  tab = open_busy(each("Explore the hall", "Treat the hall"), width, height)
+  var rng = random.new(width)
+  for up in [0.0, 250.0, 120.0, 400.0] {
+    for person in ["Listener", "Speaker"] {
+      tab.focus(person)
+      for by in [2000.0, -up] { tab.scroll_by(person, 0.0, by) }
+
+      wait(100ms)
+      start = scrolled(tab)
+      for _ in 0..6 {
+        tab.press(["pageup", "pageup", "pagedown", "home", "end"][rng.below(5)])
+        wait(100ms)
+        expect scrolled(tab) == start
+      }
+    }
+  }
+}
+
+// `point_to` would first scroll the page back to where the picture belongs.
+fn point_in_place(tab: BrowserTab, x: Int, y: Int) {
+  floor = tab.bounding_box(css(".air"))
+  scale = floor.width / F64(hall.width)
+  down = floor.y + floor.height - F64(y) * scale
+  tab.point_at(css("html"), floor.x + F64(x) * scale, down + scrolled(tab))
+}
+
+test "dragging a person in a picture that stays in view doesn't scroll what's under it" {
+  set_time_limit(120s)
+  tab = open_busy(each("Explore the hall", "Treat the hall"), 360, 700)
+  tab.scroll_by(css(".stage"), 0.0, 2000.0)
+  wait(100ms)
+  start = scrolled(tab)
+  point_in_place(tab, 10, 38)
+  tab.pointer_down()
+  for (x, y) in [(100, 8), (165, 38), (330, 48), (345, 8), (10, 38)] {
+    point_in_place(tab, x, y)
+    wait(100ms)
+    expect tab.attribute(css(".speaker"), "transform") == some("translate({x},{-y - 8})")
+    expect scrolled(tab) == start
+  }
 }
