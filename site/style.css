@@ -36,7 +36,7 @@ body { background: var(--night) }
 /* A mirrored speaker can be anywhere in the picture, so the buttons then get a bar above it. */
 .drawing .has-bar { padding-top: var(--bar-height) }
 
-.drawing figcaption { min-height: 4.4em; padding: 10px 16px; color: #c3cddd; font-size: 0.92rem; line-height: 1.45 }
+.drawing figcaption { min-height: max(4.4em, var(--least-caption, 0px)); padding: 10px 16px; color: #c3cddd; font-size: 0.92rem; line-height: 1.45 }
 
 /* In their own corner, toasts would cover the rows that they're about. */
 .toasts { --toasts-inset: 10px auto auto 10px }
@@ -102,7 +102,7 @@ body { background: var(--night) }
 
 @media (max-width: 900px) {
   .app { padding: 0 10px 20px }
-  .workbench { grid-template-columns: minmax(0, 1fr); gap: 12px }
+  .workbench { grid-template-columns: minmax(0, 1fr); align-content: start; gap: 12px }
 }
 
 /* On a phone, the picture stays at the top while the panel scrolls under it. */
@@ -112,5 +112,5 @@ body { background: var(--night) }
   .workbench { display: flex; flex-direction: column; align-items: stretch; gap: 8px }
   .drawing { display: contents }
   .drawing > :first-child { position: sticky; top: 0; z-index: 2; margin: 0 -10px; background: var(--night) }
-  .drawing figcaption { min-height: 0; padding: 0 4px 4px; font-size: 0.88rem }
+  .drawing figcaption { min-height: var(--least-caption, 0px); padding: 0 4px 4px; font-size: 0.88rem }
 }

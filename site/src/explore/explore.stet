@@ -10,13 +10,14 @@ import ../rules/timing { Journey }
 import ../treat/treatment
 import ./listing { Listing }
 import ./placing { DraggableHall, PlaceSlider }
+import ./steady { Workbench }
 import ./survey { Person }
 
 pub view Explore() {
   live echoes = survey.paths.count(path => Journey(path).is_echo())
   live lined = treatment.lined.surfaces().size
 
-  <div class="workbench">
+  <Workbench>
     <figure class="drawing">
       <Picture/>
       <Controls paths={survey.paths}/>
@@ -37,7 +38,7 @@ pub view Explore() {
       }
       <Listing/>
     </section>
-  </div>
+  </Workbench>
 }
 
 view Picture() {

@@ -6,6 +6,7 @@ import ../rules/hall
 import ../rules/question { Question }
 import ../rules/seating { Place, Seating }
 import ../treat/treatment
+import ./steady
 
 pub table Person | label: Str {
   speaker        | "Speaker"
@@ -45,6 +46,7 @@ pub fn place_of(person: Person) -> Place {
 }
 
 pub fn put(person: Person, place: Place) {
+  steady.hold()
   match person {
     :speaker => treatment.move_speaker(place)
     :listener => @listener = place
@@ -73,5 +75,6 @@ pub fn drag_to(pointer: Int, target: Vector) {
 pub fn waist(place: Place) -> Vector { Vector { x: F64(place.x), y: F64(-place.level.height - 8) } }
 
 pub fn choose(name: Text?) {
+  steady.release_caption()
   @chosen = if @chosen == name { none } else { name }
 }

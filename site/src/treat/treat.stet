@@ -1,5 +1,6 @@
 // Treating the hall: who hears an echo, and what lining would cure it.
 import ../explore/placing { DraggableHall, PlaceSlider }
+import ../explore/steady { Workbench }
 import ../explore/survey { Person }
 import ../picture/frame
 import ../picture/marks { Highlight }
@@ -13,7 +14,7 @@ import ./suggestion { Suggestion }
 import ./treatment
 
 pub view Treat() {
-  <div class="workbench">
+  <Workbench>
     <figure class="drawing">
       <div class="has-counts"><Picture/><Counts/></div>
       <figcaption><Caption/></figcaption>
@@ -25,7 +26,7 @@ pub view Treat() {
       <Sources/>
       <Suggestion/>
     </section>
-  </div>
+  </Workbench>
 }
 
 view Picture() {

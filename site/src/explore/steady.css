@@ -1,0 +1,1 @@
+.is-held { overflow-anchor: none }

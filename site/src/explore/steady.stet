@@ -1,0 +1,42 @@
+// Keeps the page still as a person moves. A move changes the caption and the tables, and a browser
+// would scroll to follow a row, or because the page had got shorter.
+import page
+
+// The least heights of the tab and of its caption, in pixels.
+var least_height = 0.0
+var least_caption = 0.0
+
+// Call this just before a move.
+pub action hold() {
+  restart if running
+
+  if page.rect(".workbench") is some(bench) {
+    @least_height = min(bench.height, F64(Window.size().1) - bench.y)
+  }
+
+  if page.rect("figcaption") is some(caption) { @least_caption = caption.height }
+
+  // The move is laid out between these two frames.
+  for _ in 0..2 { _ = await Window.next_frame() }
+}
+
+pub fn release_caption() { @least_caption = 0.0 }
+
+pub view Workbench(children: view()) {
+  // The heights are only good for the tab and the window that they were measured in.
+  task release {
+    loop {
+      (@least_height, @least_caption) = (0.0, 0.0)
+      await Window.wait_for(["resize"])
+    }
+  }
+
+  <div
+    class="workbench"
+    class.is-held={hold.running}
+    style.min-height="{@least_height}px"
+    style.--least-caption="{@least_caption}px"
+  >
+    children()
+  </div>
+}
