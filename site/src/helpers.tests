@@ -2,6 +2,7 @@
 import json
 import test_tabs { BrowserTab, css, open_blank_tab, wait }
 import ./drill/marking { as_seen }
+import ./rules/hall
 import ./rules/progress { Progress }
 import ./rules/round { Letter, Round }
 import ./rules/seating { Place }
@@ -52,6 +53,14 @@ pub fn put(tab: BrowserTab, person: Str, place: Place) {
 
 // Moves the pointer to a place in the hall, given in decimetres from the foot of the qibla wall.
 pub fn point_to(tab: BrowserTab, x: Int, y: Int) { tab.point_at(css(".stage"), F64(x), F64(-y)) }
+
+// Where a place in the hall is drawn, in pixels from the page's corner. A step that's aimed at the
+// picture itself first scrolls a phone's page back to the top.
+pub fn on_page(tab: BrowserTab, x: Int, y: Int) -> (F64, F64) {
+  air = tab.bounding_box(css(".air"))
+  scale = air.width / F64(hall.width)
+  (air.x + F64(x) * scale, air.y + air.height - F64(y) * scale + scrolled(tab))
+}
 
 pub fn tap(tab: BrowserTab, x: Int, y: Int) {
   point_to(tab, x, y)

@@ -1,5 +1,6 @@
 import test_tabs { BrowserTab, css, wait }
-import ../helpers { Tool, open_for, scrolled }
+import ../helpers { Tool, on_page, open_for, put, scrolled }
+import ../rules/seating { Place }
 
 with test_tabs
 
@@ -22,11 +23,20 @@ const first_places: List<Text> = ["on the minbar, 1.0 m", "on the floor, 21.5 m"
 
 // Moves a finger through these places in the hall. Returns how far the page scrolled down.
 fn swipe(tab: BrowserTab, from: (Int, Int), through: [(Int, Int)]) -> F64 {
-  tab.finger_down(css(".stage"), F64(from.0), F64(-from.1))
+  (across, down) = on_page(tab, from.0, from.1)
+  tab.finger_down(css("html"), across, down)
   start = scrolled(tab)
   for (x, y) in through { tab.finger_move(css(".stage"), F64(x), F64(-y)) }
   tab.finger_up()
   scrolled(tab) - start
+}
+
+// Scrolls until a place in the hall is 100 px above the foot of the window, if the page goes that
+// far.
+fn scroll_to_place(tab: BrowserTab, x: Int, y: Int, height: Int) {
+  tab.hover(css(".stage"))
+  tab.scroll_by(css(".stage"), 0.0, on_page(tab, x, y).1 - scrolled(tab) - F64(height - 100))
+  wait(100ms)
 }
 
 test "a swipe on the empty air scrolls the page, and one on the listener drags her" {
@@ -37,8 +47,45 @@ test "a swipe on the empty air scrolls the page, and one on the listener drags h
   expect swipe(tab, (180, 170), [(180, 120)]) < 0.0
   expect places(tab) == first_places
 
-  tab.scroll_by(css(".stage"), 0.0, tab.bounding_box(css(".listener")).y - 250.0)
-  wait(100ms)
+  scroll_to_place(tab, 215, 8, height)
   expect swipe(tab, (215, 8), [(215, 50), (165, 38)]) == 0.0
   expect places(tab) == [first_places[0], "on the platform, 16.5 m"]
+}
+
+test "a swipe anywhere on the picture drags a person who's in reach, or else scrolls" {
+  set_time_limit(180s)
+  (mode, width, height) = each((0, 360, 700), (1, 700, 360), (0, 915, 412), (1, 1280, 600))
+  tab = open_mode(modes[mode], :finger, width, height)
+
+  // Her ring is 1.3 m in radius, or 2.3 m on a narrow screen. The browser allows a finger about
+  // 15 px more.
+  reach = if width <= 600 { 23 } else { 13 }
+  (inside, outside) = (reach - 1, reach + 20)
+  near = [(0, 0), (inside, 0), (-inside, 0), (0, inside)]
+  far = [(outside, 0), (-outside, 0), (0, outside), (-110, 10), (100, 50), (-220, 150), (0, 215)]
+  for (dx, dy) in near[..] + far {
+    (x, y) = (215 + dx, 8 + dy)
+    scroll_to_place(tab, x, y, height)
+    for rise in [40, -35] {
+      by = swipe(tab, (x, y), [(x, y + rise), (x + 40, y + rise)])
+      if near.has((dx, dy)) {
+        expect by == 0.0 and places(tab)[0] == first_places[0] and places(tab) != first_places
+        put(tab, "Listener", Place { level: :floor, x: 215 })
+        scroll_to_place(tab, x, y, height)
+      } else {
+        expect by * F64(rise) > 0.0 and places(tab) == first_places
+      }
+    }
+  }
+}
+
+test "while one finger holds a person, another doesn't scroll the page from under her" {
+  tab = open_mode(modes[0], :finger, 360, 700)
+  tab.finger_down(css(".stage"), 215.0, -8.0)
+  start = scrolled(tab)
+  tab.finger_down(css(".stage"), 120.0, -100.0, finger: 2)
+  tab.finger_move(css(".stage"), 120.0, -200.0, finger: 2)
+  tab.finger_up(finger: 2)
+  tab.finger_move(css(".stage"), 165.0, -38.0)
+  expect scrolled(tab) == start and places(tab)[1] == "on the platform, 16.5 m"
 }

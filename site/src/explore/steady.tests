@@ -1,7 +1,6 @@
 import random
 import test_tabs { BrowserTab, css, wait }
-import ../helpers { open_for, put, scroll_until, scrolled }
-import ../rules/hall
+import ../helpers { on_page, open_for, put, scroll_until, scrolled }
 import ../rules/seating { Place }
 
 with test_tabs
@@ -48,12 +47,9 @@ test "no move of either person scrolls the page, wherever it has been scrolled t
   }
 }
 
-// `point_to` would first scroll the page back to where the picture belongs.
 fn point_in_place(tab: BrowserTab, x: Int, y: Int) {
-  floor = tab.bounding_box(css(".air"))
-  scale = floor.width / F64(hall.width)
-  down = floor.y + floor.height - F64(y) * scale
-  tab.point_at(css("html"), floor.x + F64(x) * scale, down + scrolled(tab))
+  (across, down) = on_page(tab, x, y)
+  tab.point_at(css("html"), across, down)
 }
 
 test "dragging a person in a picture that stays in view doesn't scroll what's under it" {
