@@ -88,6 +88,8 @@ The brief leaves these open, so they were decided here.
 - A swipe that scrolls the page changes nothing else, whichever slider it starts on. So a slider
   doesn't follow a finger until it has clearly gone sideways, or has lifted without scrolling. A
   touch that only stops a flick isn't a tap.
+- In "Explore the hall" and "Treat the hall", a touch that starts in a person's ring drags that
+  person, and never scrolls. A swipe anywhere else on the picture scrolls, and moves nobody.
 - Moving a person never scrolls the page. If a move makes the caption or a table shorter, blank space
   is left where the page would otherwise have shifted.
 
@@ -284,7 +286,8 @@ These two are about the page itself, so they rely on Stet's experimental model o
   has its echo.
 - That a finger on any slider either scrolls and changes nothing, or sets it as a mouse would.
   Stopping a flick was only tried by hand, since a page test has no flicks.
-- That moving a person doesn't scroll the page, in four windows.
+- That a swipe on the open hall's picture either drags a person or scrolls, and that moving a person
+  doesn't scroll the page, each in four windows.
 - That no question is borderline. The 18 cm is measured in floats, for every fair path that's clear,
   and for every blocked one that a round can ask about. `Question.is_fair` passes a few that are
   blocked by less, but only at places where no round can be set.

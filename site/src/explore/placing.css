@@ -1,5 +1,5 @@
-.draggable, .draggable :global(svg) { touch-action: none }
-
+/* Chromium ignores touch-action on a shape that's inline. */
+.grip { display: block; touch-action: none }
 .grip { fill: #fff6e010; stroke: #fff6e066; stroke-width: 0.5; stroke-dasharray: 1.5 1.5; cursor: grab }
 .grip:hover { fill: #fff6e026 }
 .grip:active { cursor: grabbing }

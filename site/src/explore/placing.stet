@@ -13,7 +13,7 @@ pub view DraggableHall(frame: Frame, children: view()) {
   // If the hall was left in the middle of a drag, the end of that was never heard.
   task start_afresh { survey.forget_drag() }
 
-  <div class="draggable">
+  <div>
     <Stage
       frame={frame}
       label="A section through the hall. {survey.people.text()}"
@@ -26,6 +26,7 @@ pub view DraggableHall(frame: Frame, children: view()) {
   </div>
 }
 
+// A touch that starts here doesn't scroll. Not every browser takes that from a shape's styles.
 view Grip(person: Person) {
   <Pin place={survey.waist(survey.place_of(person))}>
     <circle
@@ -35,6 +36,7 @@ view Grip(person: Person) {
       on.pointermove={}
       on.pointerup={survey.let_go(event.id)}
       on.pointercancel={survey.let_go(event.id)}
+      on.touchmove={event.prevent_default()}
     />
   </Pin>
 }
