@@ -89,3 +89,54 @@ test "while one finger holds a person, another doesn't scroll the page from unde
   tab.finger_move(css(".stage"), 165.0, -38.0)
   expect scrolled(tab) == start and places(tab)[1] == "on the platform, 16.5 m"
 }
+
+// Drags from the middle of a person's figure to the floor at 8.0 m.
+fn drag_figure(tab: BrowserTab, tool: Tool, person: Str) {
+  figure = tab.bounding_box(css(".{person} .figure"))
+  (x, y) = (figure.x + figure.width / 2.0, figure.y + figure.height / 2.0 + scrolled(tab))
+  (to_x, to_y) = on_page(tab, 80, 8)
+  if tool == :mouse {
+    tab.point_at(css("html"), x, y)
+    tab.pointer_down()
+    tab.point_at(css("html"), to_x, to_y)
+    tab.pointer_up()
+  } else {
+    tab.finger_down(css("html"), x, y)
+    tab.finger_move(css("html"), to_x, to_y)
+    tab.finger_up()
+  }
+}
+
+// Each of them is dragged from these places, and only that one moves. If they share a place, it's
+// the listener.
+fn expect_each_is_dragged(tab: BrowserTab, tool: Tool, speaker: Place, listener: Place) {
+  for at, person in ["speaker", "listener"] {
+    put(tab, "Speaker", speaker)
+    put(tab, "Listener", listener)
+    wait(100ms)
+    var expected = places(tab)
+    expected[if speaker == listener { 1 } else { at }] = "on the floor, 8.0 m"
+    drag_figure(tab, tool, person)
+    expect places(tab) == expected
+  }
+}
+
+fn floor_at(x: Int) -> Place { Place { level: :floor, x } }
+
+test "dragging the speaker moves him, and not the listener beside him" {
+  set_time_limit(120s)
+  mode = modes[each(0, 1)]
+  phone = open_mode(mode, :finger, 360, 700)
+  for x in [195, 215] {
+    expect_each_is_dragged(phone, :finger, floor_at(x), floor_at(215))
+  }
+
+  if mode == "Explore the hall" {
+    put(phone, "Speaker", floor_at(180))
+    phone.click("Rear wall, low")
+    expect_each_is_dragged(phone, :finger, floor_at(180), floor_at(215))
+  }
+
+  phone.close()
+  expect_each_is_dragged(open_mode(mode, :mouse, 1280, 800), :mouse, floor_at(205), floor_at(215))
+}
