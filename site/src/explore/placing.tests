@@ -1,5 +1,5 @@
 import test_tabs { BrowserTab, css, wait }
-import ../helpers { Tool, on_page, open_for, put, scrolled }
+import ../helpers { Tool, on_page, open_for, put, scrolled, stroke }
 import ../rules/seating { Place }
 
 with test_tabs
@@ -139,4 +139,36 @@ test "dragging the speaker moves him, and not the listener beside him" {
 
   phone.close()
   expect_each_is_dragged(open_mode(mode, :mouse, 1280, 800), :mouse, floor_at(205), floor_at(215))
+}
+
+// They're side by side each way round, or on levels whose rings overlap.
+const neighbours: List<(Place, Place)> = [
+  (floor_at(210), floor_at(215)),
+  (floor_at(220), floor_at(215)),
+  (Place { level: :minbar, x: 10 }, floor_at(45)),
+  (Place { level: :platform, x: 165 }, floor_at(165)),
+  (floor_at(330), Place { level: :lower_gallery, x: 330 }),
+  (Place { level: :upper_gallery, x: 350 }, Place { level: :upper_gallery, x: 345 }),
+]
+
+test "the middle of a figure drags that person, however near they are and however small" {
+  set_time_limit(180s)
+  (mode, tool, width) = each((0, Tool.finger, 320), (1, Tool.finger, 360), (1, Tool.mouse, 1280))
+  tab = open_mode(modes[mode], tool, width, 800)
+  if mode == 0 { tab.click("Rear wall, low") }
+  for (speaker, listener) in neighbours { expect_each_is_dragged(tab, tool, speaker, listener) }
+}
+
+test "a press takes the nearer person who's in reach, and the listener if they're equally near" {
+  set_time_limit(180s)
+  tab = open_mode(modes[0], :mouse, 1280, 800)
+  speaker = each(205, 225, 120)
+  for x in [speaker - 12, speaker + 12, 203, 209, 210, 211, 219, 220, 221, 227] {
+    put(tab, "Speaker", floor_at(speaker))
+    put(tab, "Listener", floor_at(215))
+    var expected = places(tab)
+    expected[if (x - speaker).abs() < (x - 215).abs() { 0 } else { 1 }] = "on the floor, 8.0 m"
+    stroke(tab, :mouse, [(x, 8), (80, 8)])
+    expect places(tab) == expected
+  }
 }
