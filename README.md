@@ -90,6 +90,8 @@ The brief leaves these open, so they were decided here.
   touch that only stops a flick isn't a tap.
 - In "Explore the hall" and "Treat the hall", a touch that starts in a person's ring drags that
   person, and never scrolls. A swipe anywhere else on the picture scrolls, and moves nobody.
+- A press that's within reach of both people takes the nearer, measured to the middle of each ring,
+  or the listener if they're equally near.
 - Moving a person never scrolls the page. If a move makes the caption or a table shorter, blank space
   is left where the page would otherwise have shifted.
 
@@ -288,6 +290,7 @@ These two are about the page itself, so they rely on Stet's experimental model o
   Stopping a flick was only tried by hand, since a page test has no flicks.
 - That a swipe on the open hall's picture either drags a person or scrolls, and that moving a person
   doesn't scroll the page, each in four windows.
+- That a press takes the nearer person, and that the middle of a figure drags that person.
 - That no question is borderline. The 18 cm is measured in floats, for every fair path that's clear,
   and for every blocked one that a round can ask about. `Question.is_fair` passes a few that are
   blocked by less, but only at places where no round can be set.

@@ -1,4 +1,5 @@
 // The ways to move the two people, which exploring and treating the hall share.
+import page
 import ../picture/frame { Frame }
 import ../picture/marks { Pin }
 import ../picture/padding { Padding }
@@ -21,24 +22,42 @@ pub view DraggableHall(frame: Frame, children: view()) {
     >
       <Padding lined={treatment.lined}/>
       children()
-      for person in Person.all { <Grip person={person}/> }
+      <Grips/>
     </Stage>
   </div>
 }
 
-// A touch that starts here doesn't scroll. Not every browser takes that from a shape's styles.
-view Grip(person: Person) {
-  <Pin place={survey.waist(survey.place_of(person))}>
-    <circle
-      class="grip grip-{person.name}"
-      r="13"
-      on.pointerdown={if event.button == 0 { survey.grab(event.id, person) }}
-      on.pointermove={}
-      on.pointerup={survey.let_go(event.id)}
-      on.pointercancel={survey.let_go(event.id)}
-      on.touchmove={event.prevent_default()}
-    />
-  </Pin>
+// The rings can overlap, so a press on either takes whoever is nearer.
+view Grips() {
+  var aimed_at = Person.listener
+
+  // A touch that starts here doesn't scroll. Not every browser takes that from a shape's styles.
+  <g
+    class="grips"
+    on.pointerdown={if event.button == 0 { survey.grab(event.id, nearer(event)) }}
+    on.pointermove={@aimed_at = nearer(event)}
+    on.pointerup={survey.let_go(event.id)}
+    on.pointercancel={survey.let_go(event.id)}
+    on.touchmove={event.prevent_default()}
+  >
+    for person in Person.all {
+      <Pin place={survey.waist(survey.place_of(person))}>
+        <circle class="grip grip-{person.name}" class.aimed-at={person == @aimed_at} r="13"/>
+      </Pin>
+    }
+  </g>
+}
+
+// Distances that differ by less than this many pixels are equal, but for the browser's rounding.
+const tie = 0.05
+
+fn nearer(event: PointerEvent) -> Person {
+  if distance(event, :speaker) < distance(event, :listener) - tie { :speaker } else { :listener }
+}
+
+fn distance(event: PointerEvent, person: Person) -> F64 {
+  ring = page.rect(".grip-{person.name}") else panic("both rings are drawn")
+  (ring.x + ring.width / 2.0 - event.client_x).hypot(ring.y + ring.height / 2.0 - event.client_y)
 }
 
 pub view PlaceSlider(person: Person) {
