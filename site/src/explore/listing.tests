@@ -1,6 +1,7 @@
 import test_tabs { BrowserTab, css }
 import ../helpers { open_for, put }
-import ../rules/seating { Place }
+import ../rules/reflection
+import ../rules/seating { Place, Seating }
 
 with test_tabs
 
@@ -28,4 +29,54 @@ test "on a narrow phone, the delays show whole" {
     "Rear wall, low 61.1 m Echo 150 ms",
   ]
   expect_whole(tab)
+}
+
+// A column is as wide as its widest cell. So this finds places that show each surface that any two
+// can, once with its longest delay, which has the most digits and any "Echo".
+fn widest_cases() -> List<Seating> {
+  var longest = Map<Text, (Int, Seating)>()
+  for speaker in seating.places {
+    for listener in seating.places {
+      people = Seating { speaker, listener }
+      for path in reflection.paths_between(people.mouth(), people.ear()) {
+        delay = Journey(path).delay_ms
+        if delay > (longest.get(path.surface.name)?.0 else -1) {
+          longest[path.surface.name] = (delay, people)
+        }
+      }
+    }
+  }
+
+  longest.values().map(it => it.1)
+}
+
+test "from 320 px wide, every surface's row shows whole, in either tab" {
+  set_time_limit(180s)
+  tab = open_for(:finger, 320, 700)
+  mode = each("Explore the hall", "Treat the hall")
+  tab.click(mode)
+  for people in widest_cases() {
+    put(tab, "Speaker", people.speaker)
+    put(tab, "Listener", people.listener)
+    tab.click(
+      if mode == "Treat the hall" { "Show the best plan" } else { css("tbody tr:last-child .link") }
+    )
+    for width in [320, 360, 901] {
+      tab.resize(width, 700)
+      expect_whole(tab)
+    }
+
+    put(tab, "Speaker", Place { level: :floor, x: 50 })
+  }
+}
+
+test "on a narrow phone, each heading still sorts the table" {
+  tab = open_for(:finger, 320, 700)
+  tab.click("Explore the hall")
+  tab.tap(css("th button", text: "Surface"))
+  expect tab.texts(css("tbody .link"))[0] == "Dome facet 5"
+  tab.tap(css("th button", text: "Path"))
+  expect tab.texts(css("tbody .link"))[0] == "Floor"
+  for _ in 0..2 { tab.tap(css("th button", text: "Delay")) }
+  expect tab.texts(css("tbody .link"))[0] == "Rear half-dome, low"
 }
