@@ -92,6 +92,7 @@ The brief leaves these open, so they were decided here.
   person, and never scrolls. A swipe anywhere else on the picture scrolls, and moves nobody.
 - A press that's within reach of both people takes the nearer, measured to the middle of each ring,
   or the listener if they're equally near.
+- From 320 px wide, the tables show each heading and row whole, with no sideways scrolling.
 - Moving a person never scrolls the page. If a move makes the caption or a table shorter, blank space
   is left where the page would otherwise have shifted.
 
@@ -291,6 +292,8 @@ These two are about the page itself, so they rely on Stet's experimental model o
 - That a swipe on the open hall's picture either drags a person or scrolls, and that moving a person
   doesn't scroll the page, each in four windows.
 - That a press takes the nearer person, and that the middle of a figure drags that person.
+- That the tables fit from 320 px wide, where each surface has its longest delay. That's with the
+  test browser's font.
 - That no question is borderline. The 18 cm is measured in floats, for every fair path that's clear,
   and for every blocked one that a round can ask about. `Question.is_fair` passes a few that are
   blocked by less, but only at places where no round can be set.

@@ -37,6 +37,7 @@ pub view Listing() {
 
   <data_table.Table
     table={@table}
+    class="reflections"
     label="Reflections"
     cards={false}
     empty="No single bounce reaches the listener here. Try moving one of them into the open{@other_advice}."

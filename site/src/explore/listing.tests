@@ -7,10 +7,10 @@ with test_tabs
 
 // All that's in the tables is inside their box and its own cell, and nothing scrolls sideways.
 fn expect_whole(tab: BrowserTab) {
-  expect not tab.overflows_horizontally(css("html, .data-table, th, td"))
-  panel = tab.bounding_box(css(".panel"))
+  expect not tab.overflows_horizontally(css("html, .data-table, th span, td"))
+  box = tab.bounding_boxes(css(".data-table"))[0]
   for part in tab.bounding_boxes(css("table, th span, td *")) {
-    expect panel.x <= part.x and part.x + part.width <= panel.x + panel.width
+    expect box.x <= part.x and part.x + part.width <= box.x + box.width
   }
 }
 

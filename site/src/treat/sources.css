@@ -5,3 +5,7 @@
 
 .toggle { width: 3.6em; padding-inline: 0 }
 button.toggle.strip { border-color: var(--lining); background: var(--lining); color: var(--night) }
+
+@media (max-width: 359px) {
+  .sources :global(:is(th, td)) { padding-inline: 2px }
+}
