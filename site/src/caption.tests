@@ -1,0 +1,73 @@
+import test_tabs { BoundingBox, BrowserTab, css, wait }
+import ./helpers { Tool, finish_opening, open_for, scroll_until, scrolled }
+
+with test_tabs
+
+fn open_at(mode: Str, tool: Tool, width: Int, height: Int) -> BrowserTab {
+  tab = open_for(tool, width, height)
+  tab.set_reduced_motion(true)
+  if mode == "See why" { finish_opening(tab) } else { tab.click(mode) }
+  tab
+}
+
+fn is_inside(box: BoundingBox, height: Int) -> Bool {
+  -1.0 < box.y and box.y + box.height < F64(height) + 1.0
+}
+
+// Whether an explanation that has these words is wholly in the window, with nothing over it.
+fn can_read(tab: BrowserTab, words: Str, height: Int) -> Bool {
+  covers = tab.bounding_boxes(css(".stage, .has-bar, .panel .primary"))
+  tab.bounding_boxes(css("figcaption:not(:has(p)), p", showing: words)).any(box => {
+    is_inside(box, height) and not covers.any(cover => cover.overlaps(box))
+  })
+}
+
+fn choose(tab: BrowserTab, row: Str) {
+  tab.click(row)
+  wait(1s)
+}
+
+const endings: List<(Text, Text)> = [
+  ("a", "it arrives 33 ms late"),
+  ("b", "it arrives 80 ms late"),
+  ("c", "So no sound gets through"),
+  ("d", "it arrives 1 ms late"),
+]
+
+test "choosing a row of See why shows all of its explanation" {
+  set_time_limit(120s)
+  (width, height) = each((915, 412), (932, 430), (844, 390), (360, 700), (1366, 650))
+  tab = open_at("See why", if width > 1000 { :mouse } else { :finger }, width, height)
+  for (letter, ending) in endings {
+    choose(tab, css("button.tone-{letter}"))
+    expect can_read(tab, ending, height)
+    expect width == 844 or is_inside(tab.bounding_box(css(".stage")), height)
+  }
+}
+
+test "in a window that has room, choosing a row scrolls nothing" {
+  tab = open_at("See why", :mouse, 1280, 800)
+  choose(tab, css("button.tone-a"))
+  expect can_read(tab, "it arrives 33 ms late", 800) and scrolled(tab) == 0.0
+}
+
+test "choosing a surface of the open hall shows all of its explanation, and a move doesn't" {
+  set_time_limit(120s)
+  (width, height) = each((360, 700), (844, 390), (915, 412))
+  tab = open_at("Explore the hall", :finger, width, height)
+  choose(tab, "Dome facet 5")
+  expect can_read(tab, "it arrives 84 ms late", height) and can_read(tab, "Hide the mirror", height)
+  expect width == 844 or tab.bounding_boxes(css(".stage, .image")).all(it => is_inside(it, height))
+
+  scroll_until(tab, "Listener", if width == 360 { 300.0 } else { 40.0 })
+  expect not can_read(tab, "Hide the mirror", height)
+  start = scrolled(tab)
+  tab.finger_down("Listener", 120.0, 9.0)
+  tab.finger_move("Listener", 60.0, 9.0)
+  tab.finger_up()
+  wait(1s)
+  expect tab.value("Listener") != "35" and scrolled(tab) == start
+
+  tab.tap("Hide the mirror")
+  expect tab.count(css(".image")) == 0
+}
