@@ -71,3 +71,49 @@ test "choosing a surface of the open hall shows all of its explanation, and a mo
   tab.tap("Hide the mirror")
   expect tab.count(css(".image")) == 0
 }
+
+// These are the corners of each layout: each side of every width and height at which one changes.
+const windows: List<(Int, Int)> = [
+  (360, 360), (360, 599), (360, 600), (600, 600), (600, 1100), (601, 599), (601, 600), (900, 360),
+  (900, 600), (900, 1200), (901, 360), (901, 515), (901, 639), (901, 640), (1100, 599), (1100, 600),
+  (1920, 360), (1920, 639), (1920, 640), (1920, 1080),
+]
+
+test "in any window, a chosen surface is explained in view, with nothing over it" {
+  set_time_limit(180s)
+  (mode, rows) = each(
+    ("See why", [css("button.tone-d"), css("button.tone-a")]),
+    ("Explore the hall", ["Rear half-dome, low", "Front half-dome, crown"]),
+  )
+  first = each(0, 10)
+  tab = open_at(mode, :mouse, 1280, 800)
+  for (width, height) in windows[first..first + 10] {
+    tab.resize(width, height)
+    is_picture_kept = width > 900 or (width <= 600 and height >= 600)
+    for at, row in rows {
+      // She has either scrolled just far enough to reach the row, or as far as she can.
+      scroll_until(tab, row, if at == 0 { F64(height) - 130.0 } else { 0.0 })
+      choose(tab, row)
+      expect can_read(tab, "ms late.", height)
+      stage = tab.bounding_box(css(".stage"))
+      if is_picture_kept {
+        expect stage.y + stage.height > min(stage.height, F64(height)) / 2.0
+      }
+    }
+  }
+}
+
+test "in any layout, nothing scrolls if the explanation is already in view" {
+  set_time_limit(120s)
+  (mode, row) = each(("See why", css("button.tone-d")), ("Explore the hall", "Floor"))
+  tab = open_at(mode, :mouse, 1280, 800)
+  for (width, height) in [(360, 900), (600, 1000), (700, 1100), (901, 600), (1366, 720)] {
+    tab.resize(width, height)
+    tab.scroll_by(css("h1"), 0.0, -2000.0)
+    wait(1s)
+    expect is_inside(tab.bounding_box(row), height)
+    choose(tab, row)
+    expect can_read(tab, "it arrives 1 ms late", height) and scrolled(tab) == 0.0
+    choose(tab, row)
+  }
+}
