@@ -20,8 +20,8 @@ A set has eight rounds, and each round has three steps.
 2. **Rank.** The true paths appear. Put them in the order that they reach the listener.
 3. **See why.** Choose a surface to see the speaker mirrored in it. You can watch the sound travel in
    slow motion, or listen to a knock with those reflections. The zoom buttons move to a bar above
-   the picture, so that they hide no mirrored speaker. On a phone, the explanation is repeated
-   under the rows, and choosing one brings it into view.
+   the picture, so that they hide no mirrored speaker. On a phone or in a short window, the
+   explanation is repeated under the rows.
 
 The drill watches for three habits: picking the midpoint, ignoring obstacles, and counting half the
 journey. When it notices one, it moves the speaker and the listener to places where that habit
@@ -93,6 +93,11 @@ The brief leaves these open, so they were decided here.
 - A press that's within reach of both people takes the nearer, measured to the middle of each ring,
   or the listener if they're equally near.
 - From 320 px wide, the tables show each heading and row whole, with no sideways scrolling.
+- In "See why" and "Explore the hall", choosing a surface brings its whole explanation into view,
+  with nothing over it, in any window that's at least 360 px each way. If it's already in view,
+  nothing scrolls.
+- In a wide, short window there's no room under the picture, which stays in view. So "Explore the
+  hall" puts a chosen surface's explanation under the table there.
 - Moving a person never scrolls the page. If a move makes the caption or a table shorter, blank space
   is left where the page would otherwise have shifted.
 
@@ -294,6 +299,8 @@ These two are about the page itself, so they rely on Stet's experimental model o
 - That a press takes the nearer person, and that the middle of a figure drags that person.
 - That the tables fit from 320 px wide, where each surface has its longest delay. That's with the
   test browser's font.
+- That a chosen surface's explanation comes into view, in twenty windows at the corners of the
+  layouts. That's with the test browser's font, at its usual size.
 - That no question is borderline. The 18 cm is measured in floats, for every fair path that's clear,
   and for every blocked one that a round can ask about. `Question.is_fair` passes a few that are
   blocked by less, but only at places where no round can be set.
@@ -328,12 +335,13 @@ These two are about the page itself, so they rely on Stet's experimental model o
 | In site/src | What it has |
 |-|-|
 | slider.stet | The slider that every tab uses, which tells a swipe from a tap or a drag |
+| caption.stet | Bringing a chosen surface's explanation into view |
 | rules/ | The hall, the acoustics, the marking and the coach, with their claims. It has no vars or views |
 | rules/proofs/ | The lemmas behind those claims |
 | rules/treatment/ | The lining, the budget, each place's mark, the best plan and the steps to undo, with their claims |
 | picture/ | The drawing of the hall, its paths and its mirrors |
 | drill/ | The drill's state, in session.stet, and each of its steps |
-| explore/ | The open hall, and the ways to move people |
+| explore/ | The open hall, and the ways to move people while the page holds still |
 | treat/ | The plan's state, in treatment.stet, and the tab that treats the hall |
 | playback/ | The slow-motion pulse, and the sound |
 

@@ -17,7 +17,7 @@ fn is_inside(box: BoundingBox, height: Int) -> Bool {
 // Whether an explanation that has these words is wholly in the window, with nothing over it.
 fn can_read(tab: BrowserTab, words: Str, height: Int) -> Bool {
   covers = tab.bounding_boxes(css(".stage, .has-bar, .panel .primary"))
-  tab.bounding_boxes(css("figcaption:not(:has(p)), p", showing: words)).any(box => {
+  tab.bounding_boxes(css("#caption, #explanation", showing: words)).any(box => {
     is_inside(box, height) and not covers.any(cover => cover.overlaps(box))
   })
 }
@@ -107,7 +107,7 @@ test "in any layout, nothing scrolls if the explanation is already in view" {
   set_time_limit(120s)
   (mode, row) = each(("See why", css("button.tone-d")), ("Explore the hall", "Floor"))
   tab = open_at(mode, :mouse, 1280, 800)
-  for (width, height) in [(360, 900), (600, 1000), (700, 1100), (901, 600), (1366, 720)] {
+  for (width, height) in [(360, 900), (600, 1000), (700, 1100), (901, 600), (1100, 700)] {
     tab.resize(width, height)
     tab.scroll_by(css("h1"), 0.0, -2000.0)
     wait(1s)

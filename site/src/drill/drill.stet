@@ -22,7 +22,7 @@ pub view Drill() {
       if session.step == :explaining {
         <Controls paths={session.attempt.round.arrivals().map(it => it.path)}/>
       }
-      <figcaption aria-live="polite"><Caption/></figcaption>
+      <figcaption aria-live="polite"><div id="caption"><Caption/></div></figcaption>
     </figure>
     <div class="side">
       <section class="panel">

@@ -4,11 +4,16 @@
 
 .subject { color: var(--tone) }
 
-/* On a phone, the caption has scrolled away by the time she reaches the rows, so they repeat it. */
-.explanation { font-size: 0.88rem; scroll-margin-bottom: 6px }
+/* On a phone or in a short window, the caption is out of sight from the rows, so they repeat it. */
+.explanation { font-size: 0.88rem; scroll-margin-block: 6px }
 
-@media (min-width: 901px), (min-width: 601px) and (min-height: 600px) {
+@media (min-width: 601px) and (max-width: 900px) and (min-height: 600px), (min-width: 901px) and (min-height: 640px) {
   .explanation { display: none }
+}
+
+/* This leaves room for "Next round", which stays at the foot of the window. */
+@media (min-width: 901px) {
+  .explanation { scroll-margin-bottom: 58px }
 }
 
 .cards li { margin: 0 }

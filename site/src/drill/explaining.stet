@@ -1,4 +1,5 @@
 // The last step of a round, which gives the delays and explains the paths.
+import ../caption
 import ../explanation
 import ../picture/mirror { MirroredHall, MirroredSpeaker }
 import ../playback/pulse { Pulse }
@@ -93,7 +94,7 @@ pub view ExplainingPanel() {
 
 fn choose(letter: Letter) {
   session.toggle_mirror(letter)
-  Window.scroll_into_view("explanation")
+  caption.bring_into_view()
 }
 
 view Choice(letter: Letter, detail: Str, children: view()) {

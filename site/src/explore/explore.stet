@@ -21,7 +21,9 @@ pub view Explore() {
     <figure class="drawing">
       <Picture/>
       <Controls paths={survey.paths}/>
-      <figcaption><Caption/></figcaption>
+      <figcaption class.has-moved={survey.chosen is not none}>
+        <div id="caption"><Caption/></div>
+      </figcaption>
     </figure>
     <section class="panel">
       <h2>"{survey.paths.size.with_noun("reflection")}, {@echoes.with_noun("echo", "echoes")}"</h2>
@@ -37,6 +39,7 @@ pub view Explore() {
         </p>
       }
       <Listing/>
+      if survey.chosen is not none { <p class="explanation" id="explanation"><Caption/></p> }
     </section>
   </Workbench>
 }

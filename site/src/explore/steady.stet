@@ -6,7 +6,7 @@ import page
 var least_height = 0.0
 var least_caption = 0.0
 
-// Call this just before a move.
+// Call this from the handler that makes the change, before that's drawn.
 pub action hold() {
   restart if running
 
@@ -16,7 +16,7 @@ pub action hold() {
 
   if page.rect("figcaption") is some(caption) { @least_caption = caption.height }
 
-  // The move is laid out between these two frames.
+  // The change is laid out between these two frames.
   for _ in 0..2 { _ = await Window.next_frame() }
 }
 

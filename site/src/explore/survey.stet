@@ -1,4 +1,5 @@
 // The state of the open hall, where people can be put anywhere and every reflection is shown.
+import ../caption
 import ../picture/frame { Frame }
 import ../picture/mirror { image_of }
 import ../picture/plane { Vector }
@@ -75,6 +76,11 @@ pub fn drag_to(pointer: Int, target: Vector) {
 pub fn waist(place: Place) -> Vector { Vector { x: F64(place.x), y: F64(-place.level.height - 8) } }
 
 pub fn choose(name: Text?) {
-  steady.release_caption()
   @chosen = if @chosen == name { none } else { name }
+  if @chosen is not none {
+    steady.hold()
+    caption.bring_into_view()
+  }
+
+  steady.release_caption()
 }
