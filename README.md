@@ -159,6 +159,7 @@ The ticket for "Undo" leaves these open, so they were decided here.
 - Real lining doesn't absorb everything, so a lined surface would still send back a fainter sound.
 - "Cut off" ignores sound that bends round an edge or bounces twice, so a real listener there would
   still hear something.
+- Delays come from the unrounded lengths, so a sum from the lengths shown can be 1 ms out.
 - Answers can't settle what someone meant. An unsteady hand can be taken for picking the midpoint,
   and a guessed order for counting half the journey. About two in three trainees who rank at random
   are told within a set that they have that habit.
