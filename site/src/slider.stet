@@ -72,6 +72,7 @@ pub view Slider(position: Int, max: Int, on.slide: Int, ...input) {
     on.pointercancel={@touch = :scrolling}
     on.touchend={@touch = :free}
     on.touchcancel={@touch = :free}
+    on.keydown={@touch = :free}
     ...
   />
 }

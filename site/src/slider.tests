@@ -136,3 +136,10 @@ test "a second finger that lands on a slider while the page is scrolling changes
   tab.finger_up()
   expect scrolled(tab) > start and everything(tab) == before
 }
+
+test "the keys still work after a press that's canceled with no touch to end, as a pen's may be" {
+  tab = open_for(:mouse, 1280, 800)
+  tab.fire_event("Mark on A", "pointercancel")
+  tab.press_in("Mark on A", "end")
+  expect tab.texts(css(".tone-a small")) == ["4.4 m from its left end"]
+}
