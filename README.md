@@ -89,7 +89,8 @@ The brief leaves these open, so they were decided here.
   doesn't follow a finger until it has clearly gone sideways, or has lifted without scrolling. A
   touch that only stops a flick isn't a tap.
 - In "Explore the hall" and "Treat the hall", a touch that starts in a person's ring drags that
-  person, and never scrolls. A swipe anywhere else on the picture scrolls, and moves nobody.
+  person, and never scrolls. The browser allows a finger a little more than the ring. A swipe
+  anywhere else on the picture scrolls, and moves nobody.
 - A press that's within reach of both people takes the nearer, measured to the middle of each ring,
   or the listener if they're equally near.
 - From 320 px wide, the tables show each heading and row whole, with no sideways scrolling.
@@ -294,7 +295,8 @@ These two are about the page itself, so they rely on Stet's experimental model o
 - That a round can always be found for any one or two habits, and that the opening round is fair and
   has its echo.
 - That a finger on any slider either scrolls and changes nothing, or sets it as a mouse would.
-  Stopping a flick was only tried by hand, since a page test has no flicks.
+  Stopping a flick was only tried by hand, since a page test has no flicks. Touch has only been
+  emulated, and not tried on a real phone.
 - That a swipe on the open hall's picture either drags a person or scrolls, and that moving a person
   doesn't scroll the page, each in four windows.
 - That a press takes the nearer person, and that the middle of a figure drags that person.
@@ -352,4 +354,6 @@ The page uses Stet's look, tabs, dialog, toasts, icons, extra/sortable, extra/zo
 extra/data_table and extra/undo. It leaves extra/zoomable out of the open hall and its treatment,
 where a drag moves a person and not the picture, and out of the summary's map, which has nothing to
 aim at. A round's arrivals aren't a data table, since they're buttons with a bar each, and sorting
-them would hide their order. It has no shortcuts, so it doesn't use widgets/shortcuts.
+them would hide their order. It has no shortcuts, so it doesn't use widgets/shortcuts. Its sliders
+have one thumb, so they aren't widgets/range_slider, and they don't use extra/gestures, which takes
+every finger and so wouldn't let the page scroll.

@@ -14,6 +14,7 @@ pub view DraggableHall(frame: Frame, children: view()) {
   // If the hall was left in the middle of a drag, the end of that was never heard.
   task start_afresh { survey.forget_drag() }
 
+  // On a phone, this box stays at the top and reaches the screen's edges.
   <div>
     <Stage
       frame={frame}

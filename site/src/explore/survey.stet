@@ -77,6 +77,8 @@ pub fn waist(place: Place) -> Vector { Vector { x: F64(place.x), y: F64(-place.l
 
 pub fn choose(name: Text?) {
   @chosen = if @chosen == name { none } else { name }
+
+  // The new explanation may be shorter than the last, which mustn't scroll the page either.
   if @chosen is not none {
     steady.hold()
     caption.bring_into_view()
