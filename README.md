@@ -168,6 +168,8 @@ The ticket for "Undo" leaves these open, so they were decided here.
   once" and the round is aimed at the third habit.
 - Standings that are already saved aren't corrected when a rule changes.
 - Tabbing away from a lifted row cancels its move.
+- In "Explore the hall", the "Listen" button can cover part of the mirrored speaker's label, as it
+  does at 915 by 412 px.
 - A saved count of rounds that's been edited to something huge, such as 2^56, stops "Check my
   order".
 
