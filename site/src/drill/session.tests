@@ -1,7 +1,7 @@
 import json
 import random
-import test_tabs { BrowserTab, css, open_tab }
-import ../helpers { mark_opening, open_with, rank }
+import test_tabs { BrowserTab, css, open_blank_tab, open_tab }
+import ../helpers { mark_opening, open_with, order, play_perfectly, rank }
 import ../rules/progress { Score }
 import ../rules/round { opening }
 
@@ -113,4 +113,46 @@ test "at any step, a tab that has missed a save leaves it alone, and catches up"
   tab.click(css(".panel .primary"))
   expect tab.stored(:local, "progress") == json.encode(newer)
   expect tab.screen() == open_with(newer, browser: "awake").screen()
+}
+
+// These two tests give the saved text itself, so that they fail if its form changes.
+fn open_saved_text(progress: Str) -> BrowserTab {
+  tab = open_blank_tab()
+  tab.store(:local, "progress", progress)
+  tab.visit("/")
+  tab
+}
+
+test "a round that was saved with its marks checked is taken up at its order" {
+  tab = open_saved_text(
+    `{"coach":{"midpoint":"untested","obstacles":"untested","half_journey":"untested"},"scores":[],"rounds_played":0,"seed":0,"draft":{"seating":{"speaker":{"level":"minbar","x":10},"listener":{"level":"floor","x":230}},"surfaces":["Front half-dome, crown","Dome facet 5","Rear half-dome, low","Floor"],"answers":[{"spot":22},{"spot":18},{"spot":17},{"spot":161}],"order":["a","d","b"],"are_marks_checked":true}}`
+  )
+  expect tab.texts(css("h2")) == ["Which arrives first?"]
+  expect tab.is_visible("1 of 4") and order(tab) == "ADB"
+  expect tab.texts(css(".tone-a .verdict, .tone-d .verdict"))
+    == ["Your mark was 1.7 m off", "Your mark was 1.1 m off"]
+
+  tab.click("Check my order")
+  expect tab.has_text(css(".finding"), "You put A before D, but it arrives 32 ms later.")
+  expect tab.texts(css(".standings dd")) == ["Seen once", "Seen once", "Seen once"]
+}
+
+test "a saved seed and a noticed habit give the same challenge as ever" {
+  tab = open_saved_text(
+    `{"coach":{"midpoint":"clear","obstacles":"noticed","half_journey":"clear"},"scores":[],"rounds_played":8,"last_seating":{"speaker":{"level":"minbar","x":10},"listener":{"level":"floor","x":230}},"seed":7}`
+  )
+  expect tab.has_text(css(".challenge"), "Challenge: ignoring obstacles.")
+  expect tab.attribute(css(".speaker"), "transform") == some("translate(185,-46)")
+  expect tab.attribute(css(".listener"), "transform") == some("translate(320,-89)")
+  expect tab.texts(css(".title")).map(it => it.replace(" Not marked", ""))
+    == ["Qibla wall", "Rear half-dome, crown", "Rear half-dome, low", "Floor"]
+
+  play_perfectly(tab)
+  expect tab.texts(css(".cards .letter")) == ["B", "C", "A", "D"]
+  expect tab.texts(css(".delay b")) == ["23 ms", "24 ms", "106 ms"]
+  expect tab.texts(css(".tone-d small")) == ["Blocked"]
+  expect tab.texts(css(".finding")) == [
+    "B and C are too close to tell apart, so either order counts. A is late enough to be an echo.",
+  ]
+  expect tab.texts(css(".standings dd"))[1] == "Improving"
 }

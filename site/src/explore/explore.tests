@@ -176,3 +176,23 @@ test "the speaker's place survives a reload, and the listener's doesn't" {
   expect tab.is_visible("Speaker on the platform, 16.5 m from the qibla wall")
   expect listener(tab) == "translate(215,-11)"
 }
+
+test "a mirror goes while its surface faces away from someone, and then comes back" {
+  tab = open_hall()
+  put(tab, "Speaker", Place { level: :floor, x: 140 })
+  put(tab, "Listener", Place { level: :floor, x: 200 })
+  expect tab.texts(css("tbody tr")).has("Platform, underside 6.5 m 1 ms")
+  tab.click("Platform, underside")
+
+  put(tab, "Speaker", Place { level: :minbar, x: 10 })
+  expect tab.has_text(css("figcaption"), "This surface faces away from one of them.")
+  expect tab.count(css(".image, .failure")) == 0
+
+  put(tab, "Speaker", Place { level: :floor, x: 45 })
+  expect tab.count(css(".image")) == 1
+  expect tab.has_text(
+    css("figcaption"),
+    "The dotted line from the mirrored speaker misses this surface.",
+  )
+  expect tab.attribute(css(".failure"), "transform") == some("translate(107,-26)")
+}

@@ -1,5 +1,6 @@
 import test_tabs { BrowserTab, css, open_tab, wait }
-import ../helpers { finish_opening }
+import ../helpers { finish_opening, put }
+import ../rules/seating { Place }
 
 with test_tabs
 
@@ -72,4 +73,21 @@ test "every pulse has gone the same distance along its own path" {
   // After 17 m, give or take a frame or two, D is nearly at the floor and A has bounced.
   expect 168.0 < x_of(tab, ".tone-d .pulse") < 175.0
   expect 107.0 < x_of(tab, ".tone-a .pulse") < 113.0
+}
+
+test "a move stops the pulses, and Listen says whether the direct sound gets through" {
+  tab = open_tab("/")
+  tab.click("Explore the hall")
+  tab.click("Slow motion")
+  wait(500ms)
+  expect tab.count(css(".pulse")) == 6 and tab.count(css(".clock")) == 1
+  put(tab, "Listener", Place { level: :floor, x: 340 })
+  expect tab.count(css(".pulse, .clock")) == 0
+
+  tab.click("Listen")
+  expect tab.texts(css(".clock")) == ["A knock alone, then just its reflections"]
+  wait(2s)
+  put(tab, "Listener", Place { level: :floor, x: 215 })
+  tab.click("Listen")
+  expect tab.texts(css(".clock")) == ["A knock alone, then with its reflections"]
 }

@@ -2,7 +2,7 @@ import test_tabs { css }
 import ../helpers { open_lined, put }
 import ../rules/hall
 import ../rules/seating { Place }
-import ./steps { open_treatment, rows, seat }
+import ./steps { counts, line, open_treatment, rows, seat }
 
 with test_tabs
 
@@ -42,4 +42,15 @@ test "however many surfaces are lined, each has a row" {
   tab.click("Treat the hall")
   expect rows(tab).size > 25
   for name in short { expect rows(tab).any(row => row.starts_with("{name} |")) }
+}
+
+test "a lined surface stays picked out when its echo no longer reaches any place" {
+  tab = open_treatment()
+  line(tab, ["Lower gallery, front"])
+  tab.click("Lower gallery, front")
+  expect tab.count(css(".picked")) == 9
+  put(tab, "Speaker", Place { level: :floor, x: 45 })
+  expect counts(tab) == "18, 67, 5"
+  expect tab.count(css(".highlight")) == 1 and tab.count(css(".picked")) == 0
+  expect tab.texts(css("figcaption"))[0].ends_with("In the bare hall, its echo reaches 0 places.")
 }

@@ -134,3 +134,56 @@ test "the hall can be treated when nothing can be saved" {
   put(tab, "Speaker", Place { level: :floor, x: 45 })
   expect_plan_is_kept(tab)
 }
+
+test "a chosen surface that's lined dims no path, and stays dismissed once it's stripped" {
+  tab = open_tab("/")
+  tab.click("Explore the hall")
+  tab.click("Dome facet 5")
+  expect tab.count(css(".aside .ray")) == 5
+  tab.click("Treat the hall")
+  line(tab, ["Dome facet 5"])
+  tab.click("Explore the hall")
+  expect tab.texts(css("h2")) == ["5 reflections, 2 echoes"]
+  expect tab.count(css(".ray")) == 5 and tab.count(css(".aside")) == 0
+  expect tab.has_text(css("figcaption"), "Dome facet 5. This surface is lined")
+  tab.click("Dismiss")
+  expect tab.texts(css("figcaption"))[0].starts_with("Drag the speaker or the listener.")
+
+  tab.click("Treat the hall")
+  tab.click("Strip Dome facet 5")
+  tab.click("Explore the hall")
+  expect tab.texts(css("h2")) == ["6 reflections, 3 echoes"] and tab.count(css(".image")) == 0
+}
+
+test "each of the two tabs has its own chosen surface" {
+  tab = open_tab("/")
+  tab.click("Explore the hall")
+  tab.click("Rear wall, low")
+  tab.click("Treat the hall")
+  expect tab.count(css(".picked, .seat.aside, .highlight")) == 0
+  tab.click("Dome facet 6")
+  expect tab.has_text(css("figcaption"), "reaches 17 places, underlined in gold.")
+
+  tab.click("Explore the hall")
+  expect tab.has_text(css("figcaption"), "Rear wall, low. From the mirrored speaker")
+  expect tab.has_text(css("figcaption"), "it arrives 84 ms late.")
+  tab.click("Hide the mirror")
+  tab.click("Treat the hall")
+  expect tab.count(css(".picked")) == 17
+}
+
+test "a listener who's in the speaker's place has paths in both tabs, but no mark" {
+  tab = open_tab("/")
+  tab.click("Explore the hall")
+  put(tab, "Speaker", Place { level: :floor, x: 215 })
+  expect tab.texts(css("tbody tr")) == [
+    "Floor 2.7 m 6 ms",
+    "Rear wall, low 29.0 m Echo 83 ms",
+    "Minbar riser 3 37.8 m Echo 109 ms",
+    "Dome facet 3 45.7 m Echo 132 ms",
+  ]
+
+  tab.click("Treat the hall")
+  expect counts(tab) == "5, 85, 0" and tab.count(css(".ray")) == 4
+  expect not tab.has_text(css("figcaption"), "The listener's place")
+}
