@@ -7,28 +7,30 @@ import ../picture/rays { Ray }
 import ../playback/pulse { Controls, Pulse }
 import ../rules/reflection
 import ../rules/timing { Journey }
+import ../setup/dragging { DraggableHall }
+import ../setup/place_slider { PlaceSlider }
+import ../setup/scene { Person }
+import ../setup/steady { Workbench }
 import ../treat/treatment
+import ./choice
 import ./listing { Listing }
-import ./placing { DraggableHall, PlaceSlider }
-import ./steady { Workbench }
-import ./survey { Person }
 
 pub view Explore() {
-  live echoes = survey.paths.count(path => Journey(path).is_echo())
+  live echoes = scene.paths.count(path => Journey(path).is_echo())
   live lined = treatment.lined.surfaces().size
 
   <Workbench>
     <figure class="drawing">
       <Picture/>
-      <Controls paths={survey.paths}/>
-      <figcaption class.has-moved={survey.chosen is not none}>
+      <Controls paths={scene.paths}/>
+      <figcaption class.has-moved={choice.name is not none}>
         <div id="caption"><Caption/></div>
       </figcaption>
     </figure>
     <section class="panel">
-      <h2>"{survey.paths.size.with_noun("reflection")}, {@echoes.with_noun("echo", "echoes")}"</h2>
+      <h2>"{scene.paths.size.with_noun("reflection")}, {@echoes.with_noun("echo", "echoes")}"</h2>
       for person in Person.all { <PlaceSlider person={person}/> }
-      if not reflection.is_in_sight(survey.people.mouth(), survey.people.ear()) {
+      if not reflection.is_in_sight(scene.people.mouth(), scene.people.ear()) {
         <p class="hint">
           "The direct sound is blocked here. Delays are still measured against the straight distance."
         </p>
@@ -39,45 +41,45 @@ pub view Explore() {
         </p>
       }
       <Listing/>
-      if survey.chosen is not none { <p class="explanation" id="explanation"><Caption/></p> }
+      if choice.name is not none { <p class="explanation" id="explanation"><Caption/></p> }
     </section>
   </Workbench>
 }
 
 view Picture() {
-  <DraggableHall frame={survey.framing}>
-    if survey.mirror is some(question) {
+  <DraggableHall frame={choice.framing}>
+    if choice.mirror is some(question) {
       <g class="tone-mirror">
         <MirroredHall question={question}/>
         <Highlight edge={question.surface.edge}/>
         <MirroredSpeaker question={question} label="Mirrored speaker"/>
       </g>
     }
-    for path in survey.paths key path.surface.name {
-      is_chosen = survey.chosen == path.surface.name
+    for path in scene.paths key path.surface.name {
+      is_chosen = choice.name == path.surface.name
       <g
         class={if Journey(path).is_echo() { "tone-echo" } else { "tone-early" }}
-        class.aside={survey.chosen is not none and not is_chosen and not survey.is_chosen_lined}
+        class.aside={choice.name is not none and not is_chosen and not choice.is_lined}
       >
         <Highlight edge={path.surface.edge}/>
         <Ray path={path}/>
         <Pulse path={path} has_twin={is_chosen}/>
       </g>
     }
-    <People people={survey.people}/>
+    <People people={scene.people}/>
   </DraggableHall>
 }
 
 view Caption() {
-  if survey.question is some(question) {
+  if choice.question is some(question) {
     <b>"{question.surface.name}. "</b>
-    if survey.is_chosen_lined {
+    if choice.is_lined {
       "This surface is lined, so it reflects nothing and has no mirror. "
     } else {
       "{explanation.of_mirror(question)} "
     }
-    <button class="link" on.click={survey.choose(none)}>
-      if survey.is_chosen_lined { "Dismiss" } else { "Hide the mirror" }
+    <button class="link" on.click={choice.choose(none)}>
+      if choice.is_lined { "Dismiss" } else { "Hide the mirror" }
     </button>
   } else {
     "Drag the speaker or the listener. Red paths arrive {timing.echo_ms} ms late or more, and "

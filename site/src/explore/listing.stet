@@ -3,9 +3,10 @@ import fields
 import extra/data_table
 import ../rules/reflection { Path }
 import ../rules/timing { Journey }
+import ../setup/scene
 import ../treat/treatment
 import ../words
-import ./survey
+import ./choice
 
 data Line { surface: Text, micrometres: Int, length: Text, delay_ms: Int, is_echo: Bool }
 Line is fields.Fields
@@ -28,7 +29,7 @@ pub view Listing() {
     data_table.column("delay_ms", "Delay"),
   ]
   live table = data_table.table(
-    survey.paths.map(line_for),
+    scene.paths.map(line_for),
     line => line.surface,
     @columns,
     default_sort: "delay_ms",
@@ -47,8 +48,8 @@ pub view Listing() {
         "surface" => {
           <button
             class="link"
-            aria-pressed={survey.chosen == line.surface}
-            on.click={survey.choose(line.surface)}
+            aria-pressed={choice.name == line.surface}
+            on.click={choice.choose(line.surface)}
           >
             {line.surface}
           </button>

@@ -1,12 +1,13 @@
 // Treating the hall: who hears an echo, and what lining would cure it.
-import ../explore/placing { DraggableHall, PlaceSlider }
-import ../explore/steady { Workbench }
-import ../explore/survey { Person }
 import ../picture/frame
 import ../picture/marks { Highlight }
 import ../picture/people { People }
 import ../picture/rays { Ray }
 import ../rules/timing { Journey }
+import ../setup/dragging { DraggableHall }
+import ../setup/place_slider { PlaceSlider }
+import ../setup/scene { Person }
+import ../setup/steady { Workbench }
 import ./budgeting { Budgeting }
 import ./seats { Counts, Seats }
 import ./sources { Sources }
@@ -31,7 +32,7 @@ pub view Treat() {
 
 view Picture() {
   <DraggableHall frame={frame.whole_hall}>
-    for path in survey.paths key path.surface.name {
+    for path in scene.paths key path.surface.name {
       <g class="path {if Journey(path).is_echo() { "tone-echo" } else { "tone-early" }}">
         <Ray path={path}/>
       </g>
@@ -40,14 +41,14 @@ view Picture() {
       <g class="tone-mirror"><Highlight edge={source.surface.edge}/></g>
     }
     // The listener hides only her own mark. The rest go in front, or her knees would hide one.
-    <Seats seats={treatment.listeners.seats.filter(it => it.place == survey.people.listener)}/>
-    <g class="among-marks"><People people={survey.people}/></g>
-    <Seats seats={treatment.listeners.seats.filter(it => it.place != survey.people.listener)}/>
+    <Seats seats={treatment.listeners.seats.filter(it => it.place == scene.people.listener)}/>
+    <g class="among-marks"><People people={scene.people}/></g>
+    <Seats seats={treatment.listeners.seats.filter(it => it.place != scene.people.listener)}/>
   </DraggableHall>
 }
 
 view Caption() {
-  live own_seat = treatment.listeners.seats.first_where(it => it.place == survey.people.listener)
+  live own_seat = treatment.listeners.seats.first_where(it => it.place == scene.people.listener)
 
   if @own_seat is some(seat) {
     <b class="own-place">

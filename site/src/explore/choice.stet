@@ -1,0 +1,35 @@
+// The surface that she has chosen in "Explore the hall", and its mirror.
+import ../caption
+import ../picture/frame
+import ../picture/mirror { image_of }
+import ../rules/hall
+import ../rules/question { Question }
+import ../setup/scene
+import ../setup/steady
+import ../treat/treatment
+
+// A surface stays chosen as people move, even once it has no path, since that shows why.
+pub var name: Text? = none
+pub live question = @name.map(it => Question(hall.surface_named(it), scene.people))
+pub live is_lined = @question is some(it) and treatment.lined.has(it.surface)
+
+pub live mirror = if @question is some(it) and it.outcome is not :faces_away and not @is_lined {
+  @question
+} else {
+  none
+}
+
+pub live framing = frame.around(if @mirror is some(it) { [image_of(it)] } else { [] })
+
+// Choosing the same surface again lets go of it.
+pub fn choose(wanted: Text?) {
+  @name = if @name == wanted { none } else { wanted }
+
+  // The new explanation may be shorter than the last, which mustn't scroll the page either.
+  if @name is not none {
+    steady.hold()
+    caption.bring_into_view()
+  }
+
+  steady.release_caption()
+}
