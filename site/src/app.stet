@@ -5,8 +5,8 @@ import ./drill/drill { Drill }
 import ./drill/session
 import ./explore/explore { Explore }
 import ./playback/sound { Loudspeaker, WebAudio }
+import ./setup/saved_plan
 import ./treat/treat { Treat }
-import ./treat/treatment
 
 with Loudspeaker = WebAudio {}
 
@@ -14,7 +14,7 @@ with Loudspeaker = WebAudio {}
 claim before session.forget() { dialog.confirm returned true }
 
 // Every other change to it is checked against the latest save. Only the plan is saved besides.
-claim never uses Storage.set except [session.save, session.forget, treatment.save]
+claim never uses Storage.set except [session.save, session.forget, saved_plan.save]
 
 table Mode | label: Str {
   drill    | "Drill"

@@ -4,14 +4,14 @@ import ../picture/frame
 import ../picture/mirror { image_of }
 import ../rules/hall
 import ../rules/question { Question }
+import ../setup/saved_plan
 import ../setup/scene
 import ../setup/steady
-import ../treat/treatment
 
 // A surface stays chosen as people move, even once it has no path, since that shows why.
 pub var name: Text? = none
 pub live question = @name.map(it => Question(hall.surface_named(it), scene.people))
-pub live is_lined = @question is some(it) and treatment.lined.has(it.surface)
+pub live is_lined = @question is some(it) and saved_plan.lined.has(it.surface)
 
 pub live mirror = if @question is some(it) and it.outcome is not :faces_away and not @is_lined {
   @question

@@ -9,15 +9,15 @@ import ../rules/reflection
 import ../rules/timing { Journey }
 import ../setup/dragging { DraggableHall }
 import ../setup/place_slider { PlaceSlider }
+import ../setup/saved_plan
 import ../setup/scene { Person }
 import ../setup/steady { Workbench }
-import ../treat/treatment
 import ./choice
 import ./listing { Listing }
 
 pub view Explore() {
   live echoes = scene.paths.count(path => Journey(path).is_echo())
-  live lined = treatment.lined.surfaces().size
+  live lined = saved_plan.lined.surfaces().size
 
   <Workbench>
     <figure class="drawing">

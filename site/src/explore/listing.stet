@@ -3,8 +3,8 @@ import fields
 import extra/data_table
 import ../rules/reflection { Path }
 import ../rules/timing { Journey }
+import ../setup/saved_plan
 import ../setup/scene
-import ../treat/treatment
 import ../words
 import ./choice
 
@@ -34,7 +34,11 @@ pub view Listing() {
     @columns,
     default_sort: "delay_ms",
   )
-  live other_advice = if treatment.lined.names.is_empty() { "" } else { ", or stripping a surface" }
+  live other_advice = if saved_plan.lined.names.is_empty() {
+    ""
+  } else {
+    ", or stripping a surface"
+  }
 
   <data_table.Table
     table={@table}

@@ -6,7 +6,7 @@ import ../picture/padding { Padding }
 import ../picture/plane { Vector }
 import ../picture/stage { Pointer, Stage }
 import ../rules/seating { Place }
-import ../treat/treatment
+import ./saved_plan
 import ./scene { Person }
 
 // The picture holds still during a drag, or the hall would slide about under the pointer.
@@ -41,7 +41,7 @@ pub view DraggableHall(frame: Frame, children: view()) {
       label="A section through the hall. {scene.people.text()}"
       on.point={follow(value)}
     >
-      <Padding lined={treatment.lined}/>
+      <Padding lined={saved_plan.lined}/>
       children()
       // A touch that starts here doesn't scroll. Not every browser takes that from a shape's
       // styles.

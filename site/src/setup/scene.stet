@@ -1,7 +1,7 @@
 // Where the two people are, and the paths between them. "Explore the hall" and "Treat the hall"
 // both show these, and either can move someone.
 import ../rules/seating { Place, Seating }
-import ../treat/treatment
+import ./saved_plan
 import ./steady
 
 pub table Person | label: Str {
@@ -11,9 +11,9 @@ pub table Person | label: Str {
 
 // The speaker's place is saved with the lining, but the listener's isn't.
 var listener = Place { level: :floor, x: 215 }
-pub live people = Seating { speaker: treatment.speaker, listener: @listener }
+pub live people = Seating { speaker: saved_plan.speaker, listener: @listener }
 
-pub live paths = treatment.lined.paths_between(@people.mouth(), @people.ear())
+pub live paths = saved_plan.lined.paths_between(@people.mouth(), @people.ear())
 
 pub fn place_of(person: Person) -> Place {
   if person == :speaker { @people.speaker } else { @people.listener }
@@ -22,7 +22,7 @@ pub fn place_of(person: Person) -> Place {
 pub fn put(person: Person, place: Place) {
   steady.hold()
   match person {
-    :speaker => treatment.move_speaker(place)
+    :speaker => saved_plan.move_speaker(place)
     :listener => @listener = place
   }
 }

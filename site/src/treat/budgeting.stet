@@ -1,45 +1,45 @@
 // The budget, how much of it is used, and the buttons that strip the hall or undo a step.
 import widgets/toasts
 import ../rules/treatment/plan { Budget, largest_budget }
+import ../setup/saved_plan
 import ../slider { Slider }
 import ../words
-import ./treatment
 
 pub view Budgeting() {
   // Whether she has just tried to go below what's in use.
   var is_held = false
-  live used = words.metres(treatment.lined.cost())
+  live used = words.metres(saved_plan.lined.cost())
 
   task release {
-    restart on treatment.lined
+    restart on saved_plan.lined
 
     @is_held = false
   }
 
   fn slide_to(metres: Budget) {
-    treatment.set_budget(metres)
-    @is_held = treatment.budget != metres
+    saved_plan.set_budget(metres)
+    @is_held = saved_plan.budget != metres
   }
 
   <div class="budgeting">
     <label class="slider">
-      <span class="used"><b>"Budget"</b> " {treatment.budget} m, with {@used} used"</span>
+      <span class="used"><b>"Budget"</b> " {saved_plan.budget} m, with {@used} used"</span>
       <Slider
         aria-label="Budget"
-        aria-valuetext="{treatment.budget} m"
+        aria-valuetext="{saved_plan.budget} m"
         max={largest_budget}
-        position={treatment.budget}
+        position={saved_plan.budget}
         on.slide={slide_to(value)}
       />
     </label>
     <div class="buttons">
-      <button class="small" disabled={not treatment.can_undo} on.click={try_to_undo()}>
+      <button class="small" disabled={not saved_plan.can_undo} on.click={try_to_undo()}>
         "Undo"
       </button>
       <button
         class="small"
-        disabled={treatment.lined.names.is_empty()}
-        on.click={treatment.strip_all()}
+        disabled={saved_plan.lined.names.is_empty()}
+        on.click={saved_plan.strip_all()}
       >
         "Strip all"
       </button>
@@ -51,7 +51,7 @@ pub view Budgeting() {
 }
 
 fn try_to_undo() {
-  treatment.undo() catch refusal {
+  saved_plan.undo() catch refusal {
     excess = words.metres(refusal.decimetres)
     toasts.show(
       "Undo would put the lining {excess} over the budget. Raise the budget first.",

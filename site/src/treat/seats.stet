@@ -1,5 +1,6 @@
 // The mark on each place, and how many there are of each kind.
 import ../rules/treatment/congregation { Hearing, Seat }
+import ../setup/saved_plan
 import ./treatment
 
 // On a phone the places are 4 px apart, so the shapes differ most in their height. The tallest
@@ -12,7 +13,7 @@ table shape(hearing: Hearing) -> Str {
 
 pub view Seats(seats: List<Seat>) {
   for seat in seats {
-    hearing = seat.hearing(treatment.lined)
+    hearing = seat.hearing(saved_plan.lined)
     is_picked = treatment.chosen is some(source) and seat.echoes.has(source.surface)
     <g
       class="seat"
@@ -37,7 +38,7 @@ pub view Counts() {
           <path class="sign {hearing.name}" d={shape(hearing)}/>
         </svg>
         "{hearing.label} "
-        <b>"{treatment.listeners.count(treatment.lined, hearing)}"</b>
+        <b>"{treatment.listeners.count(saved_plan.lined, hearing)}"</b>
       </li>
     }
   </ul>

@@ -5,6 +5,7 @@ import widgets/toasts
 import ../rules/hall { Surface }
 import ../rules/treatment/congregation { Source }
 import ../rules/treatment/lining { cost_of }
+import ../setup/saved_plan
 import ../words
 import ./treatment
 
@@ -60,14 +61,14 @@ pub view Sources() {
 }
 
 view Toggle(surface: Surface) {
-  live is_lined = treatment.lined.has(surface)
+  live is_lined = saved_plan.lined.has(surface)
   live verb = if @is_lined { "Strip" } else { "Line" }
 
   <button
     class="small toggle"
     class.strip={@is_lined}
     aria-label="{@verb} {surface.name}"
-    on.click={if @is_lined { treatment.strip(surface) } else { try_to_line(surface) }}
+    on.click={if @is_lined { saved_plan.strip(surface) } else { try_to_line(surface) }}
   >
     {@verb}
   </button>
@@ -75,7 +76,7 @@ view Toggle(surface: Surface) {
 
 // A toast is in view however far down the table she is.
 fn try_to_line(surface: Surface) {
-  treatment.line(surface) catch refusal {
+  saved_plan.line(surface) catch refusal {
     excess = words.metres(refusal.decimetres)
     toasts.show("Lining {surface.name} would be {excess} over the budget.", kind: :warning)
   }

@@ -2,6 +2,7 @@
 import fields
 import extra/data_table
 import ../rules/treatment/lining { Lining }
+import ../setup/saved_plan
 import ../words
 import ./treatment
 
@@ -28,7 +29,7 @@ view Best(best: Lining) {
   <h3>"The best plan"</h3>
   if @sources.is_empty() {
     <p>
-      "Line nothing. No lining within {treatment.budget} m leaves more places clear than the bare hall."
+      "Line nothing. No lining within {saved_plan.budget} m leaves more places clear than the bare hall."
     </p>
   } else {
     <p>"Line {@sources.size.with_noun("surface")}, for {words.metres(best.cost())}:"</p>
@@ -63,7 +64,7 @@ view Comparison(best: Lining) {
     data_table.column("cut_off", "Cut off", sortable: false),
   ]
   live table = data_table.table(
-    [line_for("Best", best), line_for("Yours", treatment.lined)],
+    [line_for("Best", best), line_for("Yours", saved_plan.lined)],
     line => line.plan,
     @columns,
   )

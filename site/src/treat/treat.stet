@@ -6,6 +6,7 @@ import ../picture/rays { Ray }
 import ../rules/timing { Journey }
 import ../setup/dragging { DraggableHall }
 import ../setup/place_slider { PlaceSlider }
+import ../setup/saved_plan
 import ../setup/scene { Person }
 import ../setup/steady { Workbench }
 import ./budgeting { Budgeting }
@@ -52,7 +53,7 @@ view Caption() {
 
   if @own_seat is some(seat) {
     <b class="own-place">
-      match seat.hearing(treatment.lined) {
+      match seat.hearing(saved_plan.lined) {
         :clear => "The listener's place is clear. "
         :echo => "The listener's place has an echo. "
         :cut_off => "The listener's place is cut off. "
