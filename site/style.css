@@ -36,8 +36,8 @@ body { background: var(--night) }
 /* A mirrored speaker can be anywhere in the picture, so the buttons then get a bar above it. */
 .drawing .has-bar { padding-top: var(--bar-height) }
 
+/* setup/steady.stet sets --least-caption, so that a move can't make the caption shorter. */
 .drawing figcaption { min-height: max(4.4em, var(--least-caption, 0px)); padding: 10px 16px; color: #c3cddd; font-size: 0.92rem; line-height: 1.45 }
-#caption { scroll-margin-block: 10px }
 
 /* In their own corner, toasts would cover the rows that they're about. */
 .toasts { --toasts-inset: 10px auto auto 10px }

@@ -1,4 +1,6 @@
 // The drill: the hall on one side, and the step that she's on beside it.
+import ../drawing { Drawing }
+import ../explanation/showing { InCaption }
 import ../picture/frame
 import ../picture/mirror { image_of }
 import ../picture/people { People }
@@ -17,13 +19,15 @@ import ./viewer { Viewer }
 
 pub view Drill() {
   <div class="workbench">
-    <figure class="drawing">
-      if session.step == :summary { <EchoMap/> } else { <Picture/> }
+    <Drawing>
+      view picture() {
+        if session.step == :summary { <EchoMap/> } else { <Picture/> }
+      }
       if session.step == :explaining {
         <Controls paths={session.attempt.round.arrivals().map(it => it.path)}/>
       }
-      <figcaption aria-live="polite"><div id="caption"><Caption/></div></figcaption>
-    </figure>
+      <InCaption aria-live="polite"><CaptionText/></InCaption>
+    </Drawing>
     <div class="side">
       <section class="panel">
         if session.step != :summary { <Whereabouts/> }
@@ -76,7 +80,7 @@ view Picture() {
   </Viewer>
 }
 
-view Caption() {
+view CaptionText() {
   match session.step {
     :marking => {
       "Sound leaves a surface at the same angle as it arrives. Your mark gets a dashed line, "

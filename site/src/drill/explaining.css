@@ -4,18 +4,6 @@
 
 .subject { color: var(--tone) }
 
-/* On a phone or in a short window, the caption is out of sight from the rows, so they repeat it. */
-.explanation { font-size: 0.88rem; scroll-margin-block: 6px }
-
-@media (min-width: 601px) and (max-width: 900px) and (min-height: 600px), (min-width: 901px) and (min-height: 640px) {
-  .explanation { display: none }
-}
-
-/* This leaves room for "Next round", which stays at the foot of the window. */
-@media (min-width: 901px) {
-  .explanation { scroll-margin-bottom: 58px }
-}
-
 .cards li { margin: 0 }
 button.surface-card { width: 100%; border: 1px solid transparent; font-weight: 400; text-align: start; cursor: pointer }
 button.surface-card:hover { background: #1e2f4a }

@@ -1,6 +1,6 @@
 // The last step of a round, which gives the delays and explains the paths.
-import ../caption
-import ../explanation
+import ../explanation/showing { UnderRows }
+import ../explanation/wording
 import ../picture/mirror { MirroredHall, MirroredSpeaker }
 import ../playback/pulse { Pulse }
 import ../rules/round { Letter }
@@ -32,7 +32,7 @@ pub view Pulses() {
 pub view MirrorCaption() {
   if session.selected is some(letter) {
     <b class="subject tone-{letter.name}">"{letter.label}. "</b>
-    {explanation.of_mirror(session.attempt.round.question(letter))}
+    {wording.of_mirror(session.attempt.round.question(letter))}
   } else {
     "Each surface has its own mirrored speaker, as far behind it as the real one is in front. "
     "The further that copy is from the listener, the later its sound arrives. The dotted lines "
@@ -78,9 +78,7 @@ pub view ExplainingPanel() {
       </Choice>
     }
   </ol>
-
-  // A screen reader has already had this from the caption.
-  <p class="explanation" id="explanation" aria-hidden="true"><MirrorCaption/></p>
+  <UnderRows purpose={:repeats}><MirrorCaption/></UnderRows>
   <p class="hint">
     "Choose a row to see its mirror, and again to see all four. The white tick is the direct "
     "sound. Echoes begin at the red one, {timing.echo_ms} ms later."
@@ -94,7 +92,7 @@ pub view ExplainingPanel() {
 
 fn choose(letter: Letter) {
   session.toggle_mirror(letter)
-  caption.bring_into_view()
+  showing.bring_into_view(clear_of: advance.id)
 }
 
 view Choice(letter: Letter, detail: Str, children: view()) {

@@ -159,7 +159,7 @@ fn scroll_to_rows_and_choose(tab: BrowserTab, height: Int, letter: Letter) {
 // The whole of the caption's text is somewhere between the picture and the foot of the window.
 fn expect_explanation_in_view(tab: BrowserTab, height: Int) {
   stage = tab.bounding_box(css(".stage"))
-  places = tab.bounding_boxes(css("#caption, p", text: tab.texts(css("figcaption"))[0]))
+  places = tab.bounding_boxes(css(".in-caption, p", text: tab.texts(css("figcaption"))[0]))
   expect places.any(
     it => max(stage.y + stage.height, 0.0) <= it.y and it.y + it.height <= F64(height)
   )

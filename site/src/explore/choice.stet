@@ -1,5 +1,5 @@
 // The surface that she has chosen in "Explore the hall", and its mirror.
-import ../caption
+import ../explanation/showing
 import ../picture/frame
 import ../picture/mirror { image_of }
 import ../rules/hall
@@ -25,11 +25,13 @@ pub live framing = frame.around(if @mirror is some(it) { [image_of(it)] } else {
 pub fn choose(wanted: Text?) {
   @name = if @name == wanted { none } else { wanted }
 
-  // The new explanation may be shorter than the last, which mustn't scroll the page either.
-  if @name is not none {
-    steady.hold()
-    caption.bring_into_view()
-  }
-
+  // A move may have left the caption taller than its words. The new ones shouldn't inherit that
+  // blank space, which would push the rows away from them.
   steady.release_caption()
+
+  // The new explanation may be shorter than the last, which mustn't scroll the page.
+  if @name is not none {
+    steady.hold_page()
+    showing.bring_into_view()
+  }
 }

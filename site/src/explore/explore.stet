@@ -1,5 +1,7 @@
 // The open hall: every reflection for any two places, with no questions asked.
-import ../explanation
+import ../drawing { Drawing }
+import ../explanation/showing { InCaption, UnderRows }
+import ../explanation/wording
 import ../picture/marks { Highlight }
 import ../picture/mirror { MirroredHall, MirroredSpeaker }
 import ../picture/people { People }
@@ -20,13 +22,11 @@ pub view Explore() {
   live lined = saved_plan.lined.surfaces().size
 
   <Workbench>
-    <figure class="drawing">
-      <Picture/>
+    <Drawing>
+      view picture() { <Picture/> }
       <Controls paths={scene.paths}/>
-      <figcaption class.has-moved={choice.name is not none}>
-        <div id="caption"><Caption/></div>
-      </figcaption>
-    </figure>
+      <InCaption is_replaceable={choice.name is not none}><CaptionText/></InCaption>
+    </Drawing>
     <section class="panel">
       <h2>"{scene.paths.size.with_noun("reflection")}, {@echoes.with_noun("echo", "echoes")}"</h2>
       for person in Person.all { <PlaceSlider person={person}/> }
@@ -41,7 +41,7 @@ pub view Explore() {
         </p>
       }
       <Listing/>
-      if choice.name is not none { <p class="explanation" id="explanation"><Caption/></p> }
+      if choice.name is not none { <UnderRows purpose={:replaces}><CaptionText/></UnderRows> }
     </section>
   </Workbench>
 }
@@ -70,13 +70,13 @@ view Picture() {
   </DraggableHall>
 }
 
-view Caption() {
+view CaptionText() {
   if choice.question is some(question) {
     <b>"{question.surface.name}. "</b>
     if choice.is_lined {
       "This surface is lined, so it reflects nothing and has no mirror. "
     } else {
-      "{explanation.of_mirror(question)} "
+      "{wording.of_mirror(question)} "
     }
     <button class="link" on.click={choice.choose(none)}>
       if choice.is_lined { "Dismiss" } else { "Hide the mirror" }

@@ -20,7 +20,8 @@ pub fn place_of(person: Person) -> Place {
 }
 
 pub fn put(person: Person, place: Place) {
-  steady.hold()
+  steady.hold_page()
+  steady.hold_caption()
   match person {
     :speaker => saved_plan.move_speaker(place)
     :listener => @listener = place

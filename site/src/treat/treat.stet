@@ -1,4 +1,5 @@
 // Treating the hall: who hears an echo, and what lining would cure it.
+import ../drawing { Caption, Drawing }
 import ../picture/frame
 import ../picture/marks { Highlight }
 import ../picture/people { People }
@@ -17,10 +18,10 @@ import ./treatment
 
 pub view Treat() {
   <Workbench>
-    <figure class="drawing">
-      <div class="has-counts"><Picture/><Counts/></div>
-      <figcaption><Caption/></figcaption>
-    </figure>
+    <Drawing>
+      view picture() { <div class="has-counts"><Picture/><Counts/></div> }
+      <Caption><CaptionText/></Caption>
+    </Drawing>
     <section class="panel">
       <h2>"Who hears an echo?"</h2>
       for person in Person.all { <PlaceSlider person={person}/> }
@@ -48,7 +49,7 @@ view Picture() {
   </DraggableHall>
 }
 
-view Caption() {
+view CaptionText() {
   live own_seat = treatment.listeners.seats.first_where(it => it.place == scene.people.listener)
 
   if @own_seat is some(seat) {

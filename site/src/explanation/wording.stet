@@ -1,9 +1,9 @@
 // What a mirrored speaker shows, in words.
-import ./picture/plane { Face, at, at_exact }
-import ./rules/question { Question }
-import ./rules/reflection { Path }
-import ./rules/timing { Journey }
-import ./words
+import ../picture/plane { Face, at, at_exact }
+import ../rules/question { Question }
+import ../rules/reflection { Path }
+import ../rules/timing { Journey }
+import ../words
 
 pub fn of_mirror(question: Question) -> Text {
   match question.outcome {

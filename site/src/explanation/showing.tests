@@ -1,5 +1,5 @@
 import test_tabs { BoundingBox, BrowserTab, css, wait }
-import ./helpers { Tool, finish_opening, open_for, scroll_until, scrolled }
+import ../helpers { Tool, finish_opening, open_for, scroll_until, scrolled }
 
 with test_tabs
 
@@ -17,7 +17,7 @@ fn is_inside(box: BoundingBox, height: Int) -> Bool {
 // Whether an explanation that has these words is wholly in the window, with nothing over it.
 fn can_read(tab: BrowserTab, words: Str, height: Int) -> Bool {
   covers = tab.bounding_boxes(css(".stage, .has-bar, .panel .primary"))
-  tab.bounding_boxes(css("#caption, #explanation", showing: words)).any(box => {
+  tab.bounding_boxes(css(".in-caption, .under-rows", showing: words)).any(box => {
     is_inside(box, height) and not covers.any(cover => cover.overlaps(box))
   })
 }
