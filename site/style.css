@@ -65,6 +65,8 @@ body { background: var(--night) }
 .tone-early { --tone: #5cd3ff }
 .tone-echo { --tone: var(--echo) }
 
+@keyframes appear { from { opacity: 0 } }
+
 .cards { display: grid; gap: 6px; margin: 0; padding: 0; list-style: none }
 
 .surface-card {

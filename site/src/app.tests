@@ -7,6 +7,8 @@ test "the first screen has the speaker on the minbar and the listener on the flo
   tab = open_tab("/")
   expect tab.attribute(css(".speaker"), "transform") == some("translate(10,-46)")
   expect tab.attribute(css(".listener"), "transform") == some("translate(230,-11)")
+  expect tab.name_of(css(".picture"))
+    == "A section through the hall. The speaker is on the minbar, 1.0 m from the qibla wall. The listener is on the floor, 23.0 m from the qibla wall."
 }
 
 test "the picture fills its frame" {

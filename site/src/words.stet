@@ -1,7 +1,16 @@
-// How numbers and lists are written.
-import ./rules/timing { Journey }
+// How numbers, places and lists are written.
+import ./rules/seating { Place, Seating }
+import ./rules/timing { Journey, micrometres_per_decimetre }
 
 pub fn metres(decimetres: Int) -> Text { "{(F64(decimetres) / 10.0).to_fixed(1)} m" }
+
+pub fn place(at: Place) -> Text { "{at.level.phrase}, {metres(at.x)} from the qibla wall" }
+
+// What the picture shows, for someone who can't see it.
+pub fn hall_with(people: Seating) -> Text {
+  "A section through the hall. The speaker is {place(people.speaker)}. "
+    + "The listener is {place(people.listener)}."
+}
 
 pub data Lengths { outward: Text, back: Text, full: Text, direct: Text, extra: Text }
 
@@ -18,7 +27,9 @@ pub fn lengths(journey: Journey) -> Lengths {
   }
 }
 
-fn rounded(micrometres: Int) -> Int { (micrometres + 50_000) / 100_000 }
+fn rounded(micrometres: Int) -> Int {
+  (micrometres + micrometres_per_decimetre / 2) / micrometres_per_decimetre
+}
 
 // "A", "A and B" or "A, B and C".
 pub fn listed(items: [Text]) -> Text {

@@ -1,5 +1,4 @@
 import ./rules/reflection
-import ./rules/seating { Seating }
 
 fn decimetres(length: Str) -> Int {
   length.replace(" m", "").replace(".", "").to_int() else panic("that isn't a length")

@@ -8,6 +8,7 @@ import ../picture/stage { Stage }
 import ../playback/pulse { Controls }
 import ../rules/progress { rounds_per_set }
 import ../rules/timing
+import ../words
 import ./coaching { Standings }
 import ./explaining { ExplainingPanel, MirrorCaption, Mirrors, Pulses }
 import ./marking { MarkingOverlay, MarkingPanel }
@@ -68,7 +69,7 @@ view Picture() {
   <Viewer was_dragged={edit @was_dragged}>
     <Stage
       frame={frame.around(@images)}
-      label="A section through the hall. {@round.seating.text()}"
+      label={words.hall_with(@round.seating)}
       on.tap={if not @was_dragged { session.tap(value) }}
       on.point={session.point_at(value.place)}
     >

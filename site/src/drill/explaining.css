@@ -1,7 +1,5 @@
 .mirror { animation: appear 0.9s }
 
-@keyframes appear { from { opacity: 0 } }
-
 .subject { color: var(--tone) }
 
 .cards li { margin: 0 }

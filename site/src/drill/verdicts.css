@@ -1,7 +1,5 @@
 .reveal { animation: appear 0.5s; transition: opacity 0.3s }
 .reveal.aside { opacity: 0.3 }
 
-@keyframes appear { from { opacity: 0 } }
-
 .title .verdict { display: flex; align-items: center; gap: 4px; color: var(--wrong) }
 .title .verdict.right { color: var(--right) }

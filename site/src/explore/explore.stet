@@ -5,7 +5,7 @@ import ../explanation/wording
 import ../picture/marks { Highlight }
 import ../picture/mirror { MirroredHall, MirroredSpeaker }
 import ../picture/people { People }
-import ../picture/rays { Ray }
+import ../picture/rays { Ray, tone }
 import ../playback/pulse { Controls, Pulse }
 import ../rules/reflection
 import ../rules/timing { Journey }
@@ -58,7 +58,7 @@ view Picture() {
     for path in scene.paths key path.surface.name {
       is_chosen = choice.name == path.surface.name
       <g
-        class={if Journey(path).is_echo() { "tone-echo" } else { "tone-early" }}
+        class={tone(Journey(path).is_echo())}
         class.aside={choice.name is not none and not is_chosen and not choice.is_lined}
       >
         <Highlight edge={path.surface.edge}/>

@@ -1,5 +1,3 @@
-.link { color: var(--ivory); text-align: start; text-decoration: underline dotted #fff6e066 }
-.link[aria-pressed="true"] { color: var(--primary); font-weight: 700 }
 .delay { color: var(--tone); font-weight: 700 }
 
 /* The names give way to the figures, which mustn't be cut off. */

@@ -1,10 +1,12 @@
 // The table of reflections.
 import fields
 import extra/data_table
+import ../picture/rays { tone }
 import ../rules/reflection { Path }
 import ../rules/timing { Journey }
 import ../setup/saved_plan
 import ../setup/scene
+import ../setup/surface_button { SurfaceButton }
 import ../words
 import ./choice
 
@@ -50,17 +52,15 @@ pub view Listing() {
     view cell(line, field) {
       match field {
         "surface" => {
-          <button
-            class="link"
-            aria-pressed={choice.name == line.surface}
-            on.click={choice.choose(line.surface)}
-          >
-            {line.surface}
-          </button>
+          <SurfaceButton
+            name={line.surface}
+            is_chosen={choice.name == line.surface}
+            on.choose={choice.choose(line.surface)}
+          />
         }
         "micrometres" => "{line.length}"
         else => {
-          <span class="delay {if line.is_echo { "tone-echo" } else { "tone-early" }}">
+          <span class="delay {tone(line.is_echo)}">
             if line.is_echo { <span class="echo-badge">"Echo"</span> }
             " {line.delay_ms} ms"
           </span>

@@ -3,7 +3,7 @@
 import ../rules/geometry { Edge }
 import ../rules/question { Question }
 import ./marks { Pin }
-import ./people { StandingFigure }
+import ./people { StandingFigure, speaker_facing }
 import ./plane { Face, Vector, at, at_exact, points }
 import ./scenery { platform_points, room_points }
 
@@ -54,7 +54,7 @@ pub view MirroredHall(question: Question) {
 
 pub view MirroredSpeaker(question: Question, label: Str) {
   live people = question.seating
-  live way = if @people.speaker.x <= @people.listener.x { 1 } else { -1 }
+  live way = speaker_facing(@people)
 
   <polyline class="sight-line" points={points([image_of(question), at(@people.ear())])}/>
   <Pin class="image" place={image_of(question)}>

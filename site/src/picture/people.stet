@@ -2,8 +2,13 @@
 import ../rules/seating { Seating }
 import ./plane { at }
 
+// The speaker faces the listener. This is 1 if that's to the right, and -1 if it's to the left.
+pub fn speaker_facing(people: Seating) -> Int {
+  if people.speaker.x <= people.listener.x { 1 } else { -1 }
+}
+
 pub view People(people: Seating) {
-  live way = if people.speaker.x <= people.listener.x { 1 } else { -1 }
+  live way = speaker_facing(people)
 
   <g class="speaker" transform="translate({at(people.mouth()).text()})">
     <g transform="scale({@way} 1)"><StandingFigure/></g>

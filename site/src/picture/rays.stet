@@ -3,6 +3,11 @@ import ../rules/reflection { Path }
 import ./marks { Pin }
 import ./plane { Face, Vector, at, at_exact, points }
 
+// The class that colours a reflection by whether it's an echo.
+pub fn tone(is_echo: Bool) -> Literal {
+  if is_echo { "tone-echo" } else { "tone-early" }
+}
+
 pub view Ray(path: Path) {
   live speaker = at(path.speaker)
   live bounce = at_exact(path.bounce)

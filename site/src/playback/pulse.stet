@@ -15,7 +15,7 @@ const ripple_length = 70.0
 // How many decimetres the pulse has gone, while it's playing.
 var travelled: F64? = none
 
-fn decimetres(micrometres: Int) -> F64 { F64(micrometres) / 100_000.0 }
+fn decimetres(micrometres: Int) -> F64 { F64(micrometres) / F64(timing.micrometres_per_decimetre) }
 
 action watch(journeys: List<Journey>) {
   restart if running

@@ -94,6 +94,9 @@ pub proof fn measures_locate_a_point(edge: Edge, point: AnyPoint) {
     == reach(edge, point) * dy + height(edge, point) * dx
 }
 
+// The claims about paths also rely on `exact`, `reach_of` and `height_of` to say where the people
+// are. The code calls those too, so without this, a slip in one could change a path and its claim
+// alike.
 pub proof fn measures_agree(edge: Edge, point: Point) {
   claim point.exact() == ExactPoint { x: point.x, y: point.y, scale: 1 }
   claim edge.reach_of(point) == reach(edge, point.exact().unlimited())

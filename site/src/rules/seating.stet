@@ -23,10 +23,6 @@ pub const places: List<Place> = Level.all.flat_map(level => {
   List.filled_by((level.last - level.first) / 5 + 1, i => Place { level, x: level.first + 5 * i })
 })
 
-pub fn Place.text(self) -> Text {
-  "{@level.phrase}, {(F64(@x) / 10.0).to_fixed(1)} m from the qibla wall"
-}
-
 pub data Seating { speaker: Place, listener: Place }
 pub Seating is Json
 
@@ -36,8 +32,4 @@ pub fn Seating.mouth(self) -> Point {
 
 pub fn Seating.ear(self) -> Point {
   Point { x: @listener.x, y: @listener.level.height + ear_height }
-}
-
-pub fn Seating.text(self) -> Text {
-  "The speaker is {@speaker.text()}. The listener is {@listener.text()}."
 }

@@ -10,7 +10,7 @@ pub const echo_ms = 50
 
 // Lengths are in micrometres, so that only the delay is rounded enough to matter.
 pub const micrometres_per_ms = metres_per_second * 1000
-const micrometres_per_decimetre = 100_000
+pub const micrometres_per_decimetre = 100_000
 
 pub type Journey {
   pub readonly outward: Size,

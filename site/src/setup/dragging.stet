@@ -6,6 +6,7 @@ import ../picture/padding { Padding }
 import ../picture/plane { Vector }
 import ../picture/stage { Pointer, Stage }
 import ../rules/seating { Place }
+import ../words
 import ./saved_plan
 import ./scene { Person }
 
@@ -38,7 +39,7 @@ pub view DraggableHall(frame: Frame, children: view()) {
   <div>
     <Stage
       frame={@drag?.still else frame}
-      label="A section through the hall. {scene.people.text()}"
+      label={words.hall_with(scene.people)}
       on.point={follow(value)}
     >
       <Padding lined={saved_plan.lined}/>

@@ -1,7 +1,5 @@
 .sources :global(:is(th, td)) { min-width: 0; padding-inline: 4px }
 .sources :global(:is(th, td):last-child) { padding-inline: 10px 0; text-align: end }
-.link { color: var(--ivory); text-align: start; text-decoration: underline dotted #fff6e066 }
-.link[aria-pressed="true"] { color: var(--primary); font-weight: 700 }
 
 .toggle { width: 3.6em; padding-inline: 0 }
 button.toggle.strip { border-color: var(--lining); background: var(--lining); color: var(--night) }

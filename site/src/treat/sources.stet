@@ -6,6 +6,7 @@ import ../rules/hall { Surface }
 import ../rules/treatment/congregation { Source }
 import ../rules/treatment/lining { cost_of }
 import ../setup/saved_plan
+import ../setup/surface_button { SurfaceButton }
 import ../words
 import ./treatment
 
@@ -41,13 +42,11 @@ pub view Sources() {
     view cell(line, field) {
       match field {
         "surface" => {
-          <button
-            class="link"
-            aria-pressed={treatment.chosen?.surface.name == line.surface}
-            on.click={treatment.choose(line.surface)}
-          >
-            {line.surface}
-          </button>
+          <SurfaceButton
+            name={line.surface}
+            is_chosen={treatment.chosen?.surface.name == line.surface}
+            on.choose={treatment.choose(line.surface)}
+          />
         }
         "lining" => <Toggle surface={hall.surface_named(line.surface)}/>
         else => "{@table.cell_text(line, field)}"

@@ -3,7 +3,7 @@ import ../drawing { Caption, Drawing }
 import ../picture/frame
 import ../picture/marks { Highlight }
 import ../picture/people { People }
-import ../picture/rays { Ray }
+import ../picture/rays { Ray, tone }
 import ../rules/timing { Journey }
 import ../setup/dragging { DraggableHall }
 import ../setup/place_slider { PlaceSlider }
@@ -35,7 +35,7 @@ pub view Treat() {
 view Picture() {
   <DraggableHall frame={frame.whole_hall}>
     for path in scene.paths key path.surface.name {
-      <g class="path {if Journey(path).is_echo() { "tone-echo" } else { "tone-early" }}">
+      <g class="path {tone(Journey(path).is_echo())}">
         <Ray path={path}/>
       </g>
     }
