@@ -1,4 +1,4 @@
-// Steps that the page tests share.
+// Helpers that the page tests share.
 import json
 import test_tabs { BrowserTab, css, open_blank_tab, wait }
 import ./drill/marking { as_seen }

@@ -1,7 +1,7 @@
 import random
 import test_tabs { BrowserTab, css }
 import ./helpers { mark_opening, open_for, rank, scroll_until, scrolled }
-import ./treat/steps { budget }
+import ./treat/treat_helpers { budget }
 
 with test_tabs
 

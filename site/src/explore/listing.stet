@@ -10,12 +10,12 @@ import ../setup/surface_button { SurfaceButton }
 import ../words
 import ./choice
 
-data Line { surface: Text, micrometres: Int, length: Text, delay_ms: Int, is_echo: Bool }
-Line is fields.Fields
+data Row { surface: Text, micrometres: Int, length: Text, delay_ms: Int, is_echo: Bool }
+Row is fields.Fields
 
-fn line_for(path: Path) -> Line {
+fn row_for(path: Path) -> Row {
   journey = Journey(path)
-  Line {
+  Row {
     surface: path.surface.name,
     micrometres: journey.full(),
     length: words.lengths(journey).full,
@@ -31,8 +31,8 @@ pub view Listing() {
     data_table.column("delay_ms", "Delay"),
   ]
   live table = data_table.table(
-    scene.paths.map(line_for),
-    line => line.surface,
+    scene.paths.map(row_for),
+    row => row.surface,
     @columns,
     default_sort: "delay_ms",
   )
@@ -49,20 +49,20 @@ pub view Listing() {
     cards={false}
     empty="No single bounce reaches the listener here. Try moving one of them into the open{@other_advice}."
   >
-    view cell(line, field) {
+    view cell(row, field) {
       match field {
         "surface" => {
           <SurfaceButton
-            name={line.surface}
-            is_chosen={choice.name == line.surface}
-            on.choose={choice.choose(line.surface)}
+            name={row.surface}
+            is_chosen={choice.name == row.surface}
+            on.choose={choice.choose(row.surface)}
           />
         }
-        "micrometres" => "{line.length}"
+        "micrometres" => "{row.length}"
         else => {
-          <span class="delay {tone(line.is_echo)}">
-            if line.is_echo { <span class="echo-badge">"Echo"</span> }
-            " {line.delay_ms} ms"
+          <span class="delay {tone(row.is_echo)}">
+            if row.is_echo { <span class="echo-badge">"Echo"</span> }
+            " {row.delay_ms} ms"
           </span>
         }
       }

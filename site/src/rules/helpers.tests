@@ -1,4 +1,4 @@
-// Steps that the rules' tests share.
+// Helpers that the rules' tests share.
 import extra/sortable/moves { Move, Place }
 import ./round { Arrival, Attempt }
 

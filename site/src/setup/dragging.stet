@@ -1,8 +1,8 @@
 // Moving a person by dragging them in the picture.
 import page
 import ../picture/frame { Frame }
+import ../picture/lined_surfaces { LinedSurfaces }
 import ../picture/marks { Pin }
-import ../picture/padding { Padding }
 import ../picture/plane { Vector }
 import ../picture/stage { Pointer, Stage }
 import ../rules/seating { Place }
@@ -42,7 +42,7 @@ pub view DraggableHall(frame: Frame, children: view()) {
       label={words.hall_with(scene.people)}
       on.point={follow(value)}
     >
-      <Padding lined={saved_plan.lined}/>
+      <LinedSurfaces lined={saved_plan.lined}/>
       children()
       // A touch that starts here doesn't scroll. Not every browser takes that from a shape's
       // styles.

@@ -1,7 +1,7 @@
 import test_tabs { css }
 import ../helpers { put }
 import ../rules/seating { Place }
-import ./steps { budget, counts, line, lined, open_treatment, rows, seat }
+import ./treat_helpers { budget, counts, line, lined, open_treatment, rows, seat }
 
 with test_tabs
 
@@ -9,10 +9,10 @@ test "lining cures echoes as far as the budget allows, and the table stays as it
   tab = open_treatment()
   bare_rows = rows(tab)
   expect budget(tab) == "Budget 12 m, with 0.0 m used"
-  steps = [
+  cures = [
     ("Dome facet 6", "31, 59, 0"), ("Rear wall, low", "61, 29, 0"), ("Dome facet 5", "69, 21, 0"),
   ]
-  for (name, expected) in steps {
+  for (name, expected) in cures {
     tab.click("Line {name}")
     expect counts(tab) == expected and rows(tab) == bare_rows
   }

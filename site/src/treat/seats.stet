@@ -38,7 +38,7 @@ pub view Counts() {
           <path class="sign {hearing.name}" d={shape(hearing)}/>
         </svg>
         "{hearing.label} "
-        <b>"{treatment.listeners.count(saved_plan.lined, hearing)}"</b>
+        <b>"{treatment.congregation.count(saved_plan.lined, hearing)}"</b>
       </li>
     }
   </ul>

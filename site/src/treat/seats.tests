@@ -1,7 +1,7 @@
 import test_tabs { css }
 import ../helpers { point_to, put }
 import ../rules/seating { Place }
-import ./steps { counts, open_treatment, seat }
+import ./treat_helpers { counts, open_treatment, seat }
 
 with test_tabs
 

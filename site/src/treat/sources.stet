@@ -10,11 +10,11 @@ import ../setup/surface_button { SurfaceButton }
 import ../words
 import ./treatment
 
-data Line { surface: Text, length: Text, echoes: Int, early: Int }
-Line is fields.Fields
+data Row { surface: Text, length: Text, echoes: Int, early: Int }
+Row is fields.Fields
 
-fn line_for(source: Source) -> Line {
-  Line {
+fn row_for(source: Source) -> Row {
+  Row {
     surface: source.surface.name,
     length: words.metres(cost_of(source.surface)),
     echoes: source.echoes,
@@ -31,25 +31,25 @@ pub view Sources() {
     data_table.column("lining", "Lining", has_data: false),
   ]
   live table = data_table.table(
-    treatment.sources.map(line_for),
-    line => line.surface,
+    treatment.sources.map(row_for),
+    row => row.surface,
     @columns,
     Query { page_size: hall.surfaces.size },
   )
 
   // A row can go when it's stripped, and the table then takes the focus.
   <data_table.Table table={@table} class="sources" tabindex="-1" label="Surfaces" cards={false}>
-    view cell(line, field) {
+    view cell(row, field) {
       match field {
         "surface" => {
           <SurfaceButton
-            name={line.surface}
-            is_chosen={treatment.chosen?.surface.name == line.surface}
-            on.choose={treatment.choose(line.surface)}
+            name={row.surface}
+            is_chosen={treatment.chosen?.surface.name == row.surface}
+            on.choose={treatment.choose(row.surface)}
           />
         }
-        "lining" => <Toggle surface={hall.surface_named(line.surface)}/>
-        else => "{@table.cell_text(line, field)}"
+        "lining" => <Toggle surface={hall.surface_named(row.surface)}/>
+        else => "{@table.cell_text(row, field)}"
       }
     }
   </data_table.Table>

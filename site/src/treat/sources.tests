@@ -2,7 +2,7 @@ import test_tabs { css }
 import ../helpers { open_lined, put }
 import ../rules/hall
 import ../rules/seating { Place }
-import ./steps { counts, line, open_treatment, rows, seat }
+import ./treat_helpers { counts, line, open_treatment, rows, seat }
 
 with test_tabs
 

@@ -24,7 +24,7 @@ pub view Suggestion() {
 }
 
 view Best(best: Lining) {
-  live sources = treatment.listeners.sources(best).filter(source => best.has(source.surface))
+  live sources = treatment.congregation.sources(best).filter(source => best.has(source.surface))
 
   <h3>"The best plan"</h3>
   if @sources.is_empty() {
@@ -42,17 +42,17 @@ view Best(best: Lining) {
   <button on.click={treatment.use_best()}>"Use this plan"</button>
 }
 
-data Line { plan: Text, cost: Text, clear: Int, echo: Int, cut_off: Int }
-Line is fields.Fields
+data Row { plan: Text, cost: Text, clear: Int, echo: Int, cut_off: Int }
+Row is fields.Fields
 
 view Comparison(best: Lining) {
-  fn line_for(name: Str, lined: Lining) -> Line {
-    Line {
+  fn row_for(name: Str, lined: Lining) -> Row {
+    Row {
       plan: name,
       cost: words.metres(lined.cost()),
-      clear: treatment.listeners.count(lined, :clear),
-      echo: treatment.listeners.count(lined, :echo),
-      cut_off: treatment.listeners.count(lined, :cut_off),
+      clear: treatment.congregation.count(lined, :clear),
+      echo: treatment.congregation.count(lined, :echo),
+      cut_off: treatment.congregation.count(lined, :cut_off),
     }
   }
 
@@ -64,8 +64,8 @@ view Comparison(best: Lining) {
     data_table.column("cut_off", "Cut off", sortable: false),
   ]
   live table = data_table.table(
-    [line_for("Best", best), line_for("Yours", saved_plan.lined)],
-    line => line.plan,
+    [row_for("Best", best), row_for("Yours", saved_plan.lined)],
+    row => row.plan,
     @columns,
   )
 

@@ -1,7 +1,7 @@
 import test_tabs { BrowserTab, css }
 import ../helpers { put }
 import ../rules/seating { Place }
-import ./steps { budget, counts, line, lined, open_treatment, rows }
+import ./treat_helpers { budget, counts, line, lined, open_treatment, rows }
 
 with test_tabs
 

@@ -43,14 +43,14 @@ view Picture() {
       <g class="tone-mirror"><Highlight edge={source.surface.edge}/></g>
     }
     // The listener hides only her own mark. The rest go in front, or her knees would hide one.
-    <Seats seats={treatment.listeners.seats.filter(it => it.place == scene.people.listener)}/>
+    <Seats seats={treatment.congregation.seats.filter(it => it.place == scene.people.listener)}/>
     <g class="among-marks"><People people={scene.people}/></g>
-    <Seats seats={treatment.listeners.seats.filter(it => it.place != scene.people.listener)}/>
+    <Seats seats={treatment.congregation.seats.filter(it => it.place != scene.people.listener)}/>
   </DraggableHall>
 }
 
 view CaptionText() {
-  live own_seat = treatment.listeners.seats.first_where(it => it.place == scene.people.listener)
+  live own_seat = treatment.congregation.seats.first_where(it => it.place == scene.people.listener)
 
   if @own_seat is some(seat) {
     <b class="own-place">

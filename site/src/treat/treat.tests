@@ -1,7 +1,7 @@
 import test_tabs { BrowserTab, css, open_tab, wait }
 import ../helpers { finish_opening, put }
 import ../rules/seating { Place }
-import ./steps { budget, counts, line, lined, open_treatment, seat }
+import ./treat_helpers { budget, counts, line, lined, open_treatment, seat }
 
 with test_tabs
 

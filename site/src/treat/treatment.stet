@@ -5,8 +5,8 @@ import ../rules/treatment/congregation { Congregation }
 import ../rules/treatment/lining { Lining }
 import ../setup/saved_plan { Terms }
 
-pub live listeners = Congregation(saved_plan.speaker)
-pub live sources = @listeners.sources(saved_plan.lined)
+pub live congregation = Congregation(saved_plan.speaker)
+pub live sources = @congregation.sources(saved_plan.lined)
 
 // A surface is only picked out while it has a row, since that's where she can let go of it.
 var chosen_name: Text? = none
@@ -30,7 +30,7 @@ tested claim if @best is not none and @solution is some(it) {
 pub fn show_best() {
   @solution = Solution {
     terms: saved_plan.terms,
-    lining: best_lining(@listeners, saved_plan.budget),
+    lining: best_lining(@congregation, saved_plan.budget),
   }
 }
 

@@ -2,7 +2,7 @@ import test_tabs { BrowserTab, css }
 import ../helpers { finish_opening, put }
 import ../playback/sound { Knock, Loudspeaker }
 import ../rules/seating { Place }
-import ./steps { budget, counts, line, lined, open_treatment }
+import ./treat_helpers { budget, counts, line, lined, open_treatment }
 
 with test_tabs
 

@@ -9,9 +9,9 @@ fn expect_best(
   cost: Int,
   expected: (Int, Int, Int),
 ) {
-  listeners = Congregation(speaker)
-  best = best_lining(listeners, budget)
-  expect best == lining_of(names) and best.cost() == cost and counts(listeners, best) == expected
+  congregation = Congregation(speaker)
+  best = best_lining(congregation, budget)
+  expect best == lining_of(names) and best.cost() == cost and counts(congregation, best) == expected
 }
 
 test "the best plan isn't always the surfaces with the most echoes" {
@@ -39,15 +39,15 @@ test "the best plan leaves an echo where lining it would only cut places off" {
   speaker = Place { level: :platform, x: 165 }
   expect_best(speaker, 12, ["Qibla wall", "Dome facet 3"], 110, (25, 65, 0))
 
-  listeners = Congregation(speaker)
-  all = listeners.sources(bare()).map(source => source.surface.name)
+  congregation = Congregation(speaker)
+  all = congregation.sources(bare()).map(source => source.surface.name)
   expect_best(speaker, 50, all.filter(name => name != "Minbar riser 5"), 337, (69, 16, 5))
-  expect counts(listeners, lining_of(all)) == (69, 0, 21)
+  expect counts(congregation, lining_of(all)) == (69, 0, 21)
 }
 
 // For each budget, the most places that a choice of sources leaves clear, and the least it costs.
-fn plain_bests(listeners: Congregation) -> List<(Int, Int)> {
-  sources = listeners.sources(bare()).map(source => source.surface)
+fn plain_bests(congregation: Congregation) -> List<(Int, Int)> {
+  sources = congregation.sources(bare()).map(source => source.surface)
   expect sources.size <= 13
   var bests = List.filled(51, (0, 0))
   for choice in 0..1 << sources.size {
@@ -58,7 +58,7 @@ fn plain_bests(listeners: Congregation) -> List<(Int, Int)> {
       cost += cost_of(surface)
     }
 
-    clear = listeners.count(lined, :clear)
+    clear = congregation.count(lined, :clear)
     for budget, edit best in bests {
       is_better = clear > best.0 or (clear == best.0 and cost < best.1)
       if cost <= 10 * budget and is_better { best = (clear, cost) }
@@ -71,11 +71,11 @@ fn plain_bests(listeners: Congregation) -> List<(Int, Int)> {
 test "for every speaker, the best plan does as well as trying each choice in turn" {
   set_time_limit(180s)
   for i, speaker in seating.places {
-    listeners = Congregation(speaker)
-    bests = plain_bests(listeners)
+    congregation = Congregation(speaker)
+    bests = plain_bests(congregation)
     for budget in [i % 12, 12, 13 + i % 37, 50] {
-      best = best_lining(listeners, budget)
-      expect (listeners.count(best, :clear), best.cost()) == bests[budget]
+      best = best_lining(congregation, budget)
+      expect (congregation.count(best, :clear), best.cost()) == bests[budget]
     }
   }
 }

@@ -70,6 +70,7 @@ pub fn Seat.hearing(self, lined: Lining) -> Hearing {
   if @has_direct_sound or @early.any(surface => not lined.has(surface)) { :clear } else { :cut_off }
 }
 
+// Every place but the speaker's, as if each had someone in it.
 pub data Congregation { seats: List<Seat> }
 
 pub fn Congregation.new(speaker: Place) -> Congregation {

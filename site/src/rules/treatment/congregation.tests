@@ -3,21 +3,22 @@ import ./helpers { counts, lining_of, minbar, on_floor }
 import ./lining { bare }
 
 test "a place is only clear once every echo that it hears is lined" {
-  listeners = Congregation(minbar)
-  expect counts(listeners, bare()) == (31, 59, 0)
-  expect counts(listeners, lining_of(["Dome facet 6"])) == (31, 59, 0)
-  expect counts(listeners, lining_of(["Dome facet 6", "Rear wall, low"])) == (61, 29, 0)
+  congregation = Congregation(minbar)
+  expect counts(congregation, bare()) == (31, 59, 0)
+  expect counts(congregation, lining_of(["Dome facet 6"])) == (31, 59, 0)
+  expect counts(congregation, lining_of(["Dome facet 6", "Rear wall, low"])) == (61, 29, 0)
 }
 
-fn cut_off(listeners: Congregation, lined: Lining) -> List<Place> {
-  listeners.seats.filter(seat => seat.hearing(lined) == :cut_off).map(seat => seat.place)
+fn cut_off(congregation: Congregation, lined: Lining) -> List<Place> {
+  congregation.seats.filter(seat => seat.hearing(lined) == :cut_off).map(seat => seat.place)
 }
 
 test "a place that heard only an echo is cut off by lining it, and not clear" {
-  (listeners, lined) = (Congregation(on_floor(45)), lining_of(["Dome facet 4"]))
+  (congregation, lined) = (Congregation(on_floor(45)), lining_of(["Dome facet 4"]))
   gallery = [325, 330, 335, 340, 345, 350].map(x => Place { level: :lower_gallery, x })
-  expect counts(listeners, bare()) == (18, 67, 5) and cut_off(listeners, bare()) == gallery[1..]
-  expect counts(listeners, lined) == (24, 60, 6) and cut_off(listeners, lined) == gallery
+  expect counts(congregation, bare()) == (18, 67, 5)
+    and cut_off(congregation, bare()) == gallery[1..]
+  expect counts(congregation, lined) == (24, 60, 6) and cut_off(congregation, lined) == gallery
 }
 
 test "the sources have the most echoes first, and then the other lined surfaces by name" {

@@ -13,6 +13,10 @@ pub fn lining_of(names: [Text]) -> Lining {
 }
 
 // These are the places that are clear, that hear an echo, and that are cut off.
-pub fn counts(listeners: Congregation, lined: Lining) -> (Int, Int, Int) {
-  (listeners.count(lined, :clear), listeners.count(lined, :echo), listeners.count(lined, :cut_off))
+pub fn counts(congregation: Congregation, lined: Lining) -> (Int, Int, Int) {
+  (
+    congregation.count(lined, :clear),
+    congregation.count(lined, :echo),
+    congregation.count(lined, :cut_off),
+  )
 }

@@ -1,4 +1,4 @@
-// Steps that the tests of treating the hall share.
+// Helpers that the tests of treating the hall share.
 import test_tabs { BrowserTab, css, open_tab }
 
 pub fn open_treatment() -> BrowserTab {

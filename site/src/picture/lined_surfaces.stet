@@ -3,13 +3,13 @@ import ../rules/treatment/lining { Lining }
 import ./plane { Face, points }
 
 // It's drawn just behind the face, which leaves room for a highlight, and is as thick as a slab.
-pub view Padding(lined: Lining) {
+pub view LinedSurfaces(lined: Lining) {
   for surface in lined.surfaces() {
     face = Face(surface.edge)
-    line = points([face.from - face.normal * 2.0, face.to - face.normal * 2.0])
+    behind = points([face.from - face.normal * 2.0, face.to - face.normal * 2.0])
     <g class="lining">
-      <polyline class="backing" points={line}/>
-      <polyline class="ribs" points={line}/>
+      <polyline class="backing" points={behind}/>
+      <polyline class="ribs" points={behind}/>
     </g>
   }
 }
