@@ -39,7 +39,11 @@ pub fn sign_of(attempt: Attempt, habit: Habit) -> Sign? {
 
   proof if is_trap(attempt.round, habit) { trap_holds_for_attempt(attempt, habit) }
   match habit {
-    :midpoint => midpoint_sign(attempt)
+    :midpoint => {
+      sign = midpoint_sign(attempt)
+      proof if is_trap(attempt.round, habit) { midpoint_trap_decides(attempt) }
+      sign
+    }
     :obstacles => obstacles_sign(attempt)
     :half_journey => half_journey_sign(attempt)
   }
@@ -74,7 +78,10 @@ pub proof fn never_blames_a_right_answer(attempt: Attempt, habit: Habit) {
 
 // Nor is she said to pick the midpoint if her marks, in total, are as near to the true bounces.
 pub proof fn never_blames_a_near_miss(attempt: Attempt) {
-  require Letter.all.sum(it => lean_to_midpoint(attempt, it)) <= 0
+  spec marks = marks_of(attempt)
+
+  require marks.sum(it => it.from_bounce()) <= marks.sum(it => it.from_midpoint())
+
   claim sign_of(attempt, :midpoint) != some(:shown)
 }
 
