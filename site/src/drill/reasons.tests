@@ -1,4 +1,5 @@
 import ../rules/hall
+import ../rules/place_helpers { minbar, on_floor }
 import ../rules/seating { Place, Seating }
 
 fn why(name: Str, speaker: Place, listener: Place) -> Text {
@@ -7,7 +8,7 @@ fn why(name: Str, speaker: Place, listener: Place) -> Text {
 
 test "an obstacle is said to be on the way out or the way back, whichever it is" {
   // The platform is between the qibla wall and whoever is on the floor.
-  (minbar, floor) = (Place { level: :minbar, x: 10 }, Place { level: :floor, x: 340 })
+  floor = on_floor(340)
   expect why("Qibla wall", minbar, floor)
     == "On the way back, the sound would hit the muezzin's platform."
   expect why("Qibla wall", floor, minbar)

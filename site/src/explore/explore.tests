@@ -1,5 +1,6 @@
 import test_tabs { BrowserTab, css, open_tab, wait }
 import ../helpers { open_lined, point_to, put }
+import ../rules/place_helpers { minbar, on_floor }
 import ../rules/seating { Place }
 
 with test_tabs
@@ -99,7 +100,7 @@ test "a chosen mirror goes on to explain why its path has gone" {
 test "sound that would go through the platform and then a gallery is stopped by the platform" {
   tab = open_hall()
   tab.click("Floor")
-  put(tab, "Speaker", Place { level: :floor, x: 90 })
+  put(tab, "Speaker", on_floor(90))
   put(tab, "Listener", Place { level: :upper_gallery, x: 320 })
   expect tab.has_text(css("figcaption"), "the muezzin's platform is in the way")
   expect tab.attribute(css(".failure"), "transform") == some("translate(182,-26)")
@@ -110,7 +111,7 @@ test "sound that would come down through both galleries is stopped by the upper 
   put(tab, "Speaker", Place { level: :platform, x: 145 })
   put(tab, "Listener", Place { level: :upper_gallery, x: 330 })
   tab.click("Rear half-dome, middle")
-  put(tab, "Listener", Place { level: :floor, x: 340 })
+  put(tab, "Listener", on_floor(340))
   expect tab.has_text(css("figcaption"), "the upper gallery is in the way")
   expect tab.attribute(css(".failure"), "transform") == some("translate(336.32,-78)")
 }
@@ -160,7 +161,7 @@ test "a lined surface is drawn and counted, and its reflection is left out" {
 test "a place whose reflections are all lined has nothing to list or play" {
   tab = open_lined(["Dome facet 4"])
   tab.click("Explore the hall")
-  put(tab, "Speaker", Place { level: :floor, x: 45 })
+  put(tab, "Speaker", on_floor(45))
   put(tab, "Listener", Place { level: :lower_gallery, x: 325 })
   expect tab.texts(css("h2")) == ["0 reflections, 0 echoes"] and tab.is_disabled("Listen")
   expect tab.has_text(css(".panel"), "The direct sound is blocked here.")
@@ -170,7 +171,7 @@ test "a place whose reflections are all lined has nothing to list or play" {
 test "the speaker's place survives a reload, and the listener's doesn't" {
   tab = open_hall()
   put(tab, "Speaker", Place { level: :platform, x: 165 })
-  put(tab, "Listener", Place { level: :floor, x: 100 })
+  put(tab, "Listener", on_floor(100))
   tab.reload()
   tab.click("Explore the hall")
   expect tab.is_visible("Speaker on the platform, 16.5 m from the qibla wall")
@@ -179,16 +180,16 @@ test "the speaker's place survives a reload, and the listener's doesn't" {
 
 test "a mirror goes while its surface faces away from someone, and then comes back" {
   tab = open_hall()
-  put(tab, "Speaker", Place { level: :floor, x: 140 })
-  put(tab, "Listener", Place { level: :floor, x: 200 })
+  put(tab, "Speaker", on_floor(140))
+  put(tab, "Listener", on_floor(200))
   expect tab.texts(css("tbody tr")).has("Platform, underside 6.5 m 1 ms")
   tab.click("Platform, underside")
 
-  put(tab, "Speaker", Place { level: :minbar, x: 10 })
+  put(tab, "Speaker", minbar)
   expect tab.has_text(css("figcaption"), "This surface faces away from one of them.")
   expect tab.count(css(".image, .failure")) == 0
 
-  put(tab, "Speaker", Place { level: :floor, x: 45 })
+  put(tab, "Speaker", on_floor(45))
   expect tab.count(css(".image")) == 1
   expect tab.has_text(
     css("figcaption"),

@@ -1,7 +1,8 @@
 import test_tabs { BrowserTab, css }
 import ../helpers { open_for, put }
+import ../rules/place_helpers { every_seating, on_floor }
 import ../rules/reflection
-import ../rules/seating { Place, Seating }
+import ../rules/seating { Seating }
 
 with test_tabs
 
@@ -21,7 +22,7 @@ test "on a narrow phone, the delays show whole" {
   expect tab.texts(css("tbody tr")).has("Rear wall, low 49.6 m Echo 84 ms")
   expect_whole(tab)
 
-  put(tab, "Listener", Place { level: :floor, x: 100 })
+  put(tab, "Listener", on_floor(100))
   expect tab.texts(css("tbody tr")) == [
     "Floor 10.7 m 3 ms",
     "Qibla wall 11.5 m 6 ms",
@@ -35,14 +36,11 @@ test "on a narrow phone, the delays show whole" {
 // can, once with its longest delay, which has the most digits and any "Echo".
 fn widest_cases() -> List<Seating> {
   var longest = Map<Text, (Int, Seating)>()
-  for speaker in seating.places {
-    for listener in seating.places {
-      people = Seating { speaker, listener }
-      for path in reflection.paths_between(people.mouth(), people.ear()) {
-        delay = Journey(path).delay_ms
-        if delay > (longest.get(path.surface.name)?.0 else -1) {
-          longest[path.surface.name] = (delay, people)
-        }
+  for people in every_seating() {
+    for path in reflection.paths_between(people.mouth(), people.ear()) {
+      delay = Journey(path).delay_ms
+      if delay > (longest.get(path.surface.name)?.0 else -1) {
+        longest[path.surface.name] = (delay, people)
       }
     }
   }
@@ -66,7 +64,7 @@ test "from 320 px wide, every surface's row shows whole, in either tab" {
       expect_whole(tab)
     }
 
-    put(tab, "Speaker", Place { level: :floor, x: 50 })
+    put(tab, "Speaker", on_floor(50))
   }
 }
 

@@ -1,6 +1,6 @@
 import test_tabs { BrowserTab, css, open_tab, wait }
 import ../helpers { finish_opening, put }
-import ../rules/seating { Place }
+import ../rules/place_helpers { on_floor }
 
 with test_tabs
 
@@ -81,13 +81,13 @@ test "a move stops the pulses, and Listen says whether the direct sound gets thr
   tab.click("Slow motion")
   wait(500ms)
   expect tab.count(css(".pulse")) == 6 and tab.count(css(".clock")) == 1
-  put(tab, "Listener", Place { level: :floor, x: 340 })
+  put(tab, "Listener", on_floor(340))
   expect tab.count(css(".pulse, .clock")) == 0
 
   tab.click("Listen")
   expect tab.texts(css(".clock")) == ["A knock alone, then just its reflections"]
   wait(2s)
-  put(tab, "Listener", Place { level: :floor, x: 215 })
+  put(tab, "Listener", on_floor(215))
   tab.click("Listen")
   expect tab.texts(css(".clock")) == ["A knock alone, then with its reflections"]
 }

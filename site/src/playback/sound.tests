@@ -1,5 +1,6 @@
+import ../rules/place_helpers { every_seating, minbar, on_floor }
 import ../rules/round
-import ../rules/seating { Place, Seating }
+import ../rules/seating { Seating }
 
 test "the knock is heard alone, and then with each reflection at its delay, fainter for a longer path" {
   heard = knocks(round.opening().arrivals().map(it => it.path))
@@ -8,11 +9,7 @@ test "the knock is heard alone, and then with each reflection at its delay, fain
 }
 
 test "the knock doesn't come through the platform" {
-  people = Seating {
-    speaker: Place { level: :minbar, x: 10 },
-    listener: Place { level: :floor, x: 340 },
-  }
-
+  people = Seating { speaker: minbar, listener: on_floor(340) }
   paths = reflection.paths_between(people.mouth(), people.ear())
   expect not paths.is_empty()
   expect knocks(paths).count(it => it.seconds >= pause) == paths.size
@@ -20,15 +17,12 @@ test "the knock doesn't come through the platform" {
 
 test "wherever people are, there's one knock for each way that sound can take" {
   set_time_limit(120s)
-  for speaker in seating.places {
-    for listener in seating.places {
-      people = Seating { speaker, listener }
-      paths = reflection.paths_between(people.mouth(), people.ear())
+  for people in every_seating() {
+    paths = reflection.paths_between(people.mouth(), people.ear())
 
-      // Listen is disabled where there are no reflections.
-      if paths.is_empty() { continue }
-      ways = paths.size + if reflection.is_in_sight(people.mouth(), people.ear()) { 1 } else { 0 }
-      expect knocks(paths).count(it => it.seconds >= pause) == ways
-    }
+    // Listen is disabled where there are no reflections.
+    if paths.is_empty() { continue }
+    ways = paths.size + if reflection.is_in_sight(people.mouth(), people.ear()) { 1 } else { 0 }
+    expect knocks(paths).count(it => it.seconds >= pause) == ways
   }
 }

@@ -1,5 +1,5 @@
+import ./place_helpers { on_floor }
 import ./round { opening }
-import ./seating { Place }
 
 fn marked_on_floor(spot: Int) -> Draft {
   var attempt = Attempt(opening())
@@ -10,7 +10,7 @@ fn marked_on_floor(spot: Int) -> Draft {
 test "a draft is only taken up in the round that it's about" {
   (draft, round) = (marked_on_floor(150), opening())
   surfaces = round.questions.map(it => it.surface)
-  moved = Seating { ..round.seating, listener: Place { level: :floor, x: 235 } }
+  moved = Seating { ..round.seating, listener: on_floor(235) }
   expect draft.resume(round) is some(attempt) and attempt.answer(:d) == some(:spot(150))
   expect draft.resume(Round(moved, surfaces)) is none
   expect draft.resume(Round(round.seating, surfaces.reversed())) is none

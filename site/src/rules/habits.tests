@@ -1,17 +1,14 @@
 import ./hall
 import ./helpers { rank_by }
+import ./place_helpers { minbar, on_floor }
 import ./planner
 import ./question { Answer }
-import ./seating { Place, Seating }
+import ./seating { Seating }
 
 // Out and back in metres, and then the delay: A is 1.0 + 21.7, 6 ms. B is 12.8 + 19.6, 34 ms.
 // C is 35.0 + 14.5, 84 ms. D is 17.1 + 4.1, 1 ms.
 fn sample() -> Round {
-  seating = Seating {
-    speaker: Place { level: :minbar, x: 10 },
-    listener: Place { level: :floor, x: 215 },
-  }
-
+  seating = Seating { speaker: minbar, listener: on_floor(215) }
   names = ["Qibla wall", "Front half-dome, crown", "Rear wall, low", "Floor"]
   Round(seating, names.map(name => hall.surface_named(name)))
 }

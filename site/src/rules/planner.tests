@@ -1,5 +1,6 @@
 import ./geometry { Edge, ExactPoint, Point }
 import ./hall { Structure, Surface }
+import ./place_helpers { every_seating, on_floor }
 import ./round { opening }
 
 const aims: List<List<Habit>> = [
@@ -63,11 +64,7 @@ test "every aim has three rounds so far apart that one is always left to move to
 
 // This is where most rounds that defeat both habits are, so it leaves the fewest to move to.
 test "the search goes on until it finds one of the last few rounds" (seed: u16) {
-  previous = Seating {
-    speaker: Place { level: :floor, x: 135 },
-    listener: Place { level: :floor, x: 330 },
-  }
-
+  previous = Seating { speaker: on_floor(135), listener: on_floor(330) }
   expect plan([:obstacles, :half_journey], previous, seed) is not none
 }
 
@@ -117,11 +114,7 @@ fn depth_of(question: Question) -> F64? {
 }
 
 test "a path that cuts a corner by 5 mm is measured as that deep" {
-  people = Seating {
-    speaker: Place { level: :floor, x: 225 },
-    listener: Place { level: :floor, x: 165 },
-  }
-
+  people = Seating { speaker: on_floor(225), listener: on_floor(165) }
   depth = depth_of(Question(hall.surface_named("Front half-dome, low"), people))
   expect depth is some(decimetres) and decimetres.round_to(2) == 0.05
 }
@@ -132,15 +125,12 @@ test "in every blocked path that a round can ask about, a half is over 18 cm fro
   set_time_limit(120s)
   var measured = 0
   expect opening().questions.filter_map(depth_of).all(depth => depth > 1.8)
-  for speaker in seating.places {
-    for listener in seating.places {
-      people = Seating { speaker, listener }
-      if not can_see_each_other(people) { continue }
-      for questions in choices(fair_questions(people)) {
-        for depth in questions.filter_map(depth_of) {
-          expect depth > 1.8
-          measured += 1
-        }
+  for people in every_seating() {
+    if not can_see_each_other(people) { continue }
+    for questions in choices(fair_questions(people)) {
+      for depth in questions.filter_map(depth_of) {
+        expect depth > 1.8
+        measured += 1
       }
     }
   }

@@ -1,12 +1,9 @@
+import ./place_helpers { every_seating, minbar, on_floor }
 import ./seating { Place }
 
 // The speaker's mouth is at (10, 46), and the listener's ear at (x, 11).
 fn from_minbar(name: Str, x: Int) -> Question {
-  seating = Seating {
-    speaker: Place { level: :minbar, x: 10 },
-    listener: Place { level: :floor, x },
-  }
-
+  seating = Seating { speaker: minbar, listener: on_floor(x) }
   Question(hall.surface_named(name), seating)
 }
 
@@ -46,15 +43,15 @@ test "a spot is the nearest decimetre, with a half going away from the start" {
 }
 
 // Both are on the floor, so the mouth is at (x, 16) and the ear at (to_x, 11).
-fn on_floor(name: Str, x: Int, to_x: Int) -> Question {
-  (speaker, listener) = (Place { level: :floor, x }, Place { level: :floor, x: to_x })
-  Question(hall.surface_named(name), Seating { speaker, listener })
+fn both_on_floor(name: Str, x: Int, to_x: Int) -> Question {
+  Question(hall.surface_named(name), Seating { speaker: on_floor(x), listener: on_floor(to_x) })
 }
 
 test "sound that only skims a surface isn't asked about" {
   // The heights come to 27, so a slope of one in eight is a gap of 216.
-  expect on_floor("Floor", 45, 260).is_fair()
-  expect on_floor("Floor", 45, 265).is_heard() and not on_floor("Floor", 45, 265).is_fair()
+  expect both_on_floor("Floor", 45, 260).is_fair()
+  expect both_on_floor("Floor", 45, 265).is_heard()
+    and not both_on_floor("Floor", 45, 265).is_fair()
 }
 
 test "a path that's only just blocked isn't asked about" {
@@ -64,7 +61,7 @@ test "a path that's only just blocked isn't asked about" {
 }
 
 test "a path that cuts a corner of the platform by 5 mm isn't asked about" {
-  close = on_floor("Front half-dome, low", 225, 165)
+  close = both_on_floor("Front half-dome, low", 225, 165)
   expect close.outcome is :blocked(blockage) and blockage.obstacle.structure == :platform
   expect not close.is_fair()
 }
@@ -72,36 +69,34 @@ test "a path that cuts a corner of the platform by 5 mm isn't asked about" {
 test "a path that skims the edge of the platform on its way to the floor isn't asked about" {
   // From (165, 46), the way out is at a height of 31.8 where the platform ends, and its top is
   // at 30.
-  (speaker, listener) = (Place { level: :platform, x: 165 }, Place { level: :floor, x: 265 })
+  (speaker, listener) = (Place { level: :platform, x: 165 }, on_floor(265))
   close = Question(hall.surface_named("Floor"), Seating { speaker, listener })
   expect close.is_heard() and not close.is_fair()
 }
 
 test "a blocked bounce has to be 30 cm from the end of its surface" {
   // The facet runs from 161 to 199, and these would bounce at 196.9 and 163.5.
-  (near, further) = (on_floor("Dome facet 4", 140, 255), from_minbar("Dome facet 4", 345))
+  (near, further) = (both_on_floor("Dome facet 4", 140, 255), from_minbar("Dome facet 4", 345))
   expect near.is_blocked() and not near.is_fair() and further.is_blocked() and further.is_fair()
 }
 
 test "a bounce that's past the end of a surface has to miss it by 3 to 9 m" {
   // The underside starts at 140, and the first two would bounce at 111 and 50. The facet starts at
   // 161, and the others would bounce at 131.4 and 69.6.
-  expect not on_floor("Platform, underside", 45, 210).is_fair()
-  expect on_floor("Platform, underside", 50, 50).is_fair()
+  expect not both_on_floor("Platform, underside", 45, 210).is_fair()
+  expect both_on_floor("Platform, underside", 50, 50).is_fair()
   expect from_minbar("Dome facet 4", 275).is_fair()
   expect not from_minbar("Dome facet 4", 140).is_fair()
 }
 
 test "wherever people are, a fair question has 3 m of surface, and 30 cm each side of its bounce" {
   set_time_limit(120s)
-  for speaker in seating.places {
-    for listener in seating.places {
-      for surface in hall.surfaces {
-        question = Question(surface, Seating { speaker, listener })
-        if not question.is_fair() { continue }
-        expect surface.edge.squared_length() >= 30 * 30
-        if question.true_spot() is some(spot) { expect 3 <= spot <= last_spot(surface.edge) - 3 }
-      }
+  for people in every_seating() {
+    for surface in hall.surfaces {
+      question = Question(surface, people)
+      if not question.is_fair() { continue }
+      expect surface.edge.squared_length() >= 30 * 30
+      if question.true_spot() is some(spot) { expect 3 <= spot <= last_spot(surface.edge) - 3 }
     }
   }
 }
@@ -117,16 +112,13 @@ fn gap(corner: Point, person: Point, bounce: ExactPoint) -> F64 {
 
 test "wherever people are, a path that's fair to ask about clears every corner by over 18 cm" {
   set_time_limit(120s)
-  for speaker in seating.places {
-    for listener in seating.places {
-      people = Seating { speaker, listener }
-      for path in reflection.paths_between(people.mouth(), people.ear()) {
-        if not Question(path.surface, people).is_fair() { continue }
-        for corner in hall.surfaces.map(it => it.edge.from) {
-          if corner == path.surface.edge.from or corner == path.surface.edge.to { continue }
-          expect gap(corner, path.speaker, path.bounce) > 1.8
-          expect gap(corner, path.listener, path.bounce) > 1.8
-        }
+  for people in every_seating() {
+    for path in reflection.paths_between(people.mouth(), people.ear()) {
+      if not Question(path.surface, people).is_fair() { continue }
+      for corner in hall.surfaces.map(it => it.edge.from) {
+        if corner == path.surface.edge.from or corner == path.surface.edge.to { continue }
+        expect gap(corner, path.speaker, path.bounce) > 1.8
+        expect gap(corner, path.listener, path.bounce) > 1.8
       }
     }
   }

@@ -1,4 +1,4 @@
-import ./seating { Seating }
+import ./place_helpers { every_seating }
 
 fn outcome(name: Str, x: Int, y: Int, to_x: Int, to_y: Int) -> Outcome {
   reflect(hall.surface_named(name), Point { x, y }, Point { x: to_x, y: to_y })
@@ -67,19 +67,16 @@ fn plain_bounce(surface: Surface, speaker: Spot, listener: Spot) -> Spot? {
 
 test "wherever people are, the paths are just those that a mirrored speaker gives" {
   set_time_limit(120s)
-  for speaker in seating.places {
-    for listener in seating.places {
-      people = Seating { speaker, listener }
-      (mouth, ear) = (people.mouth(), people.ear())
-      expected =
-        hall.surfaces.filter_map(it => (it.name, try plain_bounce(it, spot(mouth), spot(ear))))
-      paths = paths_between(mouth, ear)
-      expect paths.map(path => path.surface.name) == expected.map(it => it.0)
-      for i, path in paths {
-        ExactPoint { x, y, scale } = path.bounce
-        expect (F64(x) / F64(scale)).is_near(expected[i].1.x, 1e-6)
-        expect (F64(y) / F64(scale)).is_near(expected[i].1.y, 1e-6)
-      }
+  for people in every_seating() {
+    (mouth, ear) = (people.mouth(), people.ear())
+    expected =
+      hall.surfaces.filter_map(it => (it.name, try plain_bounce(it, spot(mouth), spot(ear))))
+    paths = paths_between(mouth, ear)
+    expect paths.map(path => path.surface.name) == expected.map(it => it.0)
+    for i, path in paths {
+      ExactPoint { x, y, scale } = path.bounce
+      expect (F64(x) / F64(scale)).is_near(expected[i].1.x, 1e-6)
+      expect (F64(y) / F64(scale)).is_near(expected[i].1.y, 1e-6)
     }
   }
 }

@@ -1,6 +1,6 @@
 import ./geometry { Point }
 import ./hall
-import ./seating { Seating }
+import ./place_helpers { every_seating }
 
 fn journey(name: Str, x: Int, y: Int, to_x: Int, to_y: Int) -> Journey {
   outcome = reflection.reflect(hall.surface_named(name), Point { x, y }, Point { x: to_x, y: to_y })
@@ -24,19 +24,16 @@ test "an echo is a delay of 50 ms or more" {
 
 test "wherever people are, a delay is the one that a mirrored speaker gives, and is never negative" {
   set_time_limit(120s)
-  for speaker in seating.places {
-    for listener in seating.places {
-      people = Seating { speaker, listener }
-      (mouth, ear) = (people.mouth(), people.ear())
-      for path in reflection.paths_between(mouth, ear) {
-        edge = path.surface.edge
-        along = F64(edge.reach_of(ear) - edge.reach_of(mouth))
-        across = F64(edge.height_of(ear) + edge.height_of(mouth))
-        full = along.hypot(across) / F64(edge.squared_length()).sqrt()
-        direct = F64(ear.x - mouth.x).hypot(F64(ear.y - mouth.y))
-        delay_ms = Journey(path).delay_ms
-        expect delay_ms >= 0 and F64(delay_ms) == ((full - direct) / 3.43).round().abs()
-      }
+  for people in every_seating() {
+    (mouth, ear) = (people.mouth(), people.ear())
+    for path in reflection.paths_between(mouth, ear) {
+      edge = path.surface.edge
+      along = F64(edge.reach_of(ear) - edge.reach_of(mouth))
+      across = F64(edge.height_of(ear) + edge.height_of(mouth))
+      full = along.hypot(across) / F64(edge.squared_length()).sqrt()
+      direct = F64(ear.x - mouth.x).hypot(F64(ear.y - mouth.y))
+      delay_ms = Journey(path).delay_ms
+      expect delay_ms >= 0 and F64(delay_ms) == ((full - direct) / 3.43).round().abs()
     }
   }
 }

@@ -1,5 +1,6 @@
 import test_tabs { BrowserTab, css, wait }
 import ../helpers { Tool, on_page, open_for, put, scrolled, stroke }
+import ../rules/place_helpers { minbar, on_floor }
 import ../rules/seating { Place }
 
 with test_tabs
@@ -70,7 +71,7 @@ test "a swipe anywhere on the picture drags a person who's in reach, or else scr
       by = swipe(tab, (x, y), [(x, y + rise), (x + 40, y + rise)])
       if near.has((dx, dy)) {
         expect by == 0.0 and places(tab)[0] == first_places[0] and places(tab) != first_places
-        put(tab, "Listener", Place { level: :floor, x: 215 })
+        put(tab, "Listener", on_floor(215))
         scroll_to_place(tab, x, y, height)
       } else {
         expect by * F64(rise) > 0.0 and places(tab) == first_places
@@ -121,33 +122,31 @@ fn expect_each_is_dragged(tab: BrowserTab, tool: Tool, speaker: Place, listener:
   }
 }
 
-fn floor_at(x: Int) -> Place { Place { level: :floor, x } }
-
 test "dragging the speaker moves him, and not the listener beside him" {
   set_time_limit(120s)
   mode = modes[each(0, 1)]
   phone = open_mode(mode, :finger, 360, 700)
   for x in [195, 215] {
-    expect_each_is_dragged(phone, :finger, floor_at(x), floor_at(215))
+    expect_each_is_dragged(phone, :finger, on_floor(x), on_floor(215))
   }
 
   if mode == "Explore the hall" {
-    put(phone, "Speaker", floor_at(180))
+    put(phone, "Speaker", on_floor(180))
     phone.click("Rear wall, low")
-    expect_each_is_dragged(phone, :finger, floor_at(180), floor_at(215))
+    expect_each_is_dragged(phone, :finger, on_floor(180), on_floor(215))
   }
 
   phone.close()
-  expect_each_is_dragged(open_mode(mode, :mouse, 1280, 800), :mouse, floor_at(205), floor_at(215))
+  expect_each_is_dragged(open_mode(mode, :mouse, 1280, 800), :mouse, on_floor(205), on_floor(215))
 }
 
 // They're side by side each way round, or on levels whose rings overlap.
 const neighbours: List<(Place, Place)> = [
-  (floor_at(210), floor_at(215)),
-  (floor_at(220), floor_at(215)),
-  (Place { level: :minbar, x: 10 }, floor_at(45)),
-  (Place { level: :platform, x: 165 }, floor_at(165)),
-  (floor_at(330), Place { level: :lower_gallery, x: 330 }),
+  (on_floor(210), on_floor(215)),
+  (on_floor(220), on_floor(215)),
+  (minbar, on_floor(45)),
+  (Place { level: :platform, x: 165 }, on_floor(165)),
+  (on_floor(330), Place { level: :lower_gallery, x: 330 }),
   (Place { level: :upper_gallery, x: 350 }, Place { level: :upper_gallery, x: 345 }),
 ]
 
@@ -164,8 +163,8 @@ test "a press takes the nearer person who's in reach, and the listener if they'r
   tab = open_mode(modes[0], :mouse, 1280, 800)
   speaker = each(205, 225, 120)
   for x in [speaker - 12, speaker + 12, 203, 209, 210, 211, 219, 220, 221, 227] {
-    put(tab, "Speaker", floor_at(speaker))
-    put(tab, "Listener", floor_at(215))
+    put(tab, "Speaker", on_floor(speaker))
+    put(tab, "Listener", on_floor(215))
     var expected = places(tab)
     expected[if (x - speaker).abs() < (x - 215).abs() { 0 } else { 1 }] = "on the floor, 8.0 m"
     stroke(tab, :mouse, [(x, 8), (80, 8)])

@@ -1,7 +1,7 @@
 import random
 import test_tabs { BrowserTab, css, wait }
 import ../helpers { on_page, open_for, put, scroll_until, scrolled }
-import ../rules/seating { Place }
+import ../rules/place_helpers { on_floor }
 
 with test_tabs
 
@@ -10,7 +10,7 @@ test "moving the listener to fewer reflections doesn't scroll a page that's near
   tab.click("Explore the hall")
   scroll_until(tab, "Listener", 300.0)
   (start, slider) = (scrolled(tab), tab.bounding_box("Listener"))
-  put(tab, "Listener", Place { level: :floor, x: 100 })
+  put(tab, "Listener", on_floor(100))
   wait(1s)
   expect tab.count(css("tbody tr")) == 4
   expect scrolled(tab) == start and tab.bounding_box("Listener") == slider

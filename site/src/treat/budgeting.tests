@@ -1,6 +1,6 @@
 import test_tabs { css }
 import ../helpers { put }
-import ../rules/seating { Place }
+import ../rules/place_helpers { on_floor }
 import ./treat_helpers { budget, counts, line, lined, open_treatment, rows, seat }
 
 with test_tabs
@@ -63,7 +63,7 @@ test "one surface can be stripped, or all of them, which leaves the budget as it
 
 test "a place that heard only an echo is cut off once that's lined" {
   tab = open_treatment()
-  put(tab, "Speaker", Place { level: :floor, x: 45 })
+  put(tab, "Speaker", on_floor(45))
   expect tab.count(css("{seat(325, 40)} .echo")) == 1
   line(tab, ["Dome facet 4"])
   expect counts(tab) == "24, 60, 6" and tab.count(css("{seat(325, 40)} .cut_off")) == 1
@@ -72,7 +72,7 @@ test "a place that heard only an echo is cut off once that's lined" {
 test "on a phone, the table fits, and the counts and a refusal are in view from its last row" {
   tab = open_treatment()
   tab.resize(360, 700)
-  put(tab, "Speaker", Place { level: :floor, x: 45 })
+  put(tab, "Speaker", on_floor(45))
   tab.type("Budget", "0")
   tab.click(css("tbody tr:last-child .toggle"))
   expect not tab.overflows_horizontally(css("html, .sources"))

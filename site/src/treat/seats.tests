@@ -1,5 +1,6 @@
 import test_tabs { css }
 import ../helpers { point_to, put }
+import ../rules/place_helpers { on_floor }
 import ../rules/seating { Place }
 import ./treat_helpers { counts, open_treatment, seat }
 
@@ -15,7 +16,7 @@ test "every place but the speaker's is marked and counted, and the listener's pa
 
 test "the back of the lower gallery is cut off from a speaker on the floor" {
   tab = open_treatment()
-  put(tab, "Speaker", Place { level: :floor, x: 45 })
+  put(tab, "Speaker", on_floor(45))
   put(tab, "Listener", Place { level: :lower_gallery, x: 330 })
   expect counts(tab) == "18, 67, 5" and tab.is_visible("The listener's place is cut off.")
   for x in 330..=350 by 5 { expect tab.count(css("{seat(x, 40)} .cut_off")) == 1 }
@@ -43,7 +44,7 @@ test "the marks keep up with a drag, and the open hall has the same people" {
 test "on a phone, the marks don't overlap, and each kind has a height of its own" {
   tab = open_treatment()
   tab.resize(360, 700)
-  put(tab, "Speaker", Place { level: :floor, x: 45 })
+  put(tab, "Speaker", on_floor(45))
   marks = tab.bounding_boxes(css(".seat .sign"))
   for i, mark in marks { expect not marks[..i].any(other => other.overlaps(mark)) }
 

@@ -1,7 +1,7 @@
 import test_tabs { css }
 import ../helpers { open_lined, put }
 import ../rules/hall
-import ../rules/seating { Place }
+import ../rules/place_helpers { on_floor }
 import ./treat_helpers { counts, line, open_treatment, rows, seat }
 
 with test_tabs
@@ -32,7 +32,7 @@ test "choosing a row picks out its surface and the places that get its echo, lin
 test "nothing is picked out once the chosen surface has lost its row" {
   tab = open_treatment()
   tab.click("Lower gallery, front")
-  put(tab, "Speaker", Place { level: :floor, x: 45 })
+  put(tab, "Speaker", on_floor(45))
   expect rows(tab).size == 8 and tab.count(css(".picked, .seat.aside, .highlight")) == 0
 }
 
@@ -49,7 +49,7 @@ test "a lined surface stays picked out when its echo no longer reaches any place
   line(tab, ["Lower gallery, front"])
   tab.click("Lower gallery, front")
   expect tab.count(css(".picked")) == 9
-  put(tab, "Speaker", Place { level: :floor, x: 45 })
+  put(tab, "Speaker", on_floor(45))
   expect counts(tab) == "18, 67, 5"
   expect tab.count(css(".highlight")) == 1 and tab.count(css(".picked")) == 0
   expect tab.texts(css("figcaption"))[0].ends_with("In the bare hall, its echo reaches 0 places.")

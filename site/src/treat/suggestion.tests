@@ -1,5 +1,6 @@
 import test_tabs { BrowserTab, css }
 import ../helpers { put }
+import ../rules/place_helpers { on_floor }
 import ../rules/seating { Place }
 import ./treat_helpers { budget, counts, line, lined, open_treatment, rows }
 
@@ -27,7 +28,7 @@ test "the best plan is shown beside hers, and only replaces it when she says" {
   expect lined(tab) == names and counts(tab) == "74, 16, 0"
   expect compared(tab) == ["Best 11.7 m 74 16 0", "Yours 11.7 m 74 16 0"]
 
-  put(tab, "Speaker", Place { level: :floor, x: 45 })
+  put(tab, "Speaker", on_floor(45))
   expect tab.count(css(".best")) == 0 and lined(tab).sorted() == names.sorted()
   expect counts(tab) == "29, 56, 5"
   expect rows(tab).size == 9 and rows(tab)[8] == "Lower gallery, front | 1.1 m | 0 | 0"
@@ -37,7 +38,7 @@ test "the best plan is shown beside hers, and only replaces it when she says" {
 
 test "a best plan can take the whole budget, and says so if it's to line nothing" {
   tab = open_treatment()
-  put(tab, "Speaker", Place { level: :floor, x: 45 })
+  put(tab, "Speaker", on_floor(45))
   tab.click("Show the best plan")
   expect tab.texts(css(".best li")) == [
     "Rear wall, low",

@@ -1,6 +1,6 @@
 import test_tabs { BrowserTab, css, open_tab, wait }
 import ../helpers { finish_opening, put }
-import ../rules/seating { Place }
+import ../rules/place_helpers { on_floor }
 import ./treat_helpers { budget, counts, line, lined, open_treatment, seat }
 
 with test_tabs
@@ -54,7 +54,7 @@ fn open_with_plan() -> BrowserTab {
   tab.click("Treat the hall")
   line(tab, ["Rear wall, low"])
   tab.type("Budget", "5")
-  put(tab, "Speaker", Place { level: :floor, x: 45 })
+  put(tab, "Speaker", on_floor(45))
   expect tab.stored(:local, "progress") == progress
   tab
 }
@@ -111,7 +111,7 @@ test "two windows follow each other's changes" {
   (first, second) = (open_treatment(), open_treatment())
   line(first, ["Rear wall, low"])
   second.type("Budget", "5")
-  put(first, "Speaker", Place { level: :floor, x: 45 })
+  put(first, "Speaker", on_floor(45))
   for tab in [first, second, open_tab("/")] { expect_plan_is_kept(tab) }
 }
 
@@ -121,7 +121,7 @@ test "a window that missed another's change still saves its own, which is the la
   tab.type("Budget", "5")
   missed = `{"speaker":{"level":"floor","x":100},"budget":0,"lining":{"names":[]}}`
   tab.store(:local, "plan", missed, is_heard: false)
-  put(tab, "Speaker", Place { level: :floor, x: 45 })
+  put(tab, "Speaker", on_floor(45))
   tab.reload()
   expect_plan_is_kept(tab)
 }
@@ -131,7 +131,7 @@ test "the hall can be treated when nothing can be saved" {
   tab.set_storage_full(true)
   line(tab, ["Rear wall, low"])
   tab.type("Budget", "5")
-  put(tab, "Speaker", Place { level: :floor, x: 45 })
+  put(tab, "Speaker", on_floor(45))
   expect_plan_is_kept(tab)
 }
 
@@ -175,7 +175,7 @@ test "each of the two tabs has its own chosen surface" {
 test "a listener who's in the speaker's place has paths in both tabs, but no mark" {
   tab = open_tab("/")
   tab.click("Explore the hall")
-  put(tab, "Speaker", Place { level: :floor, x: 215 })
+  put(tab, "Speaker", on_floor(215))
   expect tab.texts(css("tbody tr")) == [
     "Floor 2.7 m 6 ms",
     "Rear wall, low 29.0 m Echo 83 ms",

@@ -1,13 +1,12 @@
 import test_tabs { BrowserTab, css }
 import ../helpers { finish_opening, put }
 import ../playback/sound { Knock, Loudspeaker }
-import ../rules/seating { Place }
+import ../rules/place_helpers { on_floor }
 import ./treat_helpers { budget, counts, line, lined, open_treatment }
 
 with test_tabs
 
 const three: List<Text> = ["Rear wall, low", "Dome facet 6", "Dome facet 5"]
-const on_the_floor = Place { level: :floor, x: 45 }
 
 // Presses Undo, and gives the counts.
 fn press_undo(tab: BrowserTab) -> Text {
@@ -65,8 +64,8 @@ test "Undo leaves the people, the budget and the drill alone, and a reload forge
   tab = open_treatment()
   line(tab, ["Rear wall, low", "Dome facet 6"])
   tab.type("Budget", "20")
-  put(tab, "Speaker", on_the_floor)
-  put(tab, "Listener", Place { level: :floor, x: 100 })
+  put(tab, "Speaker", on_floor(45))
+  put(tab, "Listener", on_floor(100))
   tab.click("Drill")
   finish_opening(tab)
   progress = tab.stored(:local, "progress")
@@ -128,7 +127,7 @@ test "Undo is refused while the budget is too low for it, and keeps its step" {
 test "a window forgets its steps when another changes the lining, and only then" {
   (first, second) = (open_treatment(), open_treatment())
   line(first, ["Rear wall, low"])
-  put(second, "Speaker", on_the_floor)
+  put(second, "Speaker", on_floor(45))
   second.type("Budget", "20")
   expect first.is_enabled("Undo") and second.is_disabled("Undo")
   line(second, ["Dome facet 6"])

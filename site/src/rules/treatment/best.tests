@@ -1,5 +1,6 @@
+import ../place_helpers { minbar, on_floor }
 import ../seating { Place }
-import ./helpers { counts, lining_of, minbar, on_floor }
+import ./helpers { counts, lining_of }
 import ./lining { bare, cost_of }
 
 fn expect_best(

@@ -1,5 +1,6 @@
 import random
-import ./helpers { counts, lining_of, minbar, on_floor }
+import ../place_helpers { minbar, on_floor }
+import ./helpers { counts, lining_of }
 import ./lining { bare }
 
 test "a place is only clear once every echo that it hears is lined" {

@@ -1,5 +1,6 @@
 import ../hall { surface_named }
-import ./helpers { lining_of, minbar, on_floor }
+import ../place_helpers { minbar, on_floor }
+import ./helpers { lining_of }
 import ./plan { OverBudget }
 
 test "an undo that's over the budget is refused, and works once the budget covers it" {

@@ -1,5 +1,6 @@
+import ../place_helpers { minbar, on_floor }
 import ../seating { Seating }
-import ./helpers { lining_of, minbar, on_floor }
+import ./helpers { lining_of }
 
 test "a surface costs its length, to the nearest 10 cm" {
   // These are 3.607 m and 3.770 m long.

@@ -1,5 +1,6 @@
 import ../hall { surface_named }
-import ./helpers { lining_of, on_floor }
+import ../place_helpers { on_floor }
+import ./helpers { lining_of }
 
 fn with_eleven_metres_used() -> Plan {
   var plan = Plan()
