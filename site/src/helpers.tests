@@ -4,37 +4,45 @@ import test_tabs { BrowserTab, css, open_blank_tab, wait }
 import ./drill/marking { as_seen }
 import ./rules/hall
 import ./rules/progress { Progress }
-import ./rules/round { Letter, Round }
+import ./rules/round { Letter, Round, opening }
 import ./rules/seating { Place }
 import ./rules/treatment/helpers { lining_of }
 import ./rules/treatment/plan { Plan }
 
-pub fn open_with(saved: Progress, browser: Str = "tab") -> BrowserTab {
+pub type Tool = mouse | finger
+
+// Opens the page, and goes to the mode that has this label. The window is otherwise 1280 by 800 px.
+// Surfaces that are `lined` come out of a budget of 50 m. A picture that `is_still` doesn't glide.
+pub fn open_page(
+  mode: Str,
+  tool: Tool = :mouse,
+  window: (Int, Int)? = none,
+  is_still: Bool = false,
+  progress: Progress? = none,
+  lined: List<Text>? = none,
+  browser: Str = "tab",
+) -> BrowserTab {
   tab = open_blank_tab(browser: browser)
-  tab.store(:local, "progress", json.encode(saved))
+  if tool == :finger { tab.add_touch_screen() }
+  if window is some((width, height)) { tab.resize(width, height) }
+  if is_still { tab.set_reduced_motion(true) }
+  if progress is some(saved) { tab.store(:local, "progress", json.encode(saved)) }
+  if lined is some(names) { tab.store(:local, "plan", json.encode(plan_lining(names))) }
   tab.visit("/")
+  if mode != "Drill" { tab.click(mode) }
   tab
 }
 
-// Opens the page with these surfaces lined, out of a budget of 50 m.
-pub fn open_lined(names: [Text]) -> BrowserTab {
+fn plan_lining(names: [Text]) -> Plan {
   var saved = Plan()
   saved.set_budget(50)
   saved.replace_lining(lining_of(names)) catch _ { panic("that's over any budget") }
-  tab = open_blank_tab()
-  tab.store(:local, "plan", json.encode(saved))
-  tab.visit("/")
-  tab
+  saved
 }
 
-pub type Tool = mouse | finger
-
-pub fn open_for(tool: Tool, width: Int, height: Int) -> BrowserTab {
-  tab = open_blank_tab()
-  if tool == :finger { tab.add_touch_screen() }
-  tab.resize(width, height)
-  tab.visit("/")
-  tab
+// Progress whose next round moves on from the opening one's places. Each seed has its own round.
+pub fn after_opening(seed: Size) -> Progress {
+  Progress { rounds_played: seed, last_seating: opening().seating, seed }
 }
 
 // How far down the page is scrolled, in pixels.

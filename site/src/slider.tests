@@ -1,6 +1,6 @@
 import random
 import test_tabs { BrowserTab, css }
-import ./helpers { mark_opening, open_for, rank, scroll_until, scrolled }
+import ./helpers { mark_opening, open_page, rank, scroll_until, scrolled }
 import ./treat/treat_helpers { budget }
 
 with test_tabs
@@ -25,7 +25,7 @@ const down: List<(F64, F64)> = [(0.0, 60.0)]
 
 test "swipes that start on the drill's sliders leave a right answer right" {
   set_time_limit(120s)
-  tab = open_for(:finger, 360, 700)
+  tab = open_page("Drill", tool: :finger, window: (360, 700))
   expect touch(tab, "Mark on A", 0.5, up) and tab.texts(css(".tone-a small")) == ["Not marked"]
   mark_opening(tab)
   expect touch(tab, "Mark on C", 0.5, up) and touch(tab, "Mark on A", 0.95, down)
@@ -50,8 +50,7 @@ fn expect_first_plan(tab: BrowserTab) {
 
 test "swipes that start on the plan's sliders leave it alone, but a drag or a tap sets one" {
   set_time_limit(120s)
-  tab = open_for(:finger, 360, 700)
-  tab.click("Treat the hall")
+  tab = open_page("Treat the hall", tool: :finger, window: (360, 700))
   tab.click("Show the best plan")
   for slider in ["Speaker", "Listener", "Budget"] {
     expect touch(tab, slider, 0.8, up) and touch(tab, slider, 0.8, down)
@@ -97,8 +96,7 @@ const strokes: List<List<(F64, F64)>> = [
 test "a finger on any slider either scrolls and changes nothing, or sets it as a mouse would" {
   set_time_limit(180s)
   (mode, names) = sliders[each(0..sliders.size)]
-  tab = open_for(:finger, 360, 700)
-  tab.click(mode)
+  tab = open_page(mode, tool: :finger, window: (360, 700))
   expect tab.count(css("input[type=range]")) == names.size
   if mode == "Treat the hall" { tab.click("Show the best plan") }
   var rng = random.new(names.size)
@@ -126,7 +124,7 @@ test "a finger on any slider either scrolls and changes nothing, or sets it as a
 }
 
 test "a second finger that lands on a slider while the page is scrolling changes nothing" {
-  tab = open_for(:finger, 360, 700)
+  tab = open_page("Drill", tool: :finger, window: (360, 700))
   scroll_until(tab, "Mark on A", 480.0)
   (start, before) = (scrolled(tab), everything(tab))
   tab.finger_down("Mark on A", 100.0, 9.0)
@@ -138,7 +136,7 @@ test "a second finger that lands on a slider while the page is scrolling changes
 }
 
 test "the keys still work after a press that's canceled with no touch to end, as a pen's may be" {
-  tab = open_for(:mouse, 1280, 800)
+  tab = open_page("Drill")
   tab.fire_event("Mark on A", "pointercancel")
   tab.press_in("Mark on A", "end")
   expect tab.texts(css(".tone-a small")) == ["4.4 m from its left end"]

@@ -1,5 +1,5 @@
 import test_tabs { BrowserTab, css, open_tab }
-import ../helpers { current_round, mark_truly, open_with, play_perfectly, rank, true_order }
+import ../helpers { current_round, mark_truly, open_page, play_perfectly, rank, true_order }
 import ../rules/coach { Coach }
 import ../rules/progress { Progress }
 import ../rules/round { Letter, opening }
@@ -83,7 +83,8 @@ test "marking the blocked surface shows the habit, even if every path is ruled o
 test "ruling out everything neither overcomes ignoring obstacles nor sets her back" {
   set_time_limit(120s)
   coach = Coach { obstacles: :noticed }
-  tab = open_with(Progress { coach, rounds_played: 2, last_seating: opening().seating })
+  saved = Progress { coach, rounds_played: 2, last_seating: opening().seating }
+  tab = open_page("Drill", progress: saved)
   rounds = [
     (false, "A habit"), (false, "A habit"), (true, "Improving"), (false, "Improving"),
     (true, "Overcome"),

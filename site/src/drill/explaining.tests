@@ -1,9 +1,6 @@
 // The figures here were worked out separately, by mirroring the speaker in each surface.
-import json
 import test_tabs { BrowserTab, css, open_tab, wait }
-import ../helpers { finish_opening }
-import ../rules/progress { Progress }
-import ../rules/round { opening }
+import ../helpers { after_opening, finish_opening, open_page }
 
 with test_tabs
 
@@ -66,11 +63,8 @@ test "choosing a row again shows all four mirrored speakers, and the next round 
   expect tab.attribute(css(".stage"), "viewBox") == some("-30,-274 420,300")
 }
 
-// Goes to "See why" in a round that follows the opening one's places. The picture doesn't glide.
-fn explain_round(tab: BrowserTab, seed: Size) {
-  tab.set_reduced_motion(true)
-  saved = Progress { rounds_played: seed, last_seating: opening().seating, seed }
-  tab.store(:local, "progress", json.encode(saved))
+// Goes to "See why", with every surface ruled out.
+fn skip_to_why(tab: BrowserTab) {
   for letter in Letter.all { tab.click("No path for {letter.label}") }
 
   tab.click("Check my marks")
@@ -102,9 +96,8 @@ test "on a phone, the speaker who's mirrored in the floor has a label that can b
 test "on a phone, the zoom buttons don't hide the speaker who's mirrored in dome facet 5" {
   set_time_limit(120s)
   (seed, listener) = each((5, "translate(275,-11)"), (3, "translate(60,-11)"))
-  tab = open_tab("/")
-  tab.resize(360, 700)
-  explain_round(tab, seed)
+  tab = open_page("Drill", window: (360, 700), is_still: true, progress: after_opening(seed))
+  skip_to_why(tab)
   expect tab.attribute(css(".speaker"), "transform") == some("translate(165,-46)")
   expect tab.attribute(css(".listener"), "transform") == some(listener)
 
@@ -124,8 +117,8 @@ const windows: List<(Int, Int)> = [
 test "at any width, every mirrored speaker and label is in view, alone or with the others" {
   set_time_limit(180s)
   seed = each(0..8)
-  tab = open_tab("/")
-  explain_round(tab, seed)
+  tab = open_page("Drill", is_still: true, progress: after_opening(seed))
+  skip_to_why(tab)
   for letter in [Letter.a, :b, :c, :d, :d] {
     tab.click(css("button.tone-{letter.name}"))
     for (width, height) in windows {

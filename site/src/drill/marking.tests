@@ -1,6 +1,6 @@
 import random
 import test_tabs { BrowserTab, css, open_tab, role, wait }
-import ../helpers { Tool, open_for, stroke, tap }
+import ../helpers { Tool, open_page, stroke, tap }
 import ../picture/plane { Face }
 import ../rules/hall
 
@@ -82,7 +82,7 @@ fn zoom_in_on_the_floor(tab: BrowserTab, tool: Tool) {
 test "correcting a mark at once doesn't move the picture" {
   set_time_limit(120s)
   tool = each(Tool.mouse, :finger)
-  tab = open_for(tool, each(390, 1280), 800)
+  tab = open_page("Drill", tool: tool, window: (each(390, 1280), 800))
   if each(false, true) { zoom_in_on_the_floor(tab, tool) }
   before = tab.bounding_box(css(".stage"))
   stroke(tab, tool, [(183, 0)])
@@ -94,7 +94,7 @@ test "correcting a mark at once doesn't move the picture" {
 
 test "a double tap in mid-air marks nothing, and doesn't move the picture" {
   tool = each(Tool.mouse, :finger)
-  tab = open_for(tool, each(390, 1280), 800)
+  tab = open_page("Drill", tool: tool, window: (each(390, 1280), 800))
   before = tab.bounding_box(css(".stage"))
   for _ in 0..2 { stroke(tab, tool, [(180, 100)]) }
 
@@ -105,7 +105,7 @@ test "a double tap in mid-air marks nothing, and doesn't move the picture" {
 }
 
 test "in a short window, a mark that clears the hint about a miss doesn't move the picture" {
-  tab = open_for(:mouse, 1280, 740)
+  tab = open_page("Drill", window: (1280, 740))
   tap(tab, 180, 100)
   tab.scroll_by(css(".hint"), 0.0, 1000.0)
   wait(1s)
@@ -118,7 +118,7 @@ test "in a short window, a mark that clears the hint about a miss doesn't move t
 test "no run of taps moves the picture while she's marking, however it's zoomed or scrolled" {
   set_time_limit(180s)
   (tool, window) = (each(Tool.mouse, :finger), each((360, 700), (1280, 740)))
-  tab = open_for(tool, window.0, window.1)
+  tab = open_page("Drill", tool: tool, window: window)
   var rng = random.new(window.0 + Int(tool))
   for _ in 0..3 {
     for _ in 0..4 {
@@ -152,7 +152,7 @@ fn stage_width(tab: BrowserTab) -> F64 {
 
 test "between her taps, the buttons, the keys, a pinch and a drag still move the picture" {
   set_time_limit(120s)
-  tab = open_for(:finger, 390, 800)
+  tab = open_page("Drill", tool: :finger, window: (390, 800))
   stroke(tab, :finger, [(180, 100)])
   tab.tap("Zoom in")
   expect stage_width(tab) == 780.0
@@ -175,7 +175,7 @@ test "between her taps, the buttons, the keys, a pinch and a drag still move the
 }
 
 test "a key that zooms while the mouse's button is down isn't undone when it lifts" {
-  tab = open_for(:mouse, 390, 800)
+  tab = open_page("Drill", window: (390, 800))
   helpers.point_to(tab, 180, 100)
   tab.pointer_down()
   tab.press("+")
@@ -185,7 +185,7 @@ test "a key that zooms while the mouse's button is down isn't undone when it lif
 
 test "once her marks are checked, a double tap zooms" {
   tool = each(Tool.mouse, :finger)
-  tab = open_for(tool, 390, 800)
+  tab = open_page("Drill", tool: tool, window: (390, 800))
   helpers.mark_opening(tab)
   tab.click("Check my marks")
   for _ in 0..2 { stroke(tab, tool, [(180, 100)]) }
@@ -194,7 +194,7 @@ test "once her marks are checked, a double tap zooms" {
 }
 
 test "a finger that slides a little on a zoomed picture drags it, and marks nothing" {
-  tab = open_for(:finger, 390, 800)
+  tab = open_page("Drill", tool: :finger, window: (390, 800))
   zoom_in_on_the_floor(tab, :finger)
   before = tab.bounding_box(css(".stage"))
   stroke(tab, :finger, [(183, 0), (190, 0)])
@@ -205,7 +205,7 @@ test "a finger that slides a little on a zoomed picture drags it, and marks noth
 test "however far a press slides, it either marks or moves a zoomed picture, and never both" {
   set_time_limit(180s)
   tool = each(Tool.mouse, :finger)
-  tab = open_for(tool, 390, 800)
+  tab = open_page("Drill", tool: tool, window: (390, 800))
   zoom_in_on_the_floor(tab, tool)
   for slide in 0..12 {
     (before, mark) = (tab.bounding_box(css(".stage")), tab.value("Mark on D"))
@@ -221,7 +221,7 @@ test "however far a press slides, it either marks or moves a zoomed picture, and
 test "quick taps don't zoom the picture while she's marking, however far each one slides" {
   set_time_limit(180s)
   tool = each(Tool.mouse, :finger)
-  tab = open_for(tool, 390, 800)
+  tab = open_page("Drill", tool: tool, window: (390, 800))
   for slide in 0..12 {
     for _ in 0..2 { stroke(tab, tool, [(183, 0), (183 + slide, 0)]) }
 

@@ -1,10 +1,9 @@
 // The opening round's figures were worked out separately. A bounces at (85.47, 154.59) and is 33 ms
 // late, B at (214.22, 231.91) and 80 ms, and D at (187.54, 0) and 1 ms. A gallery blocks C.
-import json
 import test_tabs { BrowserTab, css, open_tab, wait }
 import ../rules/progress { Progress }
 import ../rules/round { Round, delays, opening }
-import ../helpers { mark_opening, order, rank }
+import ../helpers { mark_opening, open_page, order, rank }
 
 with test_tabs
 
@@ -149,26 +148,23 @@ test "people who answer alike don't all get the same next round" {
   expect screens.size > 1
 }
 
-// Sets the page up with the first planned round that suits.
-fn open_round_where(suits: fn(Round) -> Bool) -> BrowserTab {
+// Progress that leads to the first planned round that suits.
+fn before_round_where(suits: fn(Round) -> Bool) -> Progress {
   for seed in 0..100 {
     saved = Progress { rounds_played: 3, last_seating: opening().seating, seed }
-    if not suits(saved.next_round()) { continue }
-    tab = open_tab("/")
-    tab.store(:local, "progress", json.encode(saved))
-    return tab
+    if suits(saved.next_round()) { return saved }
   }
 
   panic("no round suits")
 }
 
-// Its last two arrivals are 1 to 5 ms apart.
-fn open_round_with_tie() -> BrowserTab {
-  open_round_where(round => delays(round.earliest_first()) is [.., a, b] and 1 <= b - a <= 5)
+fn ends_in_a_tie(round: Round) -> Bool {
+  delays(round.earliest_first()) is [.., a, b] and 1 <= b - a <= 5
 }
 
 test "a surface whose bounce would be past its end is ruled out for that reason" {
-  tab = open_round_where(round => round.questions.any(it => it.outcome is :beyond_end(_)))
+  saved = before_round_where(round => round.questions.any(it => it.outcome is :beyond_end(_)))
+  tab = open_page("Drill", progress: saved)
   letters = helpers.mark_truly(tab)
   tab.click("Check my marks")
   expect tab.texts(css(".silent .verdict")) == ["You were right that there's no path"]
@@ -180,7 +176,7 @@ test "a surface whose bounce would be past its end is ruled out for that reason"
 
 test "two arrivals that are too close to tell apart are accepted either way" {
   is_swapped = each(false, true)
-  tab = open_round_with_tie()
+  tab = open_page("Drill", progress: before_round_where(ends_in_a_tie))
   var letters = helpers.mark_truly(tab).into_bytes()
   if is_swapped { letters.swap(letters.size - 2, letters.size - 1) }
   tab.click("Check my marks")

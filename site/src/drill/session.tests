@@ -1,7 +1,7 @@
 import json
 import random
 import test_tabs { BrowserTab, css, open_blank_tab, open_tab }
-import ../helpers { mark_opening, open_with, order, play_perfectly, rank }
+import ../helpers { after_opening, mark_opening, open_page, order, play_perfectly, rank }
 import ../rules/progress { Score }
 import ../rules/round { opening }
 
@@ -35,7 +35,7 @@ fn expect_work_is_kept(tab: BrowserTab) {
 test "whatever marks she has made are still there after a reload" {
   set_time_limit(120s)
   seed = each(0..12)
-  tab = open_with(Progress { rounds_played: seed, last_seating: opening().seating, seed })
+  tab = open_page("Drill", progress: after_opening(seed))
   var rng = random.new(seed)
   for _ in 0..6 {
     letter = Letter.all[rng.below(4)]
@@ -99,7 +99,8 @@ fn scores(count: Size) -> List<Score> {
 }
 
 test "at any step, a tab that has missed a save leaves it alone, and catches up" {
-  tab = open_with(Progress { scores: scores(7), rounds_played: 7 }, browser: "asleep")
+  older = Progress { scores: scores(7), rounds_played: 7 }
+  tab = open_page("Drill", progress: older, browser: "asleep")
   mark_opening(tab)
   for _ in 0..each(0..4) { tab.click(css(".panel .primary")) }
 
@@ -112,7 +113,7 @@ test "at any step, a tab that has missed a save leaves it alone, and catches up"
   tab.store(:local, "progress", json.encode(newer), is_heard: false)
   tab.click(css(".panel .primary"))
   expect tab.stored(:local, "progress") == json.encode(newer)
-  expect tab.screen() == open_with(newer, browser: "awake").screen()
+  expect tab.screen() == open_page("Drill", progress: newer, browser: "awake").screen()
 }
 
 // These two tests give the saved text itself, so that they fail if its form changes.

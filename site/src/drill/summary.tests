@@ -1,6 +1,5 @@
-import json
-import test_tabs { BrowserTab, css, open_tab }
-import ../helpers { finish_opening }
+import test_tabs { css, open_tab }
+import ../helpers { finish_opening, open_page }
 import ../rules/coach { Coach }
 import ../rules/progress { Progress, Score }
 
@@ -8,25 +7,18 @@ with test_tabs
 
 // Seven rounds have gone, with 0, 1, 2, 3, 4, 0 and 1 surfaces right, and three orders. The eighth
 // is the opening round, whose echo is from dome facet 5.
-fn open_last_round() -> BrowserTab {
+fn before_last_round() -> Progress {
   scores = List.filled_by(7, i => Score {
     right_marks: i % 5,
     is_ranked_right: i < 3,
     echo_sources: [if i < 2 { "Dome facet 5" } else { "Rear wall, low" }],
   })
 
-  tab = open_tab("/")
-  tab.store(:local, "progress", json.encode(Progress {
-    scores,
-    coach: Coach { half_journey: :noticed },
-  }))
-
-  tab.reload()
-  tab
+  Progress { scores, coach: Coach { half_journey: :noticed } }
 }
 
 test "the eighth round leads to the totals and a map of the echoes, which outlast a reload" {
-  tab = open_last_round()
+  tab = open_page("Drill", progress: before_last_round())
   finish_opening(tab)
   expect tab.is_visible("Round 8 of 8")
   tab.click("See how the set went")
@@ -42,7 +34,7 @@ test "the eighth round leads to the totals and a map of the echoes, which outlas
 }
 
 test "another set starts its count again, and remembers her habits" {
-  tab = open_last_round()
+  tab = open_page("Drill", progress: before_last_round())
   finish_opening(tab)
   tab.click("See how the set went")
   tab.click("Start another set")
@@ -51,7 +43,7 @@ test "another set starts its count again, and remembers her habits" {
 }
 
 test "progress is only forgotten once she has confirmed it" {
-  tab = open_last_round()
+  tab = open_page("Drill", progress: before_last_round())
   finish_opening(tab)
   tab.click("See how the set went")
   tab.click("Forget my progress")

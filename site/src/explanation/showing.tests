@@ -1,14 +1,7 @@
 import test_tabs { BoundingBox, BrowserTab, css, wait }
-import ../helpers { Tool, finish_opening, open_for, scroll_until, scrolled }
+import ../helpers { Tool, finish_opening, open_page, scroll_until, scrolled }
 
 with test_tabs
-
-fn open_at(mode: Str, tool: Tool, width: Int, height: Int) -> BrowserTab {
-  tab = open_for(tool, width, height)
-  tab.set_reduced_motion(true)
-  if mode == "See why" { finish_opening(tab) } else { tab.click(mode) }
-  tab
-}
 
 fn is_inside(box: BoundingBox, height: Int) -> Bool {
   -1.0 < box.y and box.y + box.height < F64(height) + 1.0
@@ -37,7 +30,9 @@ const endings: List<(Text, Text)> = [
 test "choosing a row of See why shows all of its explanation" {
   set_time_limit(120s)
   (width, height) = each((915, 412), (932, 430), (844, 390), (360, 700), (1366, 650))
-  tab = open_at("See why", if width > 1000 { :mouse } else { :finger }, width, height)
+  tool = if width > 1000 { Tool.mouse } else { :finger }
+  tab = open_page("Drill", tool: tool, window: (width, height), is_still: true)
+  finish_opening(tab)
   for (letter, ending) in endings {
     choose(tab, css("button.tone-{letter}"))
     expect can_read(tab, ending, height)
@@ -46,7 +41,8 @@ test "choosing a row of See why shows all of its explanation" {
 }
 
 test "in a window that has room, choosing a row scrolls nothing" {
-  tab = open_at("See why", :mouse, 1280, 800)
+  tab = open_page("Drill", is_still: true)
+  finish_opening(tab)
   choose(tab, css("button.tone-a"))
   expect can_read(tab, "it arrives 33 ms late", 800) and scrolled(tab) == 0.0
 }
@@ -54,7 +50,7 @@ test "in a window that has room, choosing a row scrolls nothing" {
 test "choosing a surface of the open hall shows all of its explanation, and a move doesn't" {
   set_time_limit(120s)
   (width, height) = each((360, 700), (844, 390), (915, 412))
-  tab = open_at("Explore the hall", :finger, width, height)
+  tab = open_page("Explore the hall", tool: :finger, window: (width, height), is_still: true)
   choose(tab, "Dome facet 5")
   expect can_read(tab, "it arrives 84 ms late", height) and can_read(tab, "Hide the mirror", height)
   expect width == 844 or tab.bounding_boxes(css(".stage, .image")).all(it => is_inside(it, height))
@@ -82,11 +78,12 @@ const windows: List<(Int, Int)> = [
 test "in any window, a chosen surface is explained in view, with nothing over it" {
   set_time_limit(180s)
   (mode, rows) = each(
-    ("See why", [css("button.tone-d"), css("button.tone-a")]),
+    ("Drill", [css("button.tone-d"), css("button.tone-a")]),
     ("Explore the hall", ["Rear half-dome, low", "Front half-dome, crown"]),
   )
   first = each(0, 10)
-  tab = open_at(mode, :mouse, 1280, 800)
+  tab = open_page(mode, is_still: true)
+  if mode == "Drill" { finish_opening(tab) }
   for (width, height) in windows[first..first + 10] {
     tab.resize(width, height)
     is_picture_kept = width > 900 or (width <= 600 and height >= 600)
@@ -105,8 +102,9 @@ test "in any window, a chosen surface is explained in view, with nothing over it
 
 test "in any layout, nothing scrolls if the explanation is already in view" {
   set_time_limit(120s)
-  (mode, row) = each(("See why", css("button.tone-d")), ("Explore the hall", "Floor"))
-  tab = open_at(mode, :mouse, 1280, 800)
+  (mode, row) = each(("Drill", css("button.tone-d")), ("Explore the hall", "Floor"))
+  tab = open_page(mode, is_still: true)
+  if mode == "Drill" { finish_opening(tab) }
   for (width, height) in [(360, 900), (600, 1000), (700, 1100), (901, 600), (1100, 700)] {
     tab.resize(width, height)
     tab.scroll_by(css("h1"), 0.0, -2000.0)

@@ -1,21 +1,15 @@
 import test_tabs { BrowserTab, css, open_tab, wait }
-import ../helpers { open_lined, point_to, put }
+import ../helpers { open_page, point_to, put }
 import ../rules/place_helpers { minbar, on_floor }
 import ../rules/seating { Place }
 
 with test_tabs
 
-fn open_hall() -> BrowserTab {
-  tab = open_tab("/")
-  tab.click("Explore the hall")
-  tab
-}
-
 fn listener(tab: BrowserTab) -> Text { tab.attribute(css(".listener"), "transform") else "" }
 
 // These figures were worked out separately, by mirroring the speaker in each surface.
 test "every reflection is listed and drawn, with the echoes picked out" {
-  tab = open_hall()
+  tab = open_page("Explore the hall")
   expect tab.texts(css("h2")) == ["6 reflections, 3 echoes"]
   expect tab.texts(css("tbody td")).chunks(3).map(row => row.join(" | ")) == [
     "Floor | 21.3 m | 1 ms",
@@ -29,7 +23,7 @@ test "every reflection is listed and drawn, with the echoes picked out" {
 }
 
 test "a dragged listener goes to the nearest place to sit, and stays there once let go" {
-  tab = open_hall()
+  tab = open_page("Explore the hall")
   point_to(tab, 215, 8)
   tab.pointer_down()
   point_to(tab, 331, 95)
@@ -41,7 +35,7 @@ test "a dragged listener goes to the nearest place to sit, and stays there once 
 }
 
 test "a drag that's interrupted is over" {
-  tab = open_hall()
+  tab = open_page("Explore the hall")
   tab.finger_down(css(".stage"), 215.0, -8.0)
   tab.finger_move(css(".stage"), 250.0, -8.0)
   tab.cancel_touch()
@@ -50,7 +44,7 @@ test "a drag that's interrupted is over" {
 }
 
 test "a thumb that brushes the picture doesn't move whoever is being dragged" {
-  tab = open_hall()
+  tab = open_page("Explore the hall")
   tab.finger_down(css(".stage"), 215.0, -8.0)
   tab.finger_down(css(".stage"), 60.0, -100.0, finger: 2)
   tab.finger_move(css(".stage"), 70.0, -100.0, finger: 2)
@@ -59,7 +53,7 @@ test "a thumb that brushes the picture doesn't move whoever is being dragged" {
 
 test "a drag follows its own finger to the end, wherever another lands, moves and lifts" {
   set_time_limit(120s)
-  tab = open_hall()
+  tab = open_page("Explore the hall")
   tab.finger_down(css(".stage"), 215.0, -8.0)
 
   // These are in the air, on the speaker, and on the listener.
@@ -74,7 +68,7 @@ test "a drag follows its own finger to the end, wherever another lands, moves an
 }
 
 test "a drag that's cut short by leaving the hall doesn't hold up the next one" {
-  tab = open_hall()
+  tab = open_page("Explore the hall")
   tab.finger_down(css(".stage"), 215.0, -8.0)
   tab.press_in("Explore the hall", "left")
   tab.finger_up()
@@ -86,7 +80,7 @@ test "a drag that's cut short by leaving the hall doesn't hold up the next one" 
 }
 
 test "a chosen mirror goes on to explain why its path has gone" {
-  tab = open_hall()
+  tab = open_page("Explore the hall")
   tab.click("Qibla wall")
   expect tab.attribute(css(".image"), "transform") == some("translate(-10,-46)")
   tab.type("Listener", "60")
@@ -98,7 +92,7 @@ test "a chosen mirror goes on to explain why its path has gone" {
 }
 
 test "sound that would go through the platform and then a gallery is stopped by the platform" {
-  tab = open_hall()
+  tab = open_page("Explore the hall")
   tab.click("Floor")
   put(tab, "Speaker", on_floor(90))
   put(tab, "Listener", Place { level: :upper_gallery, x: 320 })
@@ -107,7 +101,7 @@ test "sound that would go through the platform and then a gallery is stopped by 
 }
 
 test "sound that would come down through both galleries is stopped by the upper one" {
-  tab = open_hall()
+  tab = open_page("Explore the hall")
   put(tab, "Speaker", Place { level: :platform, x: 145 })
   put(tab, "Listener", Place { level: :upper_gallery, x: 330 })
   tab.click("Rear half-dome, middle")
@@ -117,7 +111,7 @@ test "sound that would come down through both galleries is stopped by the upper 
 }
 
 test "the picture holds still while someone is dragged" {
-  tab = open_hall()
+  tab = open_page("Explore the hall")
   tab.click("Rear wall, low")
   wait(1s)
   before = tab.attribute(css(".stage"), "viewBox")
@@ -133,7 +127,7 @@ test "the picture holds still while someone is dragged" {
 }
 
 test "a place that no reflection reaches says so" {
-  tab = open_hall()
+  tab = open_page("Explore the hall")
   tab.type("Speaker", "3")
   tab.type("Listener", "80")
   expect tab.texts(css("h2")) == ["0 reflections, 0 echoes"] and tab.is_disabled("Listen")
@@ -149,9 +143,8 @@ test "a look at the hall doesn't lose a half-marked round" {
 }
 
 test "a lined surface is drawn and counted, and its reflection is left out" {
-  expect open_hall().count(css(".lined-count, .lining")) == 0
-  tab = open_lined(["Dome facet 5"])
-  tab.click("Explore the hall")
+  expect open_page("Explore the hall").count(css(".lined-count, .lining")) == 0
+  tab = open_page("Explore the hall", lined: ["Dome facet 5"])
   expect tab.texts(css("h2")) == ["5 reflections, 2 echoes"] and tab.count(css(".ray")) == 5
   expect tab.is_visible("1 surface is lined. A lined surface reflects nothing.")
   expect tab.attribute(css(".lining .ribs"), "points") == some("234.74,-225.86 199.74,-239.86")
@@ -159,8 +152,7 @@ test "a lined surface is drawn and counted, and its reflection is left out" {
 }
 
 test "a place whose reflections are all lined has nothing to list or play" {
-  tab = open_lined(["Dome facet 4"])
-  tab.click("Explore the hall")
+  tab = open_page("Explore the hall", lined: ["Dome facet 4"])
   put(tab, "Speaker", on_floor(45))
   put(tab, "Listener", Place { level: :lower_gallery, x: 325 })
   expect tab.texts(css("h2")) == ["0 reflections, 0 echoes"] and tab.is_disabled("Listen")
@@ -169,7 +161,7 @@ test "a place whose reflections are all lined has nothing to list or play" {
 }
 
 test "the speaker's place survives a reload, and the listener's doesn't" {
-  tab = open_hall()
+  tab = open_page("Explore the hall")
   put(tab, "Speaker", Place { level: :platform, x: 165 })
   put(tab, "Listener", on_floor(100))
   tab.reload()
@@ -179,7 +171,7 @@ test "the speaker's place survives a reload, and the listener's doesn't" {
 }
 
 test "a mirror goes while its surface faces away from someone, and then comes back" {
-  tab = open_hall()
+  tab = open_page("Explore the hall")
   put(tab, "Speaker", on_floor(140))
   put(tab, "Listener", on_floor(200))
   expect tab.texts(css("tbody tr")).has("Platform, underside 6.5 m 1 ms")

@@ -1,5 +1,5 @@
 import test_tabs { BrowserTab, css }
-import ../helpers { open_for, put }
+import ../helpers { open_page, put }
 import ../rules/place_helpers { every_seating, on_floor }
 import ../rules/reflection
 import ../rules/seating { Seating }
@@ -16,8 +16,7 @@ fn expect_whole(tab: BrowserTab) {
 }
 
 test "on a narrow phone, the delays show whole" {
-  tab = open_for(:finger, each(320, 360, 375), 700)
-  tab.click("Explore the hall")
+  tab = open_page("Explore the hall", tool: :finger, window: (each(320, 360, 375), 700))
   expect tab.texts(css("th")) == ["Surface", "Path", "Delay"]
   expect tab.texts(css("tbody tr")).has("Rear wall, low 49.6 m Echo 84 ms")
   expect_whole(tab)
@@ -50,9 +49,8 @@ fn widest_cases() -> List<Seating> {
 
 test "from 320 px wide, every surface's row shows whole, in either tab" {
   set_time_limit(180s)
-  tab = open_for(:finger, 320, 700)
   mode = each("Explore the hall", "Treat the hall")
-  tab.click(mode)
+  tab = open_page(mode, tool: :finger, window: (320, 700))
   for people in widest_cases() {
     put(tab, "Speaker", people.speaker)
     put(tab, "Listener", people.listener)
@@ -69,8 +67,7 @@ test "from 320 px wide, every surface's row shows whole, in either tab" {
 }
 
 test "on a narrow phone, each heading still sorts the table" {
-  tab = open_for(:finger, 320, 700)
-  tab.click("Explore the hall")
+  tab = open_page("Explore the hall", tool: :finger, window: (320, 700))
   tab.tap(css("th button", text: "Surface"))
   expect tab.texts(css("tbody .link"))[0] == "Dome facet 5"
   tab.tap(css("th button", text: "Path"))

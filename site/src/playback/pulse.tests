@@ -1,5 +1,5 @@
 import test_tabs { BrowserTab, css, open_tab, wait }
-import ../helpers { finish_opening, put }
+import ../helpers { finish_opening, open_page, put }
 import ../rules/place_helpers { on_floor }
 
 with test_tabs
@@ -26,8 +26,7 @@ test "the pulses arrive in the order of their delays, and then the picture is st
 expect clock(274.9, true) == "80 ms after the direct sound"
 
 test "a direct sound that's blocked isn't said to be on its way" {
-  tab = open_tab("/")
-  tab.click("Explore the hall")
+  tab = open_page("Explore the hall")
   tab.type("Listener", "60")
   tab.click("Slow motion")
   wait(1s)
@@ -76,8 +75,7 @@ test "every pulse has gone the same distance along its own path" {
 }
 
 test "a move stops the pulses, and Listen says whether the direct sound gets through" {
-  tab = open_tab("/")
-  tab.click("Explore the hall")
+  tab = open_page("Explore the hall")
   tab.click("Slow motion")
   wait(500ms)
   expect tab.count(css(".pulse")) == 6 and tab.count(css(".clock")) == 1

@@ -1,18 +1,11 @@
 import test_tabs { BrowserTab, css, wait }
-import ../helpers { Tool, on_page, open_for, put, scrolled, stroke }
+import ../helpers { Tool, on_page, open_page, put, scrolled, stroke }
 import ../rules/place_helpers { minbar, on_floor }
 import ../rules/seating { Place }
 
 with test_tabs
 
 const modes: List<Text> = ["Explore the hall", "Treat the hall"]
-
-fn open_mode(mode: Str, tool: Tool, width: Int, height: Int) -> BrowserTab {
-  tab = open_for(tool, width, height)
-  tab.set_reduced_motion(true)
-  tab.click(mode)
-  tab
-}
 
 fn places(tab: BrowserTab) -> List<Text> {
   ["Speaker", "Listener"].map(person => {
@@ -43,7 +36,7 @@ fn scroll_to_place(tab: BrowserTab, x: Int, y: Int, height: Int) {
 test "a swipe on the empty air scrolls the page, and one on the listener drags her" {
   set_time_limit(120s)
   (width, height) = each((700, 360), (844, 390), (360, 700))
-  tab = open_mode(modes[each(0, 1)], :finger, width, height)
+  tab = open_page(modes[each(0, 1)], tool: :finger, window: (width, height), is_still: true)
   expect swipe(tab, (180, 190), [(180, 260)]) > 0.0
   expect swipe(tab, (180, 170), [(180, 120)]) < 0.0
   expect places(tab) == first_places
@@ -56,7 +49,7 @@ test "a swipe on the empty air scrolls the page, and one on the listener drags h
 test "a swipe anywhere on the picture drags a person who's in reach, or else scrolls" {
   set_time_limit(180s)
   (mode, width, height) = each((0, 360, 700), (1, 700, 360), (0, 915, 412), (1, 1280, 600))
-  tab = open_mode(modes[mode], :finger, width, height)
+  tab = open_page(modes[mode], tool: :finger, window: (width, height), is_still: true)
 
   // Her ring is 1.3 m in radius, or 2.3 m on a narrow screen. The browser allows a finger about
   // 15 px more.
@@ -81,7 +74,7 @@ test "a swipe anywhere on the picture drags a person who's in reach, or else scr
 }
 
 test "while one finger holds a person, another doesn't scroll the page from under her" {
-  tab = open_mode(modes[0], :finger, 360, 700)
+  tab = open_page(modes[0], tool: :finger, window: (360, 700), is_still: true)
   tab.finger_down(css(".stage"), 215.0, -8.0)
   start = scrolled(tab)
   tab.finger_down(css(".stage"), 120.0, -100.0, finger: 2)
@@ -125,7 +118,7 @@ fn expect_each_is_dragged(tab: BrowserTab, tool: Tool, speaker: Place, listener:
 test "dragging the speaker moves him, and not the listener beside him" {
   set_time_limit(120s)
   mode = modes[each(0, 1)]
-  phone = open_mode(mode, :finger, 360, 700)
+  phone = open_page(mode, tool: :finger, window: (360, 700), is_still: true)
   for x in [195, 215] {
     expect_each_is_dragged(phone, :finger, on_floor(x), on_floor(215))
   }
@@ -137,7 +130,7 @@ test "dragging the speaker moves him, and not the listener beside him" {
   }
 
   phone.close()
-  expect_each_is_dragged(open_mode(mode, :mouse, 1280, 800), :mouse, on_floor(205), on_floor(215))
+  expect_each_is_dragged(open_page(mode, is_still: true), :mouse, on_floor(205), on_floor(215))
 }
 
 // They're side by side each way round, or on levels whose rings overlap.
@@ -153,14 +146,14 @@ const neighbours: List<(Place, Place)> = [
 test "the middle of a figure drags that person, however near they are and however small" {
   set_time_limit(180s)
   (mode, tool, width) = each((0, Tool.finger, 320), (1, Tool.finger, 360), (1, Tool.mouse, 1280))
-  tab = open_mode(modes[mode], tool, width, 800)
+  tab = open_page(modes[mode], tool: tool, window: (width, 800), is_still: true)
   if mode == 0 { tab.click("Rear wall, low") }
   for (speaker, listener) in neighbours { expect_each_is_dragged(tab, tool, speaker, listener) }
 }
 
 test "a press takes the nearer person who's in reach, and the listener if they're equally near" {
   set_time_limit(180s)
-  tab = open_mode(modes[0], :mouse, 1280, 800)
+  tab = open_page(modes[0], is_still: true)
   speaker = each(205, 225, 120)
   for x in [speaker - 12, speaker + 12, 203, 209, 210, 211, 219, 220, 221, 227] {
     put(tab, "Speaker", on_floor(speaker))

@@ -1,13 +1,12 @@
 import random
 import test_tabs { BrowserTab, css, wait }
-import ../helpers { on_page, open_for, put, scroll_until, scrolled }
+import ../helpers { on_page, open_page, put, scroll_until, scrolled }
 import ../rules/place_helpers { on_floor }
 
 with test_tabs
 
 test "moving the listener to fewer reflections doesn't scroll a page that's near its end" {
-  tab = open_for(:finger, 360, 700)
-  tab.click("Explore the hall")
+  tab = open_page("Explore the hall", tool: :finger, window: (360, 700))
   scroll_until(tab, "Listener", 300.0)
   (start, slider) = (scrolled(tab), tab.bounding_box("Listener"))
   put(tab, "Listener", on_floor(100))
@@ -16,20 +15,18 @@ test "moving the listener to fewer reflections doesn't scroll a page that's near
   expect scrolled(tab) == start and tab.bounding_box("Listener") == slider
 }
 
-// There's a surface chosen, and a best plan showing, since a move changes what those say.
-fn open_busy(mode: Str, width: Int, height: Int) -> BrowserTab {
-  tab = open_for(:mouse, width, height)
-  tab.set_reduced_motion(true)
-  tab.click(mode)
+// Chooses a surface, and shows any best plan, since a move changes what those say.
+fn make_busy(tab: BrowserTab, mode: Str) {
   tab.click("Dome facet 5")
   if mode == "Treat the hall" { tab.click("Show the best plan") }
-  tab
 }
 
 test "no move of either person scrolls the page, wherever it has been scrolled to" {
   set_time_limit(120s)
   (width, height) = each((360, 700), (844, 390), (915, 412), (1280, 800))
-  tab = open_busy(each("Explore the hall", "Treat the hall"), width, height)
+  mode = each("Explore the hall", "Treat the hall")
+  tab = open_page(mode, window: (width, height), is_still: true)
+  make_busy(tab, mode)
   var rng = random.new(width)
   for up in [0.0, 250.0, 120.0, 400.0] {
     for person in ["Listener", "Speaker"] {
@@ -54,7 +51,9 @@ fn point_in_place(tab: BrowserTab, x: Int, y: Int) {
 
 test "dragging a person in a picture that stays in view doesn't scroll what's under it" {
   set_time_limit(120s)
-  tab = open_busy(each("Explore the hall", "Treat the hall"), 360, 700)
+  mode = each("Explore the hall", "Treat the hall")
+  tab = open_page(mode, window: (360, 700), is_still: true)
+  make_busy(tab, mode)
   tab.scroll_by(css(".stage"), 0.0, 2000.0)
   wait(100ms)
   start = scrolled(tab)

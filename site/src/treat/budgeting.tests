@@ -1,12 +1,12 @@
 import test_tabs { css }
-import ../helpers { put }
+import ../helpers { open_page, put }
 import ../rules/place_helpers { on_floor }
-import ./treat_helpers { budget, counts, line, lined, open_treatment, rows, seat }
+import ./treat_helpers { budget, counts, line, lined, rows, seat }
 
 with test_tabs
 
 test "lining cures echoes as far as the budget allows, and the table stays as it was" {
-  tab = open_treatment()
+  tab = open_page("Treat the hall")
   bare_rows = rows(tab)
   expect budget(tab) == "Budget 12 m, with 0.0 m used"
   cures = [
@@ -37,7 +37,7 @@ test "lining cures echoes as far as the budget allows, and the table stays as it
 }
 
 test "a slider that's dragged below what's in use stops there" {
-  tab = open_treatment()
+  tab = open_page("Treat the hall")
   line(tab, ["Rear wall, low"])
   box = tab.bounding_box("Budget")
   tab.point_at("Budget", box.width / 2.0, box.height / 2.0)
@@ -48,7 +48,7 @@ test "a slider that's dragged below what's in use stops there" {
 }
 
 test "one surface can be stripped, or all of them, which leaves the budget as it is" {
-  tab = open_treatment()
+  tab = open_page("Treat the hall")
   tab.type("Budget", "20")
   line(tab, ["Rear wall, low", "Dome facet 6", "Dome facet 5"])
   tab.click("Strip Dome facet 5")
@@ -62,7 +62,7 @@ test "one surface can be stripped, or all of them, which leaves the budget as it
 }
 
 test "a place that heard only an echo is cut off once that's lined" {
-  tab = open_treatment()
+  tab = open_page("Treat the hall")
   put(tab, "Speaker", on_floor(45))
   expect tab.count(css("{seat(325, 40)} .echo")) == 1
   line(tab, ["Dome facet 4"])
@@ -70,7 +70,7 @@ test "a place that heard only an echo is cut off once that's lined" {
 }
 
 test "on a phone, the table fits, and the counts and a refusal are in view from its last row" {
-  tab = open_treatment()
+  tab = open_page("Treat the hall")
   tab.resize(360, 700)
   put(tab, "Speaker", on_floor(45))
   tab.type("Budget", "0")

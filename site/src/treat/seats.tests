@@ -1,13 +1,13 @@
 import test_tabs { css }
-import ../helpers { point_to, put }
+import ../helpers { open_page, point_to, put }
 import ../rules/place_helpers { on_floor }
 import ../rules/seating { Place }
-import ./treat_helpers { counts, open_treatment, seat }
+import ./treat_helpers { counts, seat }
 
 with test_tabs
 
 test "every place but the speaker's is marked and counted, and the listener's paths are drawn" {
-  tab = open_treatment()
+  tab = open_page("Treat the hall")
   expect tab.texts(css(".counts li")) == ["Clear 31", "Echo 59", "Cut off 0"]
   expect counts(tab) == "31, 59, 0" and tab.count(css(seat(10, 30))) == 0
   expect tab.count(css(".tone-echo .ray")) == 3 and tab.count(css(".tone-early .ray")) == 3
@@ -15,7 +15,7 @@ test "every place but the speaker's is marked and counted, and the listener's pa
 }
 
 test "the back of the lower gallery is cut off from a speaker on the floor" {
-  tab = open_treatment()
+  tab = open_page("Treat the hall")
   put(tab, "Speaker", on_floor(45))
   put(tab, "Listener", Place { level: :lower_gallery, x: 330 })
   expect counts(tab) == "18, 67, 5" and tab.is_visible("The listener's place is cut off.")
@@ -24,7 +24,7 @@ test "the back of the lower gallery is cut off from a speaker on the floor" {
 }
 
 test "the marks keep up with a drag, and the open hall has the same people" {
-  tab = open_treatment()
+  tab = open_page("Treat the hall")
   point_to(tab, 10, 38)
   tab.pointer_down()
   point_to(tab, 45, 8)
@@ -42,7 +42,7 @@ test "the marks keep up with a drag, and the open hall has the same people" {
 }
 
 test "on a phone, the marks don't overlap, and each kind has a height of its own" {
-  tab = open_treatment()
+  tab = open_page("Treat the hall")
   tab.resize(360, 700)
   put(tab, "Speaker", on_floor(45))
   marks = tab.bounding_boxes(css(".seat .sign"))
@@ -54,7 +54,7 @@ test "on a phone, the marks don't overlap, and each kind has a height of its own
 }
 
 test "the listener stands out from the marks, and hides none but her own" {
-  tab = open_treatment()
+  tab = open_page("Treat the hall")
   (width, height) = each((1280, 800), (360, 700))
   tab.resize(width, height)
   behind_her = ".seat:has(~ .among-marks)"

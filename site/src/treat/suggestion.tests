@@ -1,15 +1,15 @@
 import test_tabs { BrowserTab, css }
-import ../helpers { put }
+import ../helpers { open_page, put }
 import ../rules/place_helpers { on_floor }
 import ../rules/seating { Place }
-import ./treat_helpers { budget, counts, line, lined, open_treatment, rows }
+import ./treat_helpers { budget, counts, line, lined, rows }
 
 with test_tabs
 
 fn compared(tab: BrowserTab) -> List<Text> { tab.texts(css(".best tbody tr")) }
 
 test "the best plan is shown beside hers, and only replaces it when she says" {
-  tab = open_treatment()
+  tab = open_page("Treat the hall")
   hers: List<Text> = ["Rear wall, low", "Dome facet 6", "Dome facet 5"]
   line(tab, hers)
   expect tab.count(css(".best")) == 0
@@ -37,7 +37,7 @@ test "the best plan is shown beside hers, and only replaces it when she says" {
 }
 
 test "a best plan can take the whole budget, and says so if it's to line nothing" {
-  tab = open_treatment()
+  tab = open_page("Treat the hall")
   put(tab, "Speaker", on_floor(45))
   tab.click("Show the best plan")
   expect tab.texts(css(".best li")) == [
@@ -58,7 +58,7 @@ test "a best plan can take the whole budget, and says so if it's to line nothing
 }
 
 test "lining more than the best plan can clear no more places" {
-  tab = open_treatment()
+  tab = open_page("Treat the hall")
   put(tab, "Speaker", Place { level: :platform, x: 165 })
   tab.click("Show the best plan")
   expect tab.texts(css(".best li")).sorted() == ["Dome facet 3", "Qibla wall"]
@@ -74,10 +74,10 @@ test "lining more than the best plan can clear no more places" {
 }
 
 test "the best plan hides when the speaker or the budget changes, even if it's changed back" {
-  tab = open_treatment()
+  tab = open_page("Treat the hall")
   tab.click("Show the best plan")
   (slider, values) = each(("Speaker", ["1", "0"]), ("Budget", ["13", "12"]))
-  window = if each(true, false) { tab } else { open_treatment() }
+  window = if each(true, false) { tab } else { open_page("Treat the hall") }
   if slider == "Speaker" { window.click("Explore the hall") }
   for value in values { window.type(slider, value) }
   window.click("Treat the hall")
@@ -85,16 +85,16 @@ test "the best plan hides when the speaker or the budget changes, even if it's c
 }
 
 test "the best plan stays while she moves the listener, or lines a surface in any window" {
-  tab = open_treatment()
+  tab = open_page("Treat the hall")
   tab.click("Show the best plan")
   tab.type("Listener", "3")
   line(tab, ["Dome facet 6"])
-  line(open_treatment(), ["Rear wall, low"])
+  line(open_page("Treat the hall"), ["Rear wall, low"])
   expect compared(tab) == ["Best 11.7 m 74 16 0", "Yours 7.2 m 61 29 0"]
 }
 
 test "on a phone, the best plan comes into view below the picture" {
-  tab = open_treatment()
+  tab = open_page("Treat the hall")
   tab.resize(360, 700)
   tab.click("Show the best plan")
   (key, best) = (tab.bounding_box(css(".counts")), tab.bounding_box(css(".best")))
@@ -103,7 +103,7 @@ test "on a phone, the best plan comes into view below the picture" {
 }
 
 test "a double click on the button that shows the best plan doesn't use it" {
-  tab = open_treatment()
+  tab = open_page("Treat the hall")
   tab.resize(360, 700)
   line(tab, ["Dome facet 4"])
   button = tab.bounding_box("Show the best plan")
@@ -114,7 +114,7 @@ test "a double click on the button that shows the best plan doesn't use it" {
 
 test "clicking about at random never breaks the treatment" {
   set_time_limit(180s)
-  tab = open_treatment()
+  tab = open_page("Treat the hall")
   tab.click("Show the best plan")
   expect tab.run_random_steps(40) succeeds
 }

@@ -1,15 +1,14 @@
 import test_tabs { BrowserTab, css, open_tab, wait }
-import ../helpers { finish_opening, put }
+import ../helpers { finish_opening, open_page, put }
 import ../rules/place_helpers { on_floor }
-import ./treat_helpers { budget, counts, line, lined, open_treatment, seat }
+import ./treat_helpers { budget, counts, line, lined, seat }
 
 with test_tabs
 
 const cure: List<Text> = ["Dome facet 5", "Rear wall, low", "Rear half-dome, low"]
 
 test "the open hall leaves out what's lined, and says why its chosen surface has no mirror" {
-  tab = open_tab("/")
-  tab.click("Explore the hall")
+  tab = open_page("Explore the hall")
   tab.click("Dome facet 5")
   expect tab.count(css(".image")) == 1
   tab.click("Treat the hall")
@@ -36,7 +35,7 @@ test "the open hall leaves out what's lined, and says why its chosen surface has
 }
 
 test "the drill always uses the bare hall" {
-  tab = open_treatment()
+  tab = open_page("Treat the hall")
   line(tab, cure)
   tab.click("Drill")
   finish_opening(tab)
@@ -108,7 +107,7 @@ test "damaged progress spares the plan" {
 }
 
 test "two windows follow each other's changes" {
-  (first, second) = (open_treatment(), open_treatment())
+  (first, second) = (open_page("Treat the hall"), open_page("Treat the hall"))
   line(first, ["Rear wall, low"])
   second.type("Budget", "5")
   put(first, "Speaker", on_floor(45))
@@ -116,7 +115,7 @@ test "two windows follow each other's changes" {
 }
 
 test "a window that missed another's change still saves its own, which is the latest" {
-  tab = open_treatment()
+  tab = open_page("Treat the hall")
   line(tab, ["Rear wall, low"])
   tab.type("Budget", "5")
   missed = `{"speaker":{"level":"floor","x":100},"budget":0,"lining":{"names":[]}}`
@@ -127,7 +126,7 @@ test "a window that missed another's change still saves its own, which is the la
 }
 
 test "the hall can be treated when nothing can be saved" {
-  tab = open_treatment()
+  tab = open_page("Treat the hall")
   tab.set_storage_full(true)
   line(tab, ["Rear wall, low"])
   tab.type("Budget", "5")
@@ -136,8 +135,7 @@ test "the hall can be treated when nothing can be saved" {
 }
 
 test "a chosen surface that's lined dims no path, and stays dismissed once it's stripped" {
-  tab = open_tab("/")
-  tab.click("Explore the hall")
+  tab = open_page("Explore the hall")
   tab.click("Dome facet 5")
   expect tab.count(css(".aside .ray")) == 5
   tab.click("Treat the hall")
@@ -156,8 +154,7 @@ test "a chosen surface that's lined dims no path, and stays dismissed once it's 
 }
 
 test "each of the two tabs has its own chosen surface" {
-  tab = open_tab("/")
-  tab.click("Explore the hall")
+  tab = open_page("Explore the hall")
   tab.click("Rear wall, low")
   tab.click("Treat the hall")
   expect tab.count(css(".picked, .seat.aside, .highlight")) == 0
@@ -173,8 +170,7 @@ test "each of the two tabs has its own chosen surface" {
 }
 
 test "a listener who's in the speaker's place has paths in both tabs, but no mark" {
-  tab = open_tab("/")
-  tab.click("Explore the hall")
+  tab = open_page("Explore the hall")
   put(tab, "Speaker", on_floor(215))
   expect tab.texts(css("tbody tr")) == [
     "Floor 2.7 m 6 ms",

@@ -1,11 +1,5 @@
 // Helpers that the tests of treating the hall share.
-import test_tabs { BrowserTab, css, open_tab }
-
-pub fn open_treatment() -> BrowserTab {
-  tab = open_tab("/")
-  tab.click("Treat the hall")
-  tab
-}
+import test_tabs { BrowserTab, css }
 
 // The counts of clear, echo and cut off, which the marks have to agree with.
 pub fn counts(tab: BrowserTab) -> Text {

@@ -1,8 +1,8 @@
 import test_tabs { BrowserTab, css }
-import ../helpers { finish_opening, put }
+import ../helpers { finish_opening, open_page, put }
 import ../playback/sound { Knock, Loudspeaker }
 import ../rules/place_helpers { on_floor }
-import ./treat_helpers { budget, counts, line, lined, open_treatment }
+import ./treat_helpers { budget, counts, line, lined }
 
 with test_tabs
 
@@ -15,7 +15,7 @@ fn press_undo(tab: BrowserTab) -> Text {
 }
 
 test "Undo takes back one step at a time, until none is left" {
-  tab = open_treatment()
+  tab = open_page("Treat the hall")
   expect tab.is_disabled("Undo")
   line(tab, three)
   expect counts(tab) == "69, 21, 0"
@@ -27,7 +27,7 @@ test "Undo takes back one step at a time, until none is left" {
 }
 
 test "using the best plan and stripping all are one step each, and the best plan stays" {
-  tab = open_treatment()
+  tab = open_page("Treat the hall")
   line(tab, three)
   tab.click("Show the best plan")
   for _ in 0..2 { tab.click("Use this plan") }
@@ -44,7 +44,7 @@ test "using the best plan and stripping all are one step each, and the best plan
 }
 
 test "stripping a surface is a step, and a step that was undone never comes back" {
-  tab = open_treatment()
+  tab = open_page("Treat the hall")
   line(tab, ["Rear wall, low", "Dome facet 6"])
   tab.click("Strip Rear wall, low")
   expect press_undo(tab) == "61, 29, 0"
@@ -55,13 +55,13 @@ test "stripping a surface is a step, and a step that was undone never comes back
 }
 
 test "lining that's refused isn't a step" {
-  tab = open_treatment()
+  tab = open_page("Treat the hall")
   line(tab, three + ["Lower gallery, front"])
   expect lined(tab) == three and press_undo(tab) == "61, 29, 0"
 }
 
 test "Undo leaves the people, the budget and the drill alone, and a reload forgets its steps" {
-  tab = open_treatment()
+  tab = open_page("Treat the hall")
   line(tab, ["Rear wall, low", "Dome facet 6"])
   tab.type("Budget", "20")
   put(tab, "Speaker", on_floor(45))
@@ -92,7 +92,7 @@ Silent is Loudspeaker {
 }
 
 test "the open hall shows and plays the lining that came back" with Loudspeaker = Silent {} {
-  tab = open_treatment()
+  tab = open_page("Treat the hall")
   line(tab, ["Dome facet 5", "Rear wall, low", "Rear half-dome, low"])
   expect press_undo(tab) == "54, 36, 0"
   tab.click("Explore the hall")
@@ -110,7 +110,7 @@ test "the open hall shows and plays the lining that came back" with Loudspeaker 
 }
 
 test "Undo is refused while the budget is too low for it, and keeps its step" {
-  tab = open_treatment()
+  tab = open_page("Treat the hall")
   line(tab, three)
   tab.click("Strip all")
   tab.type("Budget", "5")
@@ -125,7 +125,7 @@ test "Undo is refused while the budget is too low for it, and keeps its step" {
 }
 
 test "a window forgets its steps when another changes the lining, and only then" {
-  (first, second) = (open_treatment(), open_treatment())
+  (first, second) = (open_page("Treat the hall"), open_page("Treat the hall"))
   line(first, ["Rear wall, low"])
   put(second, "Speaker", on_floor(45))
   second.type("Budget", "20")
@@ -139,7 +139,7 @@ test "a window forgets its steps when another changes the lining, and only then"
 }
 
 test "Undo in a window that missed another's change never overwrites that" {
-  tab = open_treatment()
+  tab = open_page("Treat the hall")
   line(tab, ["Rear wall, low"])
   start = `{"speaker":{"level":"floor","x":45},"budget":20,"lining":{"names":`
   (missed, left) = each((`["Rear wall, low"]`, `[]`), (`["Dome facet 6"]`, `["Dome facet 6"]`))
@@ -149,7 +149,7 @@ test "Undo in a window that missed another's change never overwrites that" {
 }
 
 test "Undo works when nothing can be saved" {
-  tab = open_treatment()
+  tab = open_page("Treat the hall")
   line(tab, ["Rear wall, low"])
   tab.set_storage_full(true)
   line(tab, ["Dome facet 6", "Dome facet 5"])
@@ -157,7 +157,7 @@ test "Undo works when nothing can be saved" {
 }
 
 test "Undo and Strip all fit side by side" {
-  tab = open_treatment()
+  tab = open_page("Treat the hall")
   (width, height) = each((1280, 800), (360, 700))
   tab.resize(width, height)
   line(tab, three)
