@@ -59,37 +59,56 @@ pub fn put(tab: BrowserTab, person: Str, place: Place) {
   tab.type(person, "{seating.places.find(place) else panic("nobody can be there")}")
 }
 
-// Moves the pointer to a place in the hall, given in decimetres from the foot of the qibla wall.
-pub fn point_to(tab: BrowserTab, x: Int, y: Int) { tab.point_at(css(".stage"), F64(x), F64(-y)) }
+// A point of an element, which a pointer can be aimed at.
+pub data PagePoint { target: Text, x: F64, y: F64 }
 
-// Where a place in the hall is drawn, in pixels from the page's corner. A step that's aimed at the
-// picture itself first scrolls a phone's page back to the top.
-pub fn on_page(tab: BrowserTab, x: Int, y: Int) -> (F64, F64) {
+// A place in the hall, given in decimetres from the foot of the qibla wall. Aiming at it first
+// scrolls a phone's page back to the top.
+pub fn in_hall(x: Int, y: Int) -> PagePoint { PagePoint { target: css(".stage"), x: F64(x), y: F64(-y) } }
+
+// The point of the page at which that place is drawn now. Aiming at this scrolls nothing.
+pub fn on_page(tab: BrowserTab, x: Int, y: Int) -> PagePoint {
   air = tab.bounding_box(css(".air"))
   scale = air.width / F64(hall.width)
-  (air.x + F64(x) * scale, air.y + air.height - F64(y) * scale + scrolled(tab))
+  in_window(tab, air.x + F64(x) * scale, air.y + air.height - F64(y) * scale)
 }
 
-pub fn tap(tab: BrowserTab, x: Int, y: Int) {
-  point_to(tab, x, y)
-  tab.pointer_down()
-  tab.pointer_up()
+pub fn middle_of(tab: BrowserTab, target: Str) -> PagePoint {
+  box = tab.bounding_box(target)
+  in_window(tab, box.x + box.width / 2.0, box.y + box.height / 2.0)
 }
 
-// Presses at the first of these places in the hall, moves through the others, and lets go.
-pub fn stroke(tab: BrowserTab, tool: Tool, places: [(Int, Int)]) {
-  for at, (x, y) in places {
+fn in_window(tab: BrowserTab, x: F64, y: F64) -> PagePoint {
+  PagePoint { target: css("html"), x, y: y + scrolled(tab) }
+}
+
+pub fn point_to(tab: BrowserTab, point: PagePoint) { tab.point_at(point.target, point.x, point.y) }
+
+// Presses at the first of these points, moves through the others, and lets go.
+pub fn stroke(tab: BrowserTab, tool: Tool, points: [PagePoint]) {
+  for at, point in points {
     if tool == :mouse {
-      point_to(tab, x, y)
+      point_to(tab, point)
       if at == 0 { tab.pointer_down() }
     } else if at == 0 {
-      tab.finger_down(css(".stage"), F64(x), F64(-y))
+      tab.finger_down(point.target, point.x, point.y)
     } else {
-      tab.finger_move(css(".stage"), F64(x), F64(-y))
+      tab.finger_move(point.target, point.x, point.y)
     }
   }
 
   if tool == :mouse { tab.pointer_up() } else { tab.finger_up() }
+}
+
+pub fn tap(tab: BrowserTab, x: Int, y: Int) { stroke(tab, :mouse, [in_hall(x, y)]) }
+
+// Whether an explanation that has these words is wholly in a window of this height, with nothing
+// over it.
+pub fn can_read(tab: BrowserTab, words: Str, height: Int) -> Bool {
+  covers = tab.bounding_boxes(css(".stage, .has-bar, .panel .primary"))
+  tab.bounding_boxes(css(".in-caption, .under-rows", showing: words)).any(box => {
+    0.0 <= box.y and box.y + box.height <= F64(height) and not covers.any(it => it.overlaps(box))
+  })
 }
 
 // Gives the opening round's true marks.

@@ -1,6 +1,6 @@
 // The figures here were worked out separately, by mirroring the speaker in each surface.
 import test_tabs { BrowserTab, css, open_tab, wait }
-import ../helpers { after_opening, finish_opening, open_page }
+import ../helpers { after_opening, can_read, finish_opening, open_page }
 
 with test_tabs
 
@@ -149,15 +149,6 @@ fn scroll_to_rows_and_choose(tab: BrowserTab, height: Int, letter: Letter) {
   wait(1s)
 }
 
-// The whole of the caption's text is somewhere between the picture and the foot of the window.
-fn expect_explanation_in_view(tab: BrowserTab, height: Int) {
-  stage = tab.bounding_box(css(".stage"))
-  places = tab.bounding_boxes(css(".in-caption, p", text: tab.texts(css("figcaption"))[0]))
-  expect places.any(
-    it => max(stage.y + stage.height, 0.0) <= it.y and it.y + it.height <= F64(height)
-  )
-}
-
 test "on a phone, choosing a row shows its mirror and its explanation together" {
   set_time_limit(120s)
   tab = open_tab("/")
@@ -167,7 +158,7 @@ test "on a phone, choosing a row shows its mirror and its explanation together" 
   scroll_to_rows_and_choose(tab, height, :a)
   expect tab.has_text(css("figcaption"), "A. From the mirrored speaker")
   for letter in [Letter.c, :d, :b, :b, :a] {
-    expect_explanation_in_view(tab, height)
+    expect can_read(tab, tab.texts(css("figcaption"))[0], height)
     expect_mirrors_in_view(tab)
     expect tab.bounding_box(css(".stage")).y >= 0.0
     tab.click(css("button.tone-{letter.name}"))
@@ -182,7 +173,7 @@ test "where the picture scrolls away, a chosen row's explanation can still be re
   tab.resize(width, height)
   finish_opening(tab)
   scroll_to_rows_and_choose(tab, height, :a)
-  expect_explanation_in_view(tab, height)
+  expect can_read(tab, tab.texts(css("figcaption"))[0], height)
 }
 
 test "in a larger window, the explanation isn't repeated" {

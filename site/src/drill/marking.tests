@@ -1,6 +1,6 @@
 import random
 import test_tabs { BrowserTab, css, open_tab, role, wait }
-import ../helpers { Tool, open_page, stroke, tap }
+import ../helpers { Tool, in_hall, open_page, point_to, stroke, tap }
 import ../picture/plane { Face }
 import ../rules/hall
 
@@ -53,9 +53,9 @@ test "a tap still lands on its place when the picture is zoomed in, and a drag m
   tab = open_tab("/")
   tab.click("Zoom in")
   wait(1s)
-  helpers.point_to(tab, 180, 100)
+  point_to(tab, in_hall(180, 100))
   tab.pointer_down()
-  helpers.point_to(tab, 180, 170)
+  point_to(tab, in_hall(180, 170))
   tab.pointer_up()
   wait(1s)
   expect tab.count(css(".mark")) == 0 and tab.is_visible("Still to answer: A, B, C and D.")
@@ -75,7 +75,7 @@ test "a mark gets a line that's square to its surface, and points into the hall"
 fn zoom_in_on_the_floor(tab: BrowserTab, tool: Tool) {
   tab.click("Zoom in")
   wait(1s)
-  stroke(tab, tool, [(180, 100), (180, 180)])
+  stroke(tab, tool, [in_hall(180, 100), in_hall(180, 180)])
   wait(2s)
 }
 
@@ -85,8 +85,8 @@ test "correcting a mark at once doesn't move the picture" {
   tab = open_page("Drill", tool: tool, window: (each(390, 1280), 800))
   if each(false, true) { zoom_in_on_the_floor(tab, tool) }
   before = tab.bounding_box(css(".stage"))
-  stroke(tab, tool, [(183, 0)])
-  stroke(tab, tool, [(188, 0)])
+  stroke(tab, tool, [in_hall(183, 0)])
+  stroke(tab, tool, [in_hall(188, 0)])
   expect tab.texts(css(".tone-d small")) == ["15.0 m from its left end"]
   wait(1s)
   expect tab.bounding_box(css(".stage")) == before
@@ -96,7 +96,7 @@ test "a double tap in mid-air marks nothing, and doesn't move the picture" {
   tool = each(Tool.mouse, :finger)
   tab = open_page("Drill", tool: tool, window: (each(390, 1280), 800))
   before = tab.bounding_box(css(".stage"))
-  for _ in 0..2 { stroke(tab, tool, [(180, 100)]) }
+  for _ in 0..2 { stroke(tab, tool, [in_hall(180, 100)]) }
 
   wait(1s)
   expect tab.count(css(".mark")) == 0
@@ -131,7 +131,7 @@ test "no run of taps moves the picture while she's marking, however it's zoomed 
       // These are in view at any zoom. One is on the floor, and the other is in mid-air.
       (x, y) = (170 + rng.below(20), [0, 40][rng.below(2)])
       for _ in 0..=rng.below(4) {
-        stroke(tab, tool, [(x + rng.below(3), y + rng.below(3))])
+        stroke(tab, tool, [in_hall(x + rng.below(3), y + rng.below(3))])
         expect tab.bounding_box(css(".stage")) == before
         wait([0ms, 0ms, 100ms, 400ms][rng.below(4)])
       }
@@ -153,13 +153,13 @@ fn stage_width(tab: BrowserTab) -> F64 {
 test "between her taps, the buttons, the keys, a pinch and a drag still move the picture" {
   set_time_limit(120s)
   tab = open_page("Drill", tool: :finger, window: (390, 800))
-  stroke(tab, :finger, [(180, 100)])
+  stroke(tab, :finger, [in_hall(180, 100)])
   tab.tap("Zoom in")
   expect stage_width(tab) == 780.0
 
-  stroke(tab, :finger, [(180, 100)])
+  stroke(tab, :finger, [in_hall(180, 100)])
   before = tab.bounding_box(css(".stage"))
-  stroke(tab, :finger, [(180, 100), (180, 120)])
+  stroke(tab, :finger, [in_hall(180, 100), in_hall(180, 120)])
   wait(1s)
   expect tab.bounding_box(css(".stage")).y < before.y - 30.0
 
@@ -176,7 +176,7 @@ test "between her taps, the buttons, the keys, a pinch and a drag still move the
 
 test "a key that zooms while the mouse's button is down isn't undone when it lifts" {
   tab = open_page("Drill", window: (390, 800))
-  helpers.point_to(tab, 180, 100)
+  point_to(tab, in_hall(180, 100))
   tab.pointer_down()
   tab.press("+")
   tab.pointer_up()
@@ -188,7 +188,7 @@ test "once her marks are checked, a double tap zooms" {
   tab = open_page("Drill", tool: tool, window: (390, 800))
   helpers.mark_opening(tab)
   tab.click("Check my marks")
-  for _ in 0..2 { stroke(tab, tool, [(180, 100)]) }
+  for _ in 0..2 { stroke(tab, tool, [in_hall(180, 100)]) }
 
   expect stage_width(tab) == 780.0
 }
@@ -197,7 +197,7 @@ test "a finger that slides a little on a zoomed picture drags it, and marks noth
   tab = open_page("Drill", tool: :finger, window: (390, 800))
   zoom_in_on_the_floor(tab, :finger)
   before = tab.bounding_box(css(".stage"))
-  stroke(tab, :finger, [(183, 0), (190, 0)])
+  stroke(tab, :finger, [in_hall(183, 0), in_hall(190, 0)])
   wait(1s)
   expect tab.bounding_box(css(".stage")).x > before.x and tab.count(css(".mark")) == 0
 }
@@ -210,7 +210,10 @@ test "however far a press slides, it either marks or moves a zoomed picture, and
   for slide in 0..12 {
     (before, mark) = (tab.bounding_box(css(".stage")), tab.value("Mark on D"))
     start = 150 + 4 * slide
-    stroke(tab, tool, [(start, 0), (if slide % 2 == 0 { start + slide } else { start - slide }, 0)])
+    stroke(tab, tool, [
+      in_hall(start, 0),
+      in_hall(if slide % 2 == 0 { start + slide } else { start - slide }, 0),
+    ])
     wait(1s)
     has_moved = tab.bounding_box(css(".stage")) != before
     has_marked = tab.value("Mark on D") != mark
@@ -223,7 +226,9 @@ test "quick taps don't zoom the picture while she's marking, however far each on
   tool = each(Tool.mouse, :finger)
   tab = open_page("Drill", tool: tool, window: (390, 800))
   for slide in 0..12 {
-    for _ in 0..2 { stroke(tab, tool, [(183, 0), (183 + slide, 0)]) }
+    for _ in 0..2 {
+      stroke(tab, tool, [in_hall(183, 0), in_hall(183 + slide, 0)])
+    }
 
     expect stage_width(tab) == 390.0
   }

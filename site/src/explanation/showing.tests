@@ -1,18 +1,10 @@
 import test_tabs { BoundingBox, BrowserTab, css, wait }
-import ../helpers { Tool, finish_opening, open_page, scroll_until, scrolled }
+import ../helpers { Tool, can_read, finish_opening, open_page, scroll_until, scrolled }
 
 with test_tabs
 
 fn is_inside(box: BoundingBox, height: Int) -> Bool {
   -1.0 < box.y and box.y + box.height < F64(height) + 1.0
-}
-
-// Whether an explanation that has these words is wholly in the window, with nothing over it.
-fn can_read(tab: BrowserTab, words: Str, height: Int) -> Bool {
-  covers = tab.bounding_boxes(css(".stage, .has-bar, .panel .primary"))
-  tab.bounding_boxes(css(".in-caption, .under-rows", showing: words)).any(box => {
-    is_inside(box, height) and not covers.any(cover => cover.overlaps(box))
-  })
 }
 
 fn choose(tab: BrowserTab, row: Str) {

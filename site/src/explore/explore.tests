@@ -1,5 +1,5 @@
 import test_tabs { BrowserTab, css, open_tab, wait }
-import ../helpers { open_page, point_to, put }
+import ../helpers { in_hall, open_page, point_to, put }
 import ../rules/place_helpers { minbar, on_floor }
 import ../rules/seating { Place }
 
@@ -24,12 +24,12 @@ test "every reflection is listed and drawn, with the echoes picked out" {
 
 test "a dragged listener goes to the nearest place to sit, and stays there once let go" {
   tab = open_page("Explore the hall")
-  point_to(tab, 215, 8)
+  point_to(tab, in_hall(215, 8))
   tab.pointer_down()
-  point_to(tab, 331, 95)
+  point_to(tab, in_hall(331, 95))
   expect listener(tab) == "translate(330,-89)"
   tab.pointer_up()
-  point_to(tab, 100, 8)
+  point_to(tab, in_hall(100, 8))
   expect listener(tab) == "translate(330,-89)"
   expect tab.is_visible("Listener in the upper gallery, 33.0 m from the qibla wall")
 }
@@ -39,7 +39,7 @@ test "a drag that's interrupted is over" {
   tab.finger_down(css(".stage"), 215.0, -8.0)
   tab.finger_move(css(".stage"), 250.0, -8.0)
   tab.cancel_touch()
-  point_to(tab, 100, 8)
+  point_to(tab, in_hall(100, 8))
   expect listener(tab) == "translate(250,-11)"
 }
 
@@ -73,9 +73,9 @@ test "a drag that's cut short by leaving the hall doesn't hold up the next one" 
   tab.press_in("Explore the hall", "left")
   tab.finger_up()
   tab.click("Explore the hall")
-  point_to(tab, 215, 8)
+  point_to(tab, in_hall(215, 8))
   tab.pointer_down()
-  point_to(tab, 250, 8)
+  point_to(tab, in_hall(250, 8))
   expect listener(tab) == "translate(250,-11)"
 }
 
@@ -115,9 +115,9 @@ test "the picture holds still while someone is dragged" {
   tab.click("Rear wall, low")
   wait(1s)
   before = tab.attribute(css(".stage"), "viewBox")
-  point_to(tab, 10, 38)
+  point_to(tab, in_hall(10, 38))
   tab.pointer_down()
-  point_to(tab, 100, 8)
+  point_to(tab, in_hall(100, 8))
   wait(1s)
   expect tab.attribute(css(".image"), "transform") == some("translate(620,-16)")
   expect tab.attribute(css(".stage"), "viewBox") == before

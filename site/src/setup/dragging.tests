@@ -1,5 +1,5 @@
 import test_tabs { BrowserTab, css, wait }
-import ../helpers { Tool, on_page, open_page, put, scrolled, stroke }
+import ../helpers { Tool, in_hall, middle_of, on_page, open_page, put, scrolled, stroke }
 import ../rules/place_helpers { minbar, on_floor }
 import ../rules/seating { Place }
 
@@ -15,13 +15,10 @@ fn places(tab: BrowserTab) -> List<Text> {
 
 const first_places: List<Text> = ["on the minbar, 1.0 m", "on the floor, 21.5 m"]
 
-// Moves a finger through these places in the hall. Returns how far the page scrolled down.
+// How far down the page scrolls, as a finger strokes through these places in the hall.
 fn swipe(tab: BrowserTab, from: (Int, Int), through: [(Int, Int)]) -> F64 {
-  (across, down) = on_page(tab, from.0, from.1)
-  tab.finger_down(css("html"), across, down)
   start = scrolled(tab)
-  for (x, y) in through { tab.finger_move(css(".stage"), F64(x), F64(-y)) }
-  tab.finger_up()
+  stroke(tab, :finger, [on_page(tab, from.0, from.1)][..] + through.map(((x, y)) => in_hall(x, y)))
   scrolled(tab) - start
 }
 
@@ -29,7 +26,7 @@ fn swipe(tab: BrowserTab, from: (Int, Int), through: [(Int, Int)]) -> F64 {
 // far.
 fn scroll_to_place(tab: BrowserTab, x: Int, y: Int, height: Int) {
   tab.hover(css(".stage"))
-  tab.scroll_by(css(".stage"), 0.0, on_page(tab, x, y).1 - scrolled(tab) - F64(height - 100))
+  tab.scroll_by(css(".stage"), 0.0, on_page(tab, x, y).y - scrolled(tab) - F64(height - 100))
   wait(100ms)
 }
 
@@ -84,25 +81,8 @@ test "while one finger holds a person, another doesn't scroll the page from unde
   expect scrolled(tab) == start and places(tab)[1] == "on the platform, 16.5 m"
 }
 
-// Drags from the middle of a person's figure to the floor at 8.0 m.
-fn drag_figure(tab: BrowserTab, tool: Tool, person: Str) {
-  figure = tab.bounding_box(css(".{person} .figure"))
-  (x, y) = (figure.x + figure.width / 2.0, figure.y + figure.height / 2.0 + scrolled(tab))
-  (to_x, to_y) = on_page(tab, 80, 8)
-  if tool == :mouse {
-    tab.point_at(css("html"), x, y)
-    tab.pointer_down()
-    tab.point_at(css("html"), to_x, to_y)
-    tab.pointer_up()
-  } else {
-    tab.finger_down(css("html"), x, y)
-    tab.finger_move(css("html"), to_x, to_y)
-    tab.finger_up()
-  }
-}
-
-// Each of them is dragged from these places, and only that one moves. If they share a place, it's
-// the listener.
+// Each of them is dragged from these places by the middle of their figure, and only that one moves.
+// If they share a place, it's the listener.
 fn expect_each_is_dragged(tab: BrowserTab, tool: Tool, speaker: Place, listener: Place) {
   for at, person in ["speaker", "listener"] {
     put(tab, "Speaker", speaker)
@@ -110,7 +90,7 @@ fn expect_each_is_dragged(tab: BrowserTab, tool: Tool, speaker: Place, listener:
     wait(100ms)
     var expected = places(tab)
     expected[if speaker == listener { 1 } else { at }] = "on the floor, 8.0 m"
-    drag_figure(tab, tool, person)
+    stroke(tab, tool, [middle_of(tab, css(".{person} .figure")), on_page(tab, 80, 8)])
     expect places(tab) == expected
   }
 }
@@ -160,7 +140,7 @@ test "a press takes the nearer person who's in reach, and the listener if they'r
     put(tab, "Listener", on_floor(215))
     var expected = places(tab)
     expected[if (x - speaker).abs() < (x - 215).abs() { 0 } else { 1 }] = "on the floor, 8.0 m"
-    stroke(tab, :mouse, [(x, 8), (80, 8)])
+    stroke(tab, :mouse, [in_hall(x, 8), in_hall(80, 8)])
     expect places(tab) == expected
   }
 }

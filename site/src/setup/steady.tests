@@ -1,6 +1,6 @@
 import random
 import test_tabs { BrowserTab, css, wait }
-import ../helpers { on_page, open_page, put, scroll_until, scrolled }
+import ../helpers { on_page, open_page, point_to, put, scroll_until, scrolled }
 import ../rules/place_helpers { on_floor }
 
 with test_tabs
@@ -44,11 +44,6 @@ test "no move of either person scrolls the page, wherever it has been scrolled t
   }
 }
 
-fn point_in_place(tab: BrowserTab, x: Int, y: Int) {
-  (across, down) = on_page(tab, x, y)
-  tab.point_at(css("html"), across, down)
-}
-
 test "dragging a person in a picture that stays in view doesn't scroll what's under it" {
   set_time_limit(120s)
   mode = each("Explore the hall", "Treat the hall")
@@ -57,10 +52,10 @@ test "dragging a person in a picture that stays in view doesn't scroll what's un
   tab.scroll_by(css(".stage"), 0.0, 2000.0)
   wait(100ms)
   start = scrolled(tab)
-  point_in_place(tab, 10, 38)
+  point_to(tab, on_page(tab, 10, 38))
   tab.pointer_down()
   for (x, y) in [(100, 8), (165, 38), (330, 48), (345, 8), (10, 38)] {
-    point_in_place(tab, x, y)
+    point_to(tab, on_page(tab, x, y))
     wait(100ms)
     expect tab.attribute(css(".speaker"), "transform") == some("translate({x},{-y - 8})")
     expect scrolled(tab) == start

@@ -1,5 +1,5 @@
 import test_tabs { css }
-import ../helpers { open_page, point_to, put }
+import ../helpers { in_hall, open_page, point_to, put }
 import ../rules/place_helpers { on_floor }
 import ../rules/seating { Place }
 import ./treat_helpers { counts, seat }
@@ -25,16 +25,16 @@ test "the back of the lower gallery is cut off from a speaker on the floor" {
 
 test "the marks keep up with a drag, and the open hall has the same people" {
   tab = open_page("Treat the hall")
-  point_to(tab, 10, 38)
+  point_to(tab, in_hall(10, 38))
   tab.pointer_down()
-  point_to(tab, 45, 8)
+  point_to(tab, in_hall(45, 8))
   expect counts(tab) == "18, 67, 5"
-  point_to(tab, 165, 38)
+  point_to(tab, in_hall(165, 38))
   expect counts(tab) == "0, 90, 0"
   tab.pointer_up()
-  point_to(tab, 215, 8)
+  point_to(tab, in_hall(215, 8))
   tab.pointer_down()
-  point_to(tab, 250, 8)
+  point_to(tab, in_hall(250, 8))
   tab.pointer_up()
   tab.click("Explore the hall")
   expect tab.is_visible("Speaker on the platform, 16.5 m from the qibla wall")
