@@ -64,7 +64,9 @@ pub data PagePoint { target: Text, x: F64, y: F64 }
 
 // A place in the hall, given in decimetres from the foot of the qibla wall. Aiming at it first
 // scrolls a phone's page back to the top.
-pub fn in_hall(x: Int, y: Int) -> PagePoint { PagePoint { target: css(".stage"), x: F64(x), y: F64(-y) } }
+pub fn in_hall(x: Int, y: Int) -> PagePoint {
+  PagePoint { target: css(".stage"), x: F64(x), y: F64(-y) }
+}
 
 // The point of the page at which that place is drawn now. Aiming at this scrolls nothing.
 pub fn on_page(tab: BrowserTab, x: Int, y: Int) -> PagePoint {

@@ -127,6 +127,7 @@ pub proof fn is_heard_if_possible(
   claim (outcome is :heard(_)) == has_path(surface, speaker, listener)
 
   if outcome is :heard(path) {
+    // The path that was found is itself the one that has to exist.
     prove is_path(surface, speaker, path.bounce, listener)
   } else {
     prove every bounce: ExactPoint { not is_path(surface, speaker, bounce, listener) } by {

@@ -20,6 +20,8 @@ proof fn spans_differ(start: Int, end: Int, scale: Int, from: Int, to: Int, plac
   blend_keeps_sign((start - low) * scale, end - low * scale, places.step, places.steps)
   blend_keeps_sign((start - high) * scale, end - high * scale, places.step, places.steps)
   blend_keeps_sign((from - low) * scale, (to - low) * scale, places.at, places.steps)
+
+  // The prover can do without this last one, but it's the other half of "between".
   blend_keeps_sign((high - from) * scale, (high - to) * scale, places.at, places.steps)
 }
 
