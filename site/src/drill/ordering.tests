@@ -158,10 +158,6 @@ fn before_round_where(suits: fn(Round) -> Bool) -> Progress {
   panic("no round suits")
 }
 
-fn ends_in_a_tie(round: Round) -> Bool {
-  delays(round.earliest_first()) is [.., a, b] and 1 <= b - a <= 5
-}
-
 test "a surface whose bounce would be past its end is ruled out for that reason" {
   saved = before_round_where(round => round.questions.any(it => it.outcome is :beyond_end(_)))
   tab = open_page("Drill", progress: saved)
@@ -176,7 +172,10 @@ test "a surface whose bounce would be past its end is ruled out for that reason"
 
 test "two arrivals that are too close to tell apart are accepted either way" {
   is_swapped = each(false, true)
-  tab = open_page("Drill", progress: before_round_where(ends_in_a_tie))
+
+  // Its last two arrivals are 1 to 5 ms apart.
+  saved = before_round_where(it => delays(it.earliest_first()) is [.., a, b] and 1 <= b - a <= 5)
+  tab = open_page("Drill", progress: saved)
   var letters = helpers.mark_truly(tab).into_bytes()
   if is_swapped { letters.swap(letters.size - 2, letters.size - 1) }
   tab.click("Check my marks")
